@@ -1,5 +1,38 @@
 // Who may do what.
+import error
+import server/http { SignedIn, Staff }
+import ./state { State }
 
 // Agents have role 0.
 pub const staff_role = 1
 pub const admin_role = 2
+
+// Shows that the caller may see this account's pages. Only `permit` makes one.
+pub check Permit { pub readonly account: Text }
+
+// An account that the caller may not see gets 404, as if it didn't exist.
+pub fn permit(state: State, caller: SignedIn<Text>, account: Str) -> Permit {
+  claim succeeds == may_see(state, caller, account)
+  claim if succeeds { result.account == account }
+
+  if acts_for(state, caller, account) { return Permit { account } }
+  head = error.found(state.accounts.get(account)?.head)
+  if not acts_for(state, caller, head) { fail error.not_found() }
+  Permit { account }
+}
+
+// Staff see every account. An agent sees those that they hold, and the outlets of those.
+spec fn may_see(state: State, caller: SignedIn<Text>, account: Str) -> Bool {
+  if caller.role >= 1 { return true }
+  listed = state.accounts.row(account) else return false
+  listed.holder == some(caller.id)
+    or (listed.head is some(head) and state.accounts.row(head)?.holder == some(caller.id))
+}
+
+fn acts_for(state: State, caller: SignedIn<Text>, account: Str) -> Bool {
+  caller.role >= staff_role or state.accounts.get(account)?.holder == some(caller.id)
+}
+
+pub fn require_admin(staff: Staff<Text>) {
+  if staff.role < admin_role { fail error.forbidden("only the admin can do that") }
+}

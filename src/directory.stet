@@ -1,17 +1,28 @@
 // The routes that say who holds each account, and which accounts are a head agent's outlets.
 import error
 import json { Json }
-import server/http { Request, Response, Staff }
+import server/http { Request, Response, SignedIn, Staff }
 import server/verbs { Verbs }
+import ./access
+import ./listing { Listing, Wanted }
 import ./names { AccountNumber }
 import ./state { Account, database }
 
-pub fn add_routes(edit router: http.Router<Text>) { router.write("PUT /accounts/:account", assign) }
+pub fn add_routes(edit router: http.Router<Text>) {
+  router.write("PUT /accounts/:account", assign)
+  router.read("GET /accounts/:account", show)
+  router.read("GET /accounts", list_all)
+  router.read("GET /me/accounts", list_own)
+}
 
 data Assignment is Json { holder: Text?, head: AccountNumber? }
 
 data AccountView { account: Text, holder: Text?, head: AccountNumber? }
 AccountView is Json { writes_null = true }
+
+fn view_of(account: Str, listed: Account) -> AccountView {
+  AccountView { account, holder: listed.holder, head: listed.head }
+}
 
 fn assign(
   staff: Staff<Text>,
@@ -32,5 +43,26 @@ fn assign(
 
     state.accounts.put(account, Account { holder, head })
     http.json_of(200, AccountView { account, holder, head })
+  })
+}
+
+fn show(caller: SignedIn<Text>, request: Request, account: AccountNumber) -> AccountView {
+  database.read(request, state => {
+    permit = access.permit(state, caller, account)
+    view_of(account, error.found(state.accounts.get(permit.account)))
+  })
+}
+
+fn list_all(_: Staff<Text>, request: Request, wanted: Wanted) -> Listing<AccountView> {
+  database.read(request, state => {
+    rows = state.accounts.all()
+    listing.of(rows.page(wanted.from, wanted.limit, (account, listed) => view_of(account, listed)))
+  })
+}
+
+fn list_own(caller: SignedIn<Text>, request: Request, wanted: Wanted) -> Listing<AccountView> {
+  database.read(request, state => {
+    rows = state.accounts.all_with_key(it => it.holder, caller.id)
+    listing.of(rows.page(wanted.from, wanted.limit, (account, listed) => view_of(account, listed)))
   })
 }

@@ -31,7 +31,7 @@ fn main() {
   http_config = http.Config {
     max_body: 65_536,
     staff_role: access.staff_role,
-    logged_params: ["account"],
+    logged_params: ["account", "id"],
   }
 
   // Check the settings first, since opening the data may upgrade it, and that can't be undone.

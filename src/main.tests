@@ -1,6 +1,6 @@
 // These tests run the real server on a simulated network, disk and clock.
 import server/scenarios { anonymous }
-import ./scenes { log_in }
+import ./scenes { add_agent, add_person, assign, log_in, try_login }
 
 fn with_server(scene: fn()) {
   scenarios.run(main, settings: ["ADMIN_NAME=ops", "ADMIN_PASSWORD=ops's long secret"], scene)
@@ -16,5 +16,58 @@ test "staff list an account, and then its outlet" with scenarios {
     expect ops.put("/accounts/100", `{"head":"100"}`).contains("own_head")
     expect ops.put("/accounts/101", `{"head":"100"}`).text_at("head") == "100"
     expect ops.put("/accounts/no_digits", `{}`).status() == 404
+  })
+}
+
+test "an agent sees their account and its outlets, but not their head or an outlet's outlets"
+    with scenarios {
+  with_server(() => {
+    ops = log_in("ops")
+    wanjiku = add_agent(ops, "wanjiku", "100")
+    otieno = add_agent(ops, "otieno", "101", head: "100")
+    assign(ops, "102", head: "101")
+    assign(ops, "103", head: "100")
+    accounts = ["100", "101", "102", "103"]
+    expect accounts.map(it => wanjiku.get("/accounts/{it}").status()) == [200, 200, 404, 200]
+    expect accounts.map(it => otieno.get("/accounts/{it}").status()) == [404, 200, 200, 404]
+
+    own = otieno.get("/me/accounts")
+    expect own.int_at("items.size") == 1 and own.text_at("items.0.account") == "101"
+    expect otieno.get("/accounts").status() == 403
+    expect otieno.put("/accounts/100", `{"head":"101"}`).status() == 403
+
+    next = ops.get("/accounts?limit=3").text_at("next")
+    expect ops.get("/accounts?from={next}").text_at("items.0.account") == "103"
+  })
+}
+
+test "only the admin adds staff, and staff can't take over the admin's login" with scenarios {
+  with_server(() => {
+    expect add_person(log_in("ops"), "clerk", is_staff: true).int_at("role") == 1
+    clerk = log_in("clerk")
+    expect add_person(clerk, "friend", is_staff: true).status() == 403
+    expect add_person(clerk, "otieno").int_at("role") == 0
+    expect add_person(log_in("otieno"), "friend").status() == 403
+    expect clerk.get("/people").int_at("items.size") == 3
+
+    admin = try_login("ops", "ops's long secret").text_at("id")
+    expect clerk.put("/people/{admin}/password", `{"password":"a stolen login"}`).status() == 403
+  })
+}
+
+test "a password is changed or reset, and a disabled agent is shut out" with scenarios {
+  with_server(() => {
+    ops = log_in("ops")
+    id = add_person(ops, "otieno").text_at("id")
+    change = `{"old_password":"otieno's long secret","password":"known to me alone"}`
+    expect log_in("otieno").put("/me/password", change).status() == 200
+    expect try_login("otieno", "known to me alone").status() == 200
+
+    expect ops.put("/people/{id}/password", `{"password":"otieno's long secret"}`).status() == 204
+    otieno = log_in("otieno")
+    expect ops.post("/people/{id}/disable", "").status() == 204
+    expect otieno.get("/me/accounts").status() == 401
+    expect ops.post("/people/{id}/enable", "").status() == 204
+    expect log_in("otieno").get("/me/accounts").status() == 200
   })
 }

@@ -1,8 +1,28 @@
 // The steps that the scenario tests share.
 import json
-import server/scenarios { TestClient, anonymous, as_user }
+import server/scenarios { Reply, TestClient, anonymous, as_user }
+
+pub fn try_login(name: Str, password: Str) -> Reply {
+  anonymous().post("/login", json.object().put("name", name).put("password", password).finish())
+}
 
 pub fn log_in(name: Str) -> TestClient {
-  login = json.object().put("name", name).put("password", "{name}'s long secret").finish()
-  as_user(name).with_login(anonymous().post("/login", login))
+  as_user(name).with_login(try_login(name, "{name}'s long secret"))
+}
+
+pub fn add_person(ops: TestClient, name: Str, is_staff: Bool = false) -> Reply {
+  person = json.object().put("name", name).put("password", "{name}'s long secret")
+  ops.post("/people", person.put("is_staff", is_staff).finish())
+}
+
+data Assignment is json.Json { holder: Text?, head: Text? }
+
+pub fn assign(ops: TestClient, account: Str, holder: Text? = none, head: Text? = none) {
+  expect ops.put("/accounts/{account}", json.encode(Assignment { holder, head })).status() == 200
+}
+
+// Adds an agent who holds `account`, and logs them in.
+pub fn add_agent(ops: TestClient, name: Str, account: Str, head: Text? = none) -> TestClient {
+  assign(ops, account, add_person(ops, name).text_at("id"), head)
+  log_in(name)
 }
