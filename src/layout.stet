@@ -1,0 +1,156 @@
+// Staff's description of a printed page, and how a page is read with it.
+import json { Json }
+import ./names { AccountNumber }
+
+pub const form_feed: u8 = 0x0c
+
+// What spoolers pad with: NUL, tab, line feed, form feed, carriage return, Ctrl-Z and space.
+const padding = ascii_set_where(c => c is 0x00 | 0x09 | 0x0a | 0x0c | 0x0d | 0x1a | 0x20)
+const digits = ascii_set("0123456789")
+const byte_order_mark: [u8; 3] = [0xef, 0xbb, 0xbf]
+
+pub type Position = Int where 1 <= it <= 10_000
+
+pub type Phrase = Text
+  where 1 <= it.size <= 200 and it == it.trim(),
+    "must be 1 to 200 bytes, with no space at either end"
+
+// Where a value is printed. Line 1 is the page's first line that isn't blank. The value follows
+// `label`, which is looked for from `column` on. With no label, it starts at `column`. It fills a
+// field of `width` bytes, or with no width, it ends at a space.
+pub data Place {
+  line: Position,
+  column: Position = 1,
+  label: Phrase? = none,
+  width: Position? = none,
+} where label is not none or width is not none, "needs a label or a width"
+
+// - `total_label`: what stands between a page's number and the total, as "OF" in "PAGE 2 OF 5".
+// - `end_text`: what one line of a statement's last page starts with.
+// - `banner_texts`: what one line of a banner page starts with.
+pub data Layout {
+  account: Place,
+  counter: Place,
+  total_label: Phrase? = none,
+  end_text: Phrase? = none,
+  banner_texts: List<Phrase> = [],
+} where total_label is not none or end_text is not none, "needs a total_label or an end_text"
+
+pub Layout is Json
+
+// Why a stretch is quarantined. The first four are about one page, and the rest about an account.
+pub type Doubt =
+  | no_header
+  | two_headers
+  | cut_off
+  | oversized
+  | out_of_sequence
+  | unfinished
+  | repeated_account
+
+pub Doubt is Json
+
+pub data Counter { number: Int, total: Int?, is_last: Bool }
+pub data Header { account: AccountNumber, counter: Counter }
+pub type Page = headed(Header) | separator | doubtful(Doubt)
+
+// `text` is one page, with the form feed that ends it. Only a file's last page can lack that.
+pub fn Layout.read_page(self, text: [u8]) -> Page {
+  lines = printed_lines(text)
+  if lines.is_empty() { return :separator }
+
+  has_end_text = @end_text is some(phrase) and has_line_starting(lines, phrase)
+  header = @header_at_top(lines, has_end_text)
+
+  // A lost form feed runs two pages together, which could put one agent's under another's header.
+  for skipped in 1..lines.size {
+    lower = @header_at_top(lines[skipped..], has_end_text)
+    if lower is not none and lower != header {
+      return :doubtful(if header is none { :no_header } else { :two_headers })
+    }
+  }
+
+  is_whole = text.last() == form_feed or (has_end_text and text.ends_with("\n"))
+  match header {
+    some(found) => if is_whole { :headed(found) } else { :doubtful(:cut_off) }
+    none if @banner_texts.any(phrase => has_line_starting(lines, phrase)) => :separator
+    none => :doubtful(:no_header)
+  }
+}
+
+// Returns the page's lines, from the first that isn't blank.
+fn printed_lines(text: [u8]) -> List<[u8]> {
+  var lines = List<[u8]>()
+  for line in (text.strip_prefix(byte_order_mark) else text).split('\n') {
+    if not lines.is_empty() or not after_padding(line).is_empty() { lines.push(line) }
+  }
+
+  lines
+}
+
+fn has_line_starting(lines: [[u8]], phrase: Str) -> Bool {
+  lines.any(line => after_padding(line).starts_with(phrase))
+}
+
+fn after_padding(text: [u8]) -> [u8] { text[text.skip(0, padding)..] }
+
+fn Layout.header_at_top(self, lines: [[u8]], has_end_text: Bool) -> Header? {
+  (number, total) = try @counter.read(lines, field => parse_counter(field, @total_label))
+  account = try @account.read(lines, parse_account)
+  is_last = (total is none or total == number) and (@end_text is none or has_end_text)
+  Header { account, counter: Counter { number, total, is_last } }
+}
+
+// Returns none unless there's exactly one value here. `parse` returns the value that its text
+// starts with, and how many bytes that takes.
+fn Place.read<T: Copy + Owned>(self, lines: [[u8]], parse: fn([u8]) -> (T, Int)?) -> T? {
+  line = try lines.get(@line - 1)
+  var at = @column - 1
+  if at > line.size { return none }
+
+  label = @label else {
+    return if splits_word(line, at) { none } else { @read_field(line[at..], parse) }
+  }
+
+  var found: T? = none
+  while line[at..].find_bytes(label) is some(distance) {
+    at += distance + label.size
+    value = @read_field(line[at..], parse) else continue
+    if found is not none { return none }
+    found = value
+  }
+
+  found
+}
+
+fn Place.read_field<T: Copy + Owned>(self, text: [u8], parse: fn([u8]) -> (T, Int)?) -> T? {
+  end = min(@width else text.size, text.size)  // A line's trailing spaces are often dropped.
+  start = text[..end].skip(0, padding)
+  (value, size) = try parse(text[start..end])
+  if splits_word(text, start + size) { return none }
+  if @width is not none and text.skip(start + size, padding) < end { return none }
+  value
+}
+
+// Part of one account's number may well be the whole of another's.
+fn splits_word(line: [u8], at: Int) -> Bool {
+  0 < at < line.size and not padding.has(line[at - 1]) and not padding.has(line[at])
+}
+
+fn parse_account(text: [u8]) -> (AccountNumber, Int)? {
+  size = text.find_in(padding) else text.size
+  (try AccountNumber.of(try text[..size].utf8()), size)
+}
+
+fn parse_counter(text: [u8], total_label: Str?) -> ((Int, Int?), Int)? {
+  (number, number_size) = try parse_number(text)
+  label = total_label else return ((number, none), number_size)
+  rest = after_padding(try after_padding(text[number_size..]).strip_prefix(label))
+  (total, total_size) = try parse_number(rest)
+  ((number, total), text.size - rest.size + total_size)
+}
+
+fn parse_number(text: [u8]) -> (Int, Int)? {
+  size = text.skip(0, digits)
+  (try text[..size].to_int(), size)
+}

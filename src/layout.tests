@@ -1,0 +1,91 @@
+import ./printer { banner, page, usual_layout }
+
+fn headed(account: AccountNumber, number: Int, total: Int?, is_last: Bool) -> Page {
+  :headed(Header { account, counter: Counter { number, total, is_last } })
+}
+
+fn read_usual(text: Str) -> Page { usual_layout().read_page(text) }
+
+test read_usual {
+  page("100", 9, 12)                           => headed("100", 9, 12, false)
+  page("KE-0042", 12, 12)                      => headed("KE-0042", 12, 12, true)
+  "\r\n\r\nPAGE 001 OF 001\r\nAGENT NO:100\r\n\u{c}" => headed("100", 1, 1, true)
+  "FRONT PAGE SHOP  PAGE 1 OF 1\nAGENT NO: 100\u{c}" => headed("100", 1, 1, true)
+  page("100", 1, 1, "FLOAT TO\nAGENT NO: 200") => headed("100", 1, 1, true)
+  page("100", 1, 1, "*** JOB")                 => headed("100", 1, 1, true)
+  page("100", 1, 1, "PAGE 1 OF 1\nAGENT NO: 100") => headed("100", 1, 1, true)
+  "\u{feff}\u{c}"                              => :separator
+  " \r\n\u{1a}"                                => :separator
+  banner                                       => :separator
+  page("", 1, 1)                               => :doubtful(:no_header)
+  page("  TILL 200", 1, 1)                     => :doubtful(:no_header)
+  page("10#0", 1, 1)                           => :doubtful(:no_header)
+  page("100 AGENT NO: 200", 1, 1)              => :doubtful(:no_header)
+  "PAGE 1 OF 1O\nAGENT NO: 100\n\u{c}"         => :doubtful(:no_header)
+  "PAGE 1 OF 99999999999999999999\nAGENT NO: 100\n\u{c}" => :doubtful(:no_header)
+  "PAGE 1 OF 1\nAGENT NO: 100\nDEPOS"          => :doubtful(:cut_off)
+}
+
+test "a lost form feed hides no page under another agent's header, or under a banner" {
+  lost = each("\u{c}", "\n\u{c}")
+  expect read_usual(page("100", 1, 1).trim_suffix(lost) + page("200", 1, 1))
+    == :doubtful(:two_headers)
+  expect read_usual(banner.trim_suffix("\u{c}") + page("200", 1, 1)) == :doubtful(:no_header)
+}
+
+fn read_columns(line: Str) -> Page {
+  account = Place { line: 1, column: 3, width: 6 }
+  counter = Place { line: 1, column: 14, width: 7 }
+  Layout { account, counter, total_label: "/" }.read_page("{line}\n\u{c}")
+}
+
+test read_columns {
+  "  123456 999 2/3"        => headed("123456", 2, 3, false)
+  "    3456 999  3 / 3"     => headed("3456", 3, 3, true)
+  " 123456  999 2/3"        => :doubtful(:no_header)
+  "   123456    2/3"        => :doubtful(:no_header)
+  "  12 456 999 2/3"        => :doubtful(:no_header)
+  "         999 2/3"        => :doubtful(:no_header)
+  "  123456 999 01/12/2026" => :doubtful(:no_header)
+  "  123456"                => :doubtful(:no_header)
+}
+
+fn read_with_end_text(total_label: Phrase?, counter: Str, rest: Str) -> Page {
+  described = Layout { ..usual_layout(), total_label, end_text: "CLOSING" }
+  described.read_page("PAGE {counter}\nAGENT NO: 100\n{rest}")
+}
+
+test read_with_end_text {
+  none, "2", "SHOP CLOSING SALE\n\u{c}" => headed("100", 2, none, false)
+  none, "2", "  CLOSING\n\u{c}"         => headed("100", 2, none, true)
+  none, "2", "CLOSING BALANCE 5,000\n"  => headed("100", 2, none, true)
+  none, "2", "CLOSING BALANCE 5"        => :doubtful(:cut_off)
+  none, "2", "DEPOSIT\n"                => :doubtful(:cut_off)
+  "OF", "2 OF 2", "DEPOSIT\n\u{c}"      => headed("100", 2, 2, false)
+  "OF", "2 OF 2", "CLOSING\n\u{c}"      => headed("100", 2, 2, true)
+  "OF", "1 OF 2", "CLOSING\n\u{c}"      => headed("100", 1, 2, false)
+}
+
+test "a printed header reads back" (account: u32, number: u16, total: u16) {
+  expect read_usual(page("{account}", number, total))
+    == headed("{account}", number, Int(total), number == total)
+}
+
+test "a page that's cut anywhere has no header" {
+  whole = page("100", 1, 1)
+  expect read_usual(whole.first_bytes(each(0..whole.size))) is not :headed(_)
+}
+
+type Near = Int where 1 <= it <= 12
+
+test "an account that's read from any bytes is a whole word of them" (
+  noise: List<u8>,
+  column: Near,
+  width: Near,
+) {
+  account = Place { line: 2, column, width }
+  text = concat(["PAGE 1 OF 1\n123 4567", noise, " 89\u{c}"])
+  if (Layout { ..usual_layout(), account }).read_page(text) is :headed(header) {
+    expect text.split_where(byte => byte <= ' ').any(word => word == header.account.bytes)
+  }
+}
