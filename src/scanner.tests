@@ -1,0 +1,97 @@
+import ./printer { banner, blank, garbled, page, statement, usual_layout }
+
+const page_bytes = 100
+
+// Returns each stretch's text and content.
+fn divide(file: Str, window_bytes: Size = 10_000, stretches: Size = 100) -> List<(Text, Content)> {
+  var scanner = Scanner {}, found = List<Stretch>()
+  while scanner.settled < file.size {
+    window = file.bytes[scanner.cursor.at..].first_items(window_bytes)
+    is_final = scanner.cursor.at + window.size == file.size
+    found.append(scanner.scan(usual_layout(), window, is_final, Limits { page_bytes, stretches }))
+  }
+
+  found.map(it => (copy file[it.start..it.end], it.content))
+}
+
+fn expect_division(parts: List<(Text, Content)>) {
+  expect divide(parts.map(part => part.0).join("")) == parts
+}
+
+test "statements are told from the banners and blank pages between them" {
+  expect_division([
+    (banner + blank, :separator),
+    (statement("100", 3), :statement("100")),
+    (page("200", 1, 2) + blank + page("200", 2, 2), :statement("200")),
+    ("\r\n", :separator),
+  ])
+}
+
+test "damage is quarantined, and the statements around it are kept" {
+  expect_division([
+    (statement("100", 1), :statement("100")),
+    (page("200", 1, 4), :quarantined(:unfinished, "200")),
+    (garbled + garbled, :quarantined(:no_header, none)),
+    (page("200", 4, 4), :quarantined(:out_of_sequence, "200")),
+    (statement("300", 2), :statement("300")),
+    (statement("400", 1) + page("400", 2, 2), :quarantined(:out_of_sequence, "400")),
+    (page("500", 1, 1).trim_suffix("0\n\u{c}"), :quarantined(:cut_off, none)),
+  ])
+}
+
+test "another account's page never completes a statement" {
+  expect_division([
+    (page("100", 1, 2), :quarantined(:unfinished, "100")),
+    (page("200", 2, 2), :quarantined(:out_of_sequence, "200")),
+  ])
+}
+
+test "a page may be as large as the limit, and the tail of a larger one isn't a page" {
+  room = page_bytes - page("100", 1, 1, "").size
+  expect divide(page("100", 1, 1, "x".repeat(room)))[0].1 == :statement("100")
+  expect divide(page("100", 1, 1, "x".repeat(room + 1)))[0].1 == :quarantined(:oversized, none)
+
+  file = "x".repeat(page_bytes + 1) + page("100", 1, 1)
+  expect divide(file, page_bytes + 1) == [(file, :quarantined(:oversized, none))]
+}
+
+type Small = Int where 1 <= it <= 3
+type Piece = whole(Small, Small) | stray(Small, Small, Small) | blank_page | banner_page | noise(u8)
+
+fn print(pieces: [Piece]) -> Text {
+  texts = pieces.map(piece => match piece {
+    :whole(account, total) => statement("{account}", total)
+    :stray(account, number, total) => page("{account}", number, total)
+    :blank_page => "{blank}"
+    :banner_page => "{banner}"
+    :noise(size) => "x".repeat(size) + garbled
+  })
+
+  texts.join("")
+}
+
+test "the stretches add up to the file, wherever the windows end" (
+  pieces: List<Piece>,
+  lost: u8,
+  extra: u8,
+  batch: Small,
+) {
+  whole = print(pieces)
+  file = whole.first_bytes(max(whole.size - lost, 0))
+  parts = divide(file, page_bytes + 1 + extra, batch)
+  expect parts.map(part => part.0).join("") == file
+  expect parts == divide(file)
+}
+
+test "a stretch is a statement just when it reads as one that was printed whole" (
+  pieces: List<Piece>,
+) {
+  for (text, content) in divide(print(pieces)) {
+    printed = text.split('\u{c}').filter(it => not it.is_blank() and not it.starts_with("***"))
+    expect (content is :separator) == printed.is_empty()
+    for account in ["1", "2", "3"] {
+      is_whole = printed.join("\u{c}") + "\u{c}" == statement(account, printed.size)
+      expect (content is :statement(named) and named == account) == is_whole
+    }
+  }
+}
