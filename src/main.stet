@@ -4,6 +4,7 @@
 import cores
 import settings
 import system
+import server/attachments
 import server/auth
 import server/config
 import server/http
@@ -11,12 +12,14 @@ import server/members
 import server/saved_state
 import ./access
 import ./directory
+import ./operations
 import ./people
 import ./state { database }
 
 fn add_routes(edit router: http.Router<Text>) {
   people.add_routes(edit router)
   directory.add_routes(edit router)
+  operations.add_routes(edit router)
   router.health("/healthz", () => true)
 }
 
@@ -31,12 +34,15 @@ fn main() {
   http_config = http.Config {
     max_body: 65_536,
     staff_role: access.staff_role,
-    logged_params: ["account", "id"],
+    logged_params: ["account", "id", "month"],
   }
 
   // Check the settings first, since opening the data may upgrade it, and that can't be undone.
   http_config.validate(host)
-  with saved_state.Store = database.open() {
+
+  // Only staff upload, and every month is kept, so the disk is the only quota.
+  files = attachments.Options { max_bytes_per_owner: system.no_limit }
+  with saved_state.Store = database.open(saved_state.Options { files }) {
     members.add_admin_from_env("ADMIN_NAME", "ADMIN_PASSWORD", database, access.admin_role)
     cores.each(config.core_count(port), _ => {
       http.serve(

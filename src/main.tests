@@ -1,6 +1,6 @@
 // These tests run the real server on a simulated network, disk and clock.
-import server/scenarios { anonymous }
-import ./scenes { add_agent, add_person, assign, log_in, try_login }
+import server/scenarios { anonymous, power_loss, start }
+import ./scenes { add_agent, add_person, assign, log_in, try_login, upload }
 
 fn with_server(scene: fn()) {
   scenarios.run(main, settings: ["ADMIN_NAME=ops", "ADMIN_PASSWORD=ops's long secret"], scene)
@@ -69,5 +69,31 @@ test "a password is changed or reset, and a disabled agent is shut out" with sce
     expect otieno.get("/me/accounts").status() == 401
     expect ops.post("/people/{id}/enable", "").status() == 204
     expect log_in("otieno").get("/me/accounts").status() == 200
+  })
+}
+
+test "an upload is kept byte for byte, and only staff can read it" with scenarios {
+  with_server(() => {
+    ops = log_in("ops")
+    file = List.filled_by(256, byte => u8(byte))
+    id = upload(ops, file)
+    power_loss()
+    start([])
+    expect ops.get("/runs/{id}/bytes").bytes() == file
+    expect ops.get("/runs/{id}/bytes?start=65&end=68").body == "ABC"
+    expect ops.get("/runs/{id}/bytes?end=257").status() == 400
+    expect ops.get("/runs/{id}/bytes?start=2&end=1").status() == 400
+    expect add_agent(ops, "otieno", "100").get("/runs/{id}/bytes").status() == 403
+  })
+}
+
+test "runs are numbered within their month, and an empty one is refused" with scenarios {
+  with_server(() => {
+    ops = log_in("ops")
+    ids = ["2026-12", "2026-11", "2026-12"].map(month => upload(ops, "x", month))
+    expect ids.map(id => ops.get("/runs/{id}").int_at("number")) == [1, 1, 2]
+    expect ops.post("/months/2026-12/runs", "", :text).contains("empty_file")
+    expect ops.post("/months/2026-13/runs", "x", :text).status() == 404
+    expect ops.get("/runs").int_at("items.size") == 3
   })
 }

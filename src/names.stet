@@ -11,3 +11,14 @@ fn is_account_number(text: Str) -> Bool {
     and text.bytes.any(byte => byte.is_digit())
     and text.bytes.all(byte => byte.is_digit() or byte.is_letter() or byte == '-')
 }
+
+pub type Month = Text where is_month(it), "must be a month, such as 2026-12"
+
+fn is_month(text: Str) -> Bool {
+  (year, rest) = text.cut('-')
+  month = rest else return false
+  year.size == 4
+    and year.to_u64() is not none
+    and month.size == 2
+    and month.to_u64() is some(1..=12)
+}

@@ -26,3 +26,10 @@ pub fn add_agent(ops: TestClient, name: Str, account: Str, head: Text? = none) -
   assign(ops, account, add_person(ops, name).text_at("id"), head)
   log_in(name)
 }
+
+// Returns the new run's id.
+pub fn upload(ops: TestClient, file: [u8], month: Str = "2026-12") -> Text {
+  reply = ops.call_with_bytes("POST", "/months/{month}/runs", file)
+  expect reply.status() == 201
+  reply.text_at("id")
+}
