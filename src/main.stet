@@ -10,8 +10,10 @@ import server/config
 import server/http
 import server/members
 import server/saved_state
+import server/saved_state_disk
 import ./access
 import ./directory
+import ./indexer
 import ./operations
 import ./people
 import ./state { database }
@@ -20,6 +22,7 @@ fn add_routes(edit router: http.Router<Text>) {
   people.add_routes(edit router)
   directory.add_routes(edit router)
   operations.add_routes(edit router)
+  indexer.add_jobs(edit router)
   router.health("/healthz", () => true)
 }
 
@@ -42,7 +45,7 @@ fn main() {
 
   // Only staff upload, and every month is kept, so the disk is the only quota.
   files = attachments.Options { max_bytes_per_owner: system.no_limit }
-  with saved_state.Store = database.open(saved_state.Options { files }) {
+  with saved_state.Store = saved_state_disk.open(database, saved_state.Options { files }) {
     members.add_admin_from_env("ADMIN_NAME", "ADMIN_PASSWORD", database, access.admin_role)
     cores.each(config.core_count(port), _ => {
       http.serve(

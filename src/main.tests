@@ -1,6 +1,8 @@
 // These tests run the real server on a simulated network, disk and clock.
-import server/scenarios { anonymous, power_loss, start }
-import ./scenes { add_agent, add_person, assign, log_in, try_login, upload }
+import server/scenarios { anonymous, becomes_true, power_loss, start }
+import server/scenarios_disk { disk_store_rows }
+import ./printer { banner, garbled, layout_json, page, statement }
+import ./scenes { add_agent, add_person, assign, index, log_in, try_login, upload }
 
 fn with_server(scene: fn()) {
   scenarios.run(main, settings: ["ADMIN_NAME=ops", "ADMIN_PASSWORD=ops's long secret"], scene)
@@ -95,5 +97,55 @@ test "runs are numbered within their month, and an empty one is refused" with sc
     expect ops.post("/months/2026-12/runs", "", :text).contains("empty_file")
     expect ops.post("/months/2026-13/runs", "x", :text).status() == 404
     expect ops.get("/runs").int_at("items.size") == 3
+  })
+}
+
+test "staff see what a file was divided into, and why some of it is quarantined" with scenarios {
+  with_server(() => {
+    ops = log_in("ops")
+    (good, twice) = (statement("100", 2), statement("200", 1))
+    id = upload(ops, banner + good + twice + garbled + page("300", 1, 2) + twice)
+    expect ops.get("/runs/{id}/stretches").status() == 409
+    index(ops, id)
+
+    run = ops.get("/runs/{id}")
+    expect run.int_at("summary.statements.count") == 1
+    expect run.int_at("summary.statements.bytes") == good.size
+    expect run.int_at("summary.separators.bytes") == banner.size
+    expect run.int_at("summary.quarantined.count") == 4
+    expect ops.get("/runs/{id}/stretches").int_at("items.size") == 6
+
+    doubted = ops.get("/runs/{id}/stretches?kind=quarantined")
+    reasons =
+      List.filled_by(doubted.int_at("items.size"), at => doubted.text_at("items.{at}.reason"))
+    expect reasons == ["repeated_account", "no_header", "unfinished", "repeated_account"]
+    expect doubted.text_at("items.2.account") == "300"
+
+    (first, end) = (doubted.int_at("items.1.start"), doubted.int_at("items.1.end"))
+    expect ops.get("/runs/{id}/bytes?start={first}&end={end}").body == garbled
+  })
+}
+
+test "a wrong layout is corrected without another upload, and its rows are swept away"
+    with scenarios {
+  with_server(() => {
+    ops = log_in("ops")
+    id = upload(ops, statement("100", 1) + statement("200", 1))
+    index(ops, id, layout_json.replace(`2,"label":"AGENT NO:"`, `3,"label":"DEPOSIT"`))
+    expect ops.get("/runs/{id}").int_at("summary.statements.count") == 0
+    index(ops, id)
+    expect ops.get("/runs/{id}").int_at("summary.statements.count") == 2
+    expect becomes_true(1m, () => disk_store_rows("stretches").size == 2)
+    expect disk_store_rows("first_stretches").size == 2
+  })
+}
+
+test "a layout has to say where an account is, and how a statement ends" with scenarios {
+  with_server(() => {
+    ops = log_in("ops")
+    id = upload(ops, statement("100", 1))
+    for left_out in [`,"label":"AGENT NO:"`, `"total_label":"OF",`, "PAGE"] {
+      expect ops.put("/runs/{id}/layout", layout_json.replace(left_out, "")).status() == 400
+    }
   })
 }

@@ -2,12 +2,15 @@
 import error
 import json { Json }
 import server/attachments
-import server/http { Created, Reply, Request, Staff }
+import server/http { Created, Reply, Request, Response, Staff }
 import server/verbs { Verbs }
+import ./indexer
+import ./layout { Doubt, Layout }
 import ./listing { Listing, Wanted }
-import ./names { Month }
-import ./run { Run }
+import ./names { AccountNumber, Month }
+import ./run { Run, Stage, Summary }
 import ./run_files
+import ./scanner { Kind, Stretch }
 import ./state { database }
 
 const max_file_bytes = 64 << 30
@@ -21,6 +24,8 @@ pub fn add_routes(edit router: http.Router<Text>) {
   router.read("GET /runs", list)
   router.read("GET /runs/:id", show)
   router.stream("GET /runs/:id/bytes", send_bytes)
+  router.write("PUT /runs/:id/layout", describe)
+  router.read("GET /runs/:id/stretches", list_stretches)
 }
 
 data RunView is Json {
@@ -31,6 +36,9 @@ data RunView is Json {
   sha256: Text,
   uploaded_by: Text,
   uploaded_at: Moment,
+  stage: Stage,
+  layout: Layout?,
+  summary: Summary?,
 }
 
 fn view_of(id: Str, run: Run) -> RunView {
@@ -42,6 +50,9 @@ fn view_of(id: Str, run: Run) -> RunView {
     sha256: run.file.sha256,
     uploaded_by: run.uploaded_by,
     uploaded_at: run.uploaded_at,
+    stage: run.stage(),
+    layout: run.scan?.layout,
+    summary: run.scan?.summary,
   }
 }
 
@@ -87,4 +98,52 @@ fn send_bytes(staff: Staff<Text>, edit out: http.Stream, id: Str, request: Reque
     http.user_file_download("text/plain", "run-{run.month}-{run.number}.txt", []),
     to => { run_files.send_raw(staff, run, span.start, end, edit to) },
   )
+}
+
+fn describe(staff: Staff<Text>, request: Request, id: Str, layout: Layout) -> Response {
+  database.write(request, staff, (state, tx) => {
+    var run = error.found(state.runs.get(id))
+    indexer.start(edit state, edit tx, id, edit run, layout)
+    state.runs.put(id, run)
+    http.json_of(202, view_of(id, run))
+  })
+}
+
+data WantedStretches is http.Query {
+  kind: Kind? = none,
+  from: Text = "",
+  limit: listing.Limit = 100,
+}
+
+data StretchView is Json {
+  start: Int,
+  end: Int,
+  kind: Kind,
+  account: AccountNumber?,
+  reason: Doubt?,
+}
+
+fn stretch_view(stretch: Stretch) -> StretchView {
+  Stretch { start, end, content } = stretch
+  reason = if content is :quarantined(doubt, _) { some(doubt) } else { none }
+  StretchView { start, end, kind: content.kind(), account: content.account(), reason }
+}
+
+fn list_stretches(
+  _: Staff<Text>,
+  request: Request,
+  id: Str,
+  wanted: WantedStretches,
+) -> Listing<StretchView> {
+  WantedStretches { kind, from, limit } = wanted
+  database.read(request, state => {
+    run = error.found(state.runs.get(id))
+    scan = run.scan else fail error.conflict("the run has no layout yet", code: "not_indexed")
+    listing.of(match kind {
+      none => state.stretches.all().under(scan.id).page(from, limit, (_, it) => stretch_view(it))
+      some(only) => state.stretches
+        .all_with_key(it => it.kind, (scan.id, only.name))
+        .page(from, limit, (_, it) => stretch_view(it))
+    })
+  })
 }

@@ -1,6 +1,9 @@
 // A run is one uploaded file: a month's first printing, or a rerun of some of its accounts.
+import json { Json }
 import server/attachments
+import ./layout { Layout }
 import ./names { Month }
+import ./scanner { Kind, Scanner, Stretch }
 
 // `number` orders a month's runs by when their uploads finished.
 pub data Run {
@@ -9,6 +12,56 @@ pub data Run {
   file: attachments.File,
   uploaded_by: Text,
   uploaded_at: Moment,
+  scan: Scan? = none,
 }
 
+// One reading of a run's file, by one layout. Its stretches are stored under its own id, so that a
+// new layout can start at once, while the old one's are still being swept away.
+pub data Scan {
+  id: Text,
+  layout: Layout,
+  scanner: Scanner = Scanner {},
+  summary: Summary = Summary {},
+}
+
+pub type Stage = uploaded | indexing | indexed
+pub Stage is Json
+
 pub fn Run.size(self) -> Size { @file.blob.size }
+
+pub fn Run.stage(self) -> Stage {
+  scan = @scan else return :uploaded
+  if scan.scanner.settled < @size() { :indexing } else { :indexed }
+}
+
+pub data Tally { count: Int = 0, bytes: Int = 0 }
+
+pub data Summary {
+  statements: Tally = Tally {},
+  separators: Tally = Tally {},
+  quarantined: Tally = Tally {},
+}
+
+pub Summary is Json
+
+pub fn Summary.bytes(self) -> Int { @statements.bytes + @separators.bytes + @quarantined.bytes }
+
+pub fn Summary.add(edit self, stretch: Stretch) {
+  edit tally = @tally_of(stretch.content.kind())
+  tally.count += 1
+  tally.bytes += stretch.size()
+}
+
+pub fn Summary.remove(edit self, stretch: Stretch) {
+  edit tally = @tally_of(stretch.content.kind())
+  tally.count -= 1
+  tally.bytes -= stretch.size()
+}
+
+fn Summary.tally_of(self, kind: Kind) -> edit Tally {
+  match kind {
+    :statement => @statements
+    :separator => @separators
+    :quarantined => @quarantined
+  }
+}

@@ -1,4 +1,5 @@
 // Divides a file into statements, separators and quarantined stretches, a window at a time.
+import json { Json }
 import ./layout { Doubt, Layout, Page }
 import ./names { AccountNumber }
 import ./pages { Cursor }
@@ -6,8 +7,29 @@ import ./sequence { Sequence }
 
 pub type Content = statement(AccountNumber) | separator | quarantined(Doubt, AccountNumber?)
 
+pub type Kind = statement | separator | quarantined
+pub Kind is Json
+
+pub fn Content.kind(self) -> Kind {
+  match self {
+    :statement(_) => :statement
+    :separator => :separator
+    :quarantined(_, _) => :quarantined
+  }
+}
+
+pub fn Content.account(self) -> AccountNumber? {
+  match self {
+    :statement(account) => account
+    :separator => none
+    :quarantined(_, account) => account
+  }
+}
+
 // The file's bytes from `start` up to, but not including, `end`.
 pub data Stretch { start: Size, end: Size, content: Content }
+
+pub fn Stretch.size(self) -> Int { @end - @start }
 
 // Pages that belong together: those that name one account, or that have one fault.
 pub type Group = of_account(AccountNumber, Sequence) | unreadable(Doubt)

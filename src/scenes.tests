@@ -1,6 +1,7 @@
 // The steps that the scenario tests share.
 import json
-import server/scenarios { Reply, TestClient, anonymous, as_user }
+import server/scenarios { Reply, TestClient, anonymous, as_user, becomes_true }
+import ./printer
 
 pub fn try_login(name: Str, password: Str) -> Reply {
   anonymous().post("/login", json.object().put("name", name).put("password", password).finish())
@@ -32,4 +33,13 @@ pub fn upload(ops: TestClient, file: [u8], month: Str = "2026-12") -> Text {
   reply = ops.call_with_bytes("POST", "/months/{month}/runs", file)
   expect reply.status() == 201
   reply.text_at("id")
+}
+
+pub fn wait_until_indexed(ops: TestClient, id: Str) {
+  expect becomes_true(20m, () => ops.get("/runs/{id}").text_at("stage") == "indexed")
+}
+
+pub fn index(ops: TestClient, id: Str, layout: Str = printer.layout_json) {
+  expect ops.put("/runs/{id}/layout", layout).status() == 202
+  wait_until_indexed(ops, id)
 }

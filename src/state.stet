@@ -3,7 +3,8 @@ import server/saved_state { Tx }
 import server/store
 import ./access
 import ./names { AccountNumber }
-import ./run { Run }
+import ./run { Run, Scan }
+import ./scanner { Stretch }
 
 // `holder` is the id of the person whose account this is. An outlet has its head agent's account
 // as its `head`.
@@ -17,15 +18,41 @@ pub AccountIndexes is store.Indexes<Text, Account> {
   }
 }
 
-pub data RunIndexes { order: store.Index<(Text, Int)> }
+pub data RunIndexes { order: store.Index<(Text, Int)>, scan: store.Index<Text> }
 
 pub RunIndexes is store.Indexes<Text, Run> {
-  fn add_keys(edit self, _id: Text, run: Run) { @order.add_unique((run.month, run.number)) }
+  fn add_keys(edit self, _id: Text, run: Run) {
+    @order.add_unique((run.month, run.number))
+    if run.scan is some(scan) { @scan.add_unique(scan.id) }
+  }
+}
+
+pub data StretchIndexes { kind: store.Index<(Text, Text)> }
+
+pub StretchIndexes is store.Indexes<(Text, Int), Stretch> {
+  fn add_keys(edit self, key: (Text, Int), stretch: Stretch) {
+    @kind.add((key.0, stretch.content.kind().name))
+  }
+}
+
+pub data DroppedIndexes { due: store.Due }
+
+pub DroppedIndexes is store.Indexes<Text, Moment> {
+  fn add_keys(edit self, _scan_id: Text, due: Moment) { @due.add(due) }
 }
 
 pub type State {
   pub accounts: store.Table<Text, Account, store.InMemory, AccountIndexes> = store.Table(),
   pub runs: store.Table<Text, Run, store.InMemory, RunIndexes> = store.Table(),
+
+  // By scan and start.
+  pub stretches: store.Table<(Text, Int), Stretch, store.OnDisk, StretchIndexes> = store.Table(),
+
+  // By scan and account: the start of the first stretch that names it.
+  pub first_stretches: store.Table<(Text, Text), Int, store.OnDisk> = store.Table(),
+
+  // The scans that no run has any longer, and whose rows are still to be removed.
+  pub dropped_scans: store.Table<Text, Moment, store.InMemory, DroppedIndexes> = store.Table(),
 }
 
 pub State is store.Tables
@@ -35,23 +62,72 @@ pub const database = saved_state.Database<State>.new()
 pub State is saved_state.Stored {
   keeps_members = true
   keeps_files = true
+  keeps_jobs = true
 
   fn rules(before: State, after: State, edit tx: Tx) {
-    State { accounts, runs } = after  // A new table won't compile until it's listed here.
+    // A new table won't compile until it's listed here.
+    State { accounts, runs, stretches, first_stretches: _, dropped_scans: _ } = after
     by_staff = tx.role >= access.staff_role
 
     directory_kept = accounts.all_changes(before.accounts, (_, _, _) => by_staff)
     tx.guard_rule("only staff change who may see an account", directory_kept)
 
-    runs_kept = runs.all_changes(before.runs, (_, _, _) => by_staff)
-    tx.guard_rule("only staff upload a run", runs_kept)
+    runs_kept = runs.all_changes(before.runs, (_, was, now) => by_staff or is_progress(was, now))
+    tx.guard_rule("only staff upload or describe a run", runs_kept)
 
-    files_kept = runs.all_changes(before.runs, (_, earlier, later) => match (earlier, later) {
-      (some(was), some(now)) =>
-        (was.month, was.number, was.file.sha256) == (now.month, now.number, now.file.sha256)
-      else => true
+    files_kept = runs.all_changes(before.runs, (_, was, now) => keeps_upload(was, now))
+    tx.guard_rule("a run keeps its file, its month and its number", files_kept)
+
+    all_placed =
+      runs.all_changes(before.runs, (_, _, now) => places_new_bytes(before, after, now?.scan))
+    none_moved = stretches.all_changes(before.stretches, ((scan_id, start), was, now) => {
+      if after.scan(scan_id) is none { return now is none }
+      earlier = was else return before.settled(scan_id) <= start < after.settled(scan_id)
+      now is some(later) and is_quarantine_of(earlier, later)
     })
 
-    tx.guard_rule("a run keeps its file, its month and its number", files_kept)
+    tx.guard_rule("every indexed byte is in exactly one stretch", all_placed and none_moved)
   }
+}
+
+fn State.scan(self, id: Str) -> Scan? {
+  (_, run) = try @runs.find(it => it.scan, id)
+  run.scan
+}
+
+// A scan that hasn't begun has settled nothing.
+fn State.settled(self, scan_id: Str) -> Size {
+  if @scan(scan_id) is some(scan) { scan.scanner.settled } else { 0 }
+}
+
+// What the indexer may do to a run, since it acts for nobody.
+fn is_progress(was: Run?, now: Run?) -> Bool {
+  (some(earlier), some(later)) = (was, now) else return false
+  earlier.stage() is :indexing
+    and earlier.scan?.id == later.scan?.id
+    and earlier.scan?.layout == later.scan?.layout
+}
+
+fn keeps_upload(was: Run?, now: Run?) -> Bool {
+  (some(earlier), some(later)) = (was, now) else return true
+  earlier.month == later.month
+    and earlier.number == later.number
+    and earlier.file.sha256 == later.file.sha256
+}
+
+// The stretches that a change adds to a scan cover just the bytes that it settles, end to end.
+fn places_new_bytes(before: State, after: State, changed: Scan?) -> Bool {
+  scan = changed else return true
+  var at = before.settled(scan.id)
+  for row in after.stretches.all().under(scan.id).from((scan.id, at)) {
+    stretch = row.value()
+    if stretch.start != at or stretch.end <= at { return false }
+    at = stretch.end
+  }
+
+  at == scan.scanner.settled and at == scan.summary.bytes()
+}
+
+fn is_quarantine_of(earlier: Stretch, later: Stretch) -> Bool {
+  earlier.start == later.start and earlier.end == later.end and later.content.kind() is :quarantined
 }

@@ -2,6 +2,10 @@
 // would notice if a rule were weakened or removed.
 
 import server/attachments
+import ./pages { Cursor }
+import ./printer
+import ./run { Summary, Tally }
+import ./scanner { Content, Scanner }
 
 const agent_role = 0
 
@@ -34,4 +38,54 @@ test "a run keeps its file, its month and its number" {
   before.runs.put("r", run)
   changed = each(run_of("abce"), Run { ..run, month: "2026-11" }, Run { ..run, number: 2 })
   expect not is_allowed(before, access.staff_role, state => state.runs.put("r", changed))
+}
+
+// Saves a run of four bytes, whose scan has settled this many.
+fn settle(edit state: State, settled: Size) {
+  scanner = Scanner { settled, group_end: settled, cursor: Cursor { at: settled } }
+  summary = Summary { separators: Tally { bytes: settled } }
+  scan = Scan { id: "s", layout: printer.usual_layout(), scanner, summary }
+  state.runs.put("r", Run { ..run_of("abcd"), scan })
+}
+
+fn put_stretch(edit state: State, start: Size, end: Size, content: Content = :separator) {
+  state.stretches.put(("s", start), Stretch { start, end, content })
+}
+
+fn scanned_to(settled: Size) -> State {
+  var state = State {}
+  settle(edit state, settled)
+  put_stretch(edit state, 0, settled)
+  state
+}
+
+test "only staff describe a run" {
+  var before = State {}
+  before.runs.put("r", run_of("abcd"))
+  expect is_allowed(before, access.staff_role, state => settle(edit state, 0))
+  expect not is_allowed(before, agent_role, state => settle(edit state, 0))
+}
+
+fn can_finish_with(spans: [(Size, Size)]) -> Bool {
+  is_allowed(scanned_to(2), agent_role, state => {
+    settle(edit state, 4)
+    for (start, end) in spans { put_stretch(edit state, start, end) }
+  })
+}
+
+test can_finish_with {
+  [(2, 3), (3, 4)] => true
+  [(2, 3)]         => false
+  [(3, 4)]         => false
+  [(2, 4), (3, 4)] => false
+  [(1, 2), (2, 4)] => false
+  [(0, 1), (2, 4)] => false
+}
+
+test "a stretch can be quarantined, but not removed or made a statement" {
+  before = scanned_to(2)
+  doubted = Content.quarantined(:repeated_account, "100")
+  expect is_allowed(before, agent_role, state => put_stretch(edit state, 0, 2, doubted))
+  expect not is_allowed(before, agent_role, state => put_stretch(edit state, 0, 2, :statement("1")))
+  expect not is_allowed(before, agent_role, state => state.stretches.remove(("s", 0)))
 }

@@ -1,0 +1,96 @@
+// Indexes a run in the background. Each job scans one window of the file, and saves what it found
+// together with the next job, so a crash loses one window's work at most.
+import error
+import server/http
+import server/jobs
+import server/saved_state { Tx }
+import ./layout { Layout }
+import ./pages
+import ./run { Run, Scan }
+import ./run_files
+import ./scanner { Scanner, Stretch }
+import ./state { State, database }
+
+const window_bytes = 8 * pages.max_page_bytes
+const rows_per_sweep = 2_000
+
+type Windows {}
+Windows is jobs.Queue { name = "windows" }
+
+pub fn add_jobs(edit router: http.Router<Text>) {
+  router.background(() => Windows {}.run(database, :exact, scan_window, save_window))
+  router.background(
+    () => jobs.when_due(database, it => it.dropped_scans.times(by => by.due), sweep)
+  )
+}
+
+// Starts the run's indexing afresh. The caller saves the run.
+pub fn start(edit state: State, edit tx: Tx, id: Str, edit run: Run, layout: Layout) {
+  drop_scan(edit state, edit tx, id, run)
+  run.scan = Scan { id: tx.new_id(), layout }
+  Windows {}.add(edit tx, id, id)
+}
+
+// A job that has been removed saves nothing, even if it's already reading its window.
+pub fn drop_scan(edit state: State, edit tx: Tx, id: Str, run: Run) {
+  Windows {}.remove_for(edit tx, id)
+  if run.scan is some(scan) { state.dropped_scans.insert(scan.id, tx.now) }
+}
+
+data Progress { scanner: Scanner, stretches: List<Stretch> }
+
+fn scan_window(job: jobs.Job<Text>) -> Progress {
+  run = error.found(database.state().runs.get(job.value))
+  scan = run.scan else panic("a run that has a job has a scan")
+  var scanner = scan.scanner
+  start = scanner.cursor.at
+  end = min(start + window_bytes, run.size())
+  window = run_files.read(run, start, end)
+  stretches = scanner.scan(scan.layout, window, is_final: end == run.size())
+  Progress { scanner, stretches }
+}
+
+fn save_window(edit state: State, edit tx: Tx, id: Text, progress: Progress) {
+  var run = state.runs.get(id) else panic("a run's job is removed with it")
+  var scan = run.scan else panic("a run that has a job has a scan")
+  for stretch in progress.stretches { add_stretch(edit state, edit scan, stretch) }
+
+  scan.scanner = progress.scanner
+  run.scan = scan
+  if run.stage() is :indexing { Windows {}.add(edit tx, id, id) }
+  state.runs.put(id, run)
+}
+
+// If an account is printed in two places, there's no telling which is right, so neither is served.
+fn add_stretch(edit state: State, edit scan: Scan, stretch: Stretch) {
+  state.stretches.insert((scan.id, stretch.start), stretch)
+  scan.summary.add(stretch)
+  account = stretch.content.account() else return
+  match state.first_stretches.get((scan.id, account)) {
+    none => state.first_stretches.insert((scan.id, account), stretch.start)
+    some(first) => for start in [first, stretch.start] {
+      quarantine_repeat(edit state, edit scan, start)
+    }
+  }
+}
+
+fn quarantine_repeat(edit state: State, edit scan: Scan, start: Int) {
+  stretch = state.stretches.get((scan.id, start)) else panic("a live scan keeps its stretches")
+  :statement(account) = stretch.content else return
+  doubted = Stretch { ..stretch, content: :quarantined(:repeated_account, account) }
+  scan.summary.remove(stretch)
+  scan.summary.add(doubted)
+  state.stretches.put((scan.id, start), doubted)
+}
+
+// Removes a dropped scan's rows, few enough at a time that other writers don't wait long.
+fn sweep(edit state: State, edit _tx: Tx, scan_id: Str) {
+  removed = state.stretches.remove_range(:under(scan_id), rows_per_sweep).size
+    + state.first_stretches.remove_range(:under(scan_id), rows_per_sweep).size
+
+  if removed == 0 {
+    state.dropped_scans.remove(scan_id)
+  } else {
+    _ = state.dropped_scans.update(scan_id, due => { due += 1ms })
+  }
+}
