@@ -17,11 +17,13 @@ import ./indexer
 import ./operations
 import ./people
 import ./state { database }
+import ./statements
 
 fn add_routes(edit router: http.Router<Text>) {
   people.add_routes(edit router)
   directory.add_routes(edit router)
   operations.add_routes(edit router)
+  statements.add_routes(edit router)
   indexer.add_jobs(edit router)
   router.health("/healthz", () => true)
 }

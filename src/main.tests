@@ -1,8 +1,8 @@
 // These tests run the real server on a simulated network, disk and clock.
-import server/scenarios { anonymous, becomes_true, power_loss, start }
+import server/scenarios { TestClient, anonymous, becomes_true, power_loss, start }
 import server/scenarios_disk { disk_store_rows }
-import ./printer { banner, garbled, layout_json, page, statement }
-import ./scenes { add_agent, add_person, assign, index, log_in, try_login, upload }
+import ./printer { banner, blank, garbled, layout_json, page, statement }
+import ./scenes { add_agent, add_person, assign, index, log_in, publish, try_login, upload }
 
 fn with_server(scene: fn()) {
   scenarios.run(main, settings: ["ADMIN_NAME=ops", "ADMIN_PASSWORD=ops's long secret"], scene)
@@ -147,5 +147,90 @@ test "a layout has to say where an account is, and how a statement ends" with sc
     for left_out in [`,"label":"AGENT NO:"`, `"total_label":"OF",`, "PAGE"] {
       expect ops.put("/runs/{id}/layout", layout_json.replace(left_out, "")).status() == 400
     }
+  })
+}
+
+// Returns none if the client is told that there's no such statement.
+fn download(client: TestClient, account: Str, month: Str = "2026-12") -> Text? {
+  reply = client.get("/accounts/{account}/statements/{month}")
+  if reply.status() == 404 { return none }
+  expect reply.status() == 200
+  reply.body
+}
+
+test "an agent downloads their own pages, and nobody else's" with scenarios {
+  with_server(() => {
+    ops = log_in("ops")
+    otieno = add_agent(ops, "otieno", "100")
+    own = page("100", 1, 2) + blank + banner + page("100", 2, 2)
+    _ = publish(ops, banner + statement("1000", 1) + own + statement("0100", 3))
+    expect download(otieno, "100") == statement("100", 2)
+    expect download(otieno, "0100") is none and download(otieno, "1000") is none
+    expect download(otieno, "100", "2026-11") is none
+    expect download(ops, "0100") == statement("0100", 3)
+    expect anonymous().get("/accounts/100/statements/2026-12").status() == 401
+  })
+}
+
+test "a run is served only once it's published, and its layout is then fixed" with scenarios {
+  with_server(() => {
+    ops = log_in("ops")
+    id = upload(ops, statement("100", 1))
+    expect ops.post("/runs/{id}/publish", "").status() == 409
+    index(ops, id)
+    expect download(ops, "100") is none
+    expect ops.post("/runs/{id}/publish", "").status() == 200
+    expect download(ops, "100") == statement("100", 1)
+    expect ops.put("/runs/{id}/layout", layout_json).status() == 409
+  })
+}
+
+test "a rerun replaces only the accounts that it has, and only in its month" with scenarios {
+  with_server(() => {
+    ops = log_in("ops")
+    _ = publish(ops, statement("100", 1, "NOVEMBER"), "2026-11")
+    _ = publish(ops, statement("100", 3) + statement("200", 2) + page("300", 1, 2))
+    _ = publish(ops, statement("100", 1, "CORRECTED") + statement("300", 2))
+    expect download(ops, "100") == statement("100", 1, "CORRECTED")
+    expect download(ops, "200") == statement("200", 2)
+    expect download(ops, "300") == statement("300", 2)
+    expect download(ops, "100", "2026-11") == statement("100", 1, "NOVEMBER")
+
+    months = ops.get("/accounts/100/statements")
+    expect months.text_at("items.0.month") == "2026-12" and months.int_at("items.0.run") == 2
+    expect months.text_at("items.1.month") == "2026-11" and months.int_at("items.size") == 2
+  })
+}
+
+test "an incomplete rerun never displaces a complete statement" with scenarios {
+  with_server(() => {
+    ops = log_in("ops")
+    _ = publish(ops, statement("100", 2))
+    (first, second) = (page("100", 1, 2, "RERUN"), page("100", 2, 2, "RERUN"))
+    reruns = [
+      first,
+      second,
+      second + first,
+      first + garbled + second,
+      first + second.trim_suffix("N\n\u{c}"),
+      first + second.trim_suffix("\u{c}") + statement("200", 1),
+      first + second + statement("200", 1) + first,
+    ]
+
+    for rerun in reruns {
+      _ = publish(ops, rerun)
+      expect download(ops, "100") == statement("100", 2)
+    }
+  })
+}
+
+test "the later upload wins, whichever is published last" with scenarios {
+  with_server(() => {
+    ops = log_in("ops")
+    original = upload(ops, statement("100", 1))
+    _ = publish(ops, statement("100", 1, "CORRECTED"))
+    index(ops, original)
+    expect ops.post("/runs/{original}/publish", "").status() == 200
+    expect download(ops, "100") == statement("100", 1, "CORRECTED")
   })
 }

@@ -1,4 +1,4 @@
-// The routes with which operations staff upload and review runs.
+// The routes with which operations staff upload, review and publish runs.
 import error
 import json { Json }
 import server/attachments
@@ -11,7 +11,7 @@ import ./names { AccountNumber, Month }
 import ./run { Run, Stage, Summary }
 import ./run_files
 import ./scanner { Kind, Stretch }
-import ./state { database }
+import ./state { State, database }
 
 const max_file_bytes = 64 << 30
 
@@ -26,6 +26,7 @@ pub fn add_routes(edit router: http.Router<Text>) {
   router.stream("GET /runs/:id/bytes", send_bytes)
   router.write("PUT /runs/:id/layout", describe)
   router.read("GET /runs/:id/stretches", list_stretches)
+  router.write("POST /runs/:id/publish", publish)
 }
 
 data RunView is Json {
@@ -102,7 +103,7 @@ fn send_bytes(staff: Staff<Text>, edit out: http.Stream, id: Str, request: Reque
 
 fn describe(staff: Staff<Text>, request: Request, id: Str, layout: Layout) -> Response {
   database.write(request, staff, (state, tx) => {
-    var run = error.found(state.runs.get(id))
+    var run = unpublished(state, id)
     indexer.start(edit state, edit tx, id, edit run, layout)
     state.runs.put(id, run)
     http.json_of(202, view_of(id, run))
@@ -146,4 +147,26 @@ fn list_stretches(
         .page(from, limit, (_, it) => stretch_view(it))
     })
   })
+}
+
+fn publish(staff: Staff<Text>, request: Request, id: Str) -> Response {
+  database.write(request, staff, (state, _) => {
+    var run = error.found(state.runs.get(id))
+    if run.stage() is :uploaded | :indexing {
+      fail error.conflict("the run isn't indexed yet", code: "not_indexed")
+    }
+
+    run.is_published = true
+    state.runs.put(id, run)
+    http.json_of(200, view_of(id, run))
+  })
+}
+
+fn unpublished(state: State, id: Str) -> Run {
+  run = error.found(state.runs.get(id))
+  if run.is_published {
+    fail error.conflict("the run is published", code: "published")
+  }
+
+  run
 }

@@ -13,6 +13,7 @@ pub data Run {
   uploaded_by: Text,
   uploaded_at: Moment,
   scan: Scan? = none,
+  is_published: Bool = false,
 }
 
 // One reading of a run's file, by one layout. Its stretches are stored under its own id, so that a
@@ -24,14 +25,15 @@ pub data Scan {
   summary: Summary = Summary {},
 }
 
-pub type Stage = uploaded | indexing | indexed
+pub type Stage = uploaded | indexing | indexed | published
 pub Stage is Json
 
 pub fn Run.size(self) -> Size { @file.blob.size }
 
 pub fn Run.stage(self) -> Stage {
   scan = @scan else return :uploaded
-  if scan.scanner.settled < @size() { :indexing } else { :indexed }
+  if scan.scanner.settled < @size() { return :indexing }
+  if @is_published { :published } else { :indexed }
 }
 
 pub data Tally { count: Int = 0, bytes: Int = 0 }

@@ -1,7 +1,11 @@
 // Reads uploaded files. They hold every agent's pages, so no other module may open one.
 import error
 import server/blobs
-import server/http { Staff }
+import server/http { SignedIn, Staff }
+import ./access { Permit }
+import ./layering { Statement }
+import ./layout { Layout }
+import ./pages { Cursor }
 import ./run { Run }
 import ./state { database }
 
@@ -21,4 +25,42 @@ pub fn read(run: Run, start: Size, end: Size) -> List<u8> {
   blobs.read(database.upload_folder(), run.file.blob, start, end, chunk => bytes.extend(chunk))
   if bytes.size != end - start { fail error.other("a stored file is shorter than its upload") }
   bytes
+}
+
+// Sends a statement's pages, without any separators that were printed among them.
+pub fn send_statement(caller: SignedIn<Text>, statement: Statement, edit to: http.BodyWriter) {
+  Statement { run, stretch } = statement
+  scan = run.scan else panic("a statement was found by a scan")
+  account = stretch.content.account() else panic("a statement has an account")
+  var cursor = Cursor { at: stretch.start }
+  while cursor.at < stretch.end {
+    start = cursor.at
+    end = min(start + pages.max_page_bytes + 1, stretch.end)
+    window = read(run, start, end)
+
+    // This is asked again for each window, so that a slow download doesn't outlast the right to it.
+    permit = access.permit(database.state(), caller, account)
+    loop {
+      page_start = cursor.at - start
+      page = cursor.next(scan.layout, window[page_start..], is_final: end == stretch.end) else break
+      if page is not :separator {
+        send_page(permit, scan.layout, window[page_start..cursor.at - start], edit to)
+      }
+    }
+  }
+}
+
+// The header is read from the very bytes that go out, so a wrong index or a damaged file breaks
+// off the download and can't leak a page.
+fn send_page(permit: Permit, layout: Layout, text: [u8], edit to: http.BodyWriter) {
+  claim before http.BodyWriter.add(_, sent) {
+    layout.read_page(sent) is :headed(header) and header.account == permit.account
+  }
+
+  is_theirs = layout.read_page(text) is :headed(header) and header.account == permit.account
+  if not is_theirs {
+    fail error.other("a stored page doesn't match its run's index")
+  }
+
+  to.add(text)
 }

@@ -43,3 +43,16 @@ pub fn index(ops: TestClient, id: Str, layout: Str = printer.layout_json) {
   expect ops.put("/runs/{id}/layout", layout).status() == 202
   wait_until_indexed(ops, id)
 }
+
+// Uploads, indexes and publishes a file, and returns the run's id.
+pub fn publish(
+  ops: TestClient,
+  file: [u8],
+  month: Str = "2026-12",
+  layout: Str = printer.layout_json,
+) -> Text {
+  id = upload(ops, file, month)
+  index(ops, id, layout)
+  expect ops.post("/runs/{id}/publish", "").text_at("stage") == "published"
+  id
+}

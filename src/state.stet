@@ -73,7 +73,13 @@ pub State is saved_state.Stored {
     tx.guard_rule("only staff change who may see an account", directory_kept)
 
     runs_kept = runs.all_changes(before.runs, (_, was, now) => by_staff or is_progress(was, now))
-    tx.guard_rule("only staff upload or describe a run", runs_kept)
+    tx.guard_rule("only staff upload, describe or publish a run", runs_kept)
+
+    none_early = runs.all_changes(before.runs, (_, _, now) => {
+      if now is some(run) { run.is_published == (run.stage() is :published) } else { true }
+    })
+
+    tx.guard_rule("a published run is wholly indexed", none_early)
 
     files_kept = runs.all_changes(before.runs, (_, was, now) => keeps_upload(was, now))
     tx.guard_rule("a run keeps its file, its month and its number", files_kept)
@@ -104,6 +110,7 @@ fn State.settled(self, scan_id: Str) -> Size {
 fn is_progress(was: Run?, now: Run?) -> Bool {
   (some(earlier), some(later)) = (was, now) else return false
   earlier.stage() is :indexing
+    and not later.is_published
     and earlier.scan?.id == later.scan?.id
     and earlier.scan?.layout == later.scan?.layout
 }

@@ -89,3 +89,15 @@ test "a stretch can be quarantined, but not removed or made a statement" {
   expect not is_allowed(before, agent_role, state => put_stretch(edit state, 0, 2, :statement("1")))
   expect not is_allowed(before, agent_role, state => state.stretches.remove(("s", 0)))
 }
+
+fn can_publish(role: Int, settled: Size) -> Bool {
+  is_allowed(scanned_to(settled), role, state => {
+    _ = state.runs.update("r", run => { run.is_published = true })
+  })
+}
+
+test can_publish {
+  access.staff_role, 4 => true
+  access.staff_role, 2 => false
+  agent_role, 4        => false
+}
