@@ -17,7 +17,7 @@ pub fn permit(state: State, caller: SignedIn<Text>, account: Str) -> Permit {
 
   if acts_for(state, caller, account) { return Permit { account } }
   head = error.found(state.accounts.get(account)?.head)
-  if not acts_for(state, caller, head) { fail error.not_found() }
+  require_holder(state, caller, head)
   Permit { account }
 }
 
@@ -27,6 +27,11 @@ spec fn may_see(state: State, caller: SignedIn<Text>, account: Str) -> Bool {
   listed = state.accounts.row(account) else return false
   listed.holder == some(caller.id)
     or (listed.head is some(head) and state.accounts.row(head)?.holder == some(caller.id))
+}
+
+// An account's outlets are shown to its holder and to staff, but not to its own head.
+pub fn require_holder(state: State, caller: SignedIn<Text>, account: Str) {
+  if not acts_for(state, caller, account) { fail error.not_found() }
 }
 
 fn acts_for(state: State, caller: SignedIn<Text>, account: Str) -> Bool {

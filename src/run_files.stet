@@ -4,7 +4,7 @@ import server/blobs
 import server/http { SignedIn, Staff }
 import ./access { Permit }
 import ./layering { Statement }
-import ./layout { Layout }
+import ./layout { Layout, form_feed }
 import ./pages { Cursor }
 import ./run { Run }
 import ./state { database }
@@ -54,7 +54,8 @@ pub fn send_statement(caller: SignedIn<Text>, statement: Statement, edit to: htt
 // off the download and can't leak a page.
 fn send_page(permit: Permit, layout: Layout, text: [u8], edit to: http.BodyWriter) {
   claim before http.BodyWriter.add(_, sent) {
-    layout.read_page(sent) is :headed(header) and header.account == permit.account
+    sent == [form_feed]
+      or (layout.read_page(sent) is :headed(header) and header.account == permit.account)
   }
 
   is_theirs = layout.read_page(text) is :headed(header) and header.account == permit.account
@@ -63,4 +64,7 @@ fn send_page(permit: Permit, layout: Layout, text: [u8], edit to: http.BodyWrite
   }
 
   to.add(text)
+
+  // A file's last page may have none, and would run into the next page of a joined download.
+  if text.last() != form_feed { to.add([form_feed]) }
 }

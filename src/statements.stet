@@ -5,13 +5,17 @@ import server/http { Request, SignedIn }
 import server/verbs { Verbs }
 import ./access
 import ./layering { Statement }
+import ./listing { Listing, Wanted }
 import ./names { AccountNumber, Month }
+import ./run { Run }
 import ./run_files
-import ./state { database }
+import ./state { State, database }
 
 pub fn add_routes(edit router: http.Router<Text>) {
   router.read("GET /accounts/:account/statements", list_months)
   router.stream("GET /accounts/:account/statements/:month", download)
+  router.read("GET /accounts/:account/outlets/:month", list_outlets)
+  router.stream("GET /accounts/:account/outlets/:month/joined", download_joined)
 }
 
 // `run` lets an agent tell that a statement has been corrected since they last downloaded it.
@@ -45,11 +49,63 @@ fn download(
   request: Request,
 ) {
   statement = database.read(request, state => {
-    permit = access.permit(state, caller, account)
-    error.found(layering.current(state, layering.runs_of(state, month), permit.account))
+    error.found(find(state, caller, layering.runs_of(state, month), account))
   })
 
   out.send_with(http.user_file_download("text/plain", "{account}-{month}.txt", []), to => {
     run_files.send_statement(caller, statement, edit to)
+  })
+}
+
+fn find(state: State, caller: SignedIn<Text>, runs: [Run], account: Str) -> Statement? {
+  layering.current(state, runs, access.permit(state, caller, account).account)
+}
+
+data OutletView { account: Text, statement: StatementView? }
+OutletView is Json { writes_null = true }
+
+fn list_outlets(
+  caller: SignedIn<Text>,
+  request: Request,
+  account: AccountNumber,
+  month: Month,
+  wanted: Wanted,
+) -> Listing<OutletView> {
+  database.read(request, state => {
+    access.require_holder(state, caller, account)
+    runs = layering.runs_of(state, month)
+    outlets = state.accounts.all_with_key(it => it.head, account)
+    listing.of(outlets.page(wanted.from, wanted.limit, (outlet, _) => {
+      OutletView { account: outlet, statement: find(state, caller, runs, outlet).map(view_of) }
+    }))
+  })
+}
+
+// The response counts the outlets that it leaves out, so that a head agent can't take it for all.
+fn download_joined(
+  caller: SignedIn<Text>,
+  edit out: http.Stream,
+  account: AccountNumber,
+  month: Month,
+  request: Request,
+) {
+  (statements, missing) = database.read(request, state => {
+    access.require_holder(state, caller, account)
+    runs = layering.runs_of(state, month)
+    outlets = state.accounts.all_with_key(it => it.head, account).keys()
+    var found = List<Statement>()
+    for outlet in outlets { found.push(find(state, caller, runs, outlet) else continue) }
+
+    left_out = outlets.size - found.size
+    (found, left_out)
+  })
+
+  if statements.is_empty() { fail error.not_found() }
+  response = http.user_file_download("text/plain", "{account}-outlets-{month}.txt", [])
+    .header("x-statements", "{statements.size}")
+    .header("x-missing-statements", "{missing}")
+
+  out.send_with(response, to => {
+    for statement in statements { run_files.send_statement(caller, statement, edit to) }
   })
 }
