@@ -1,5 +1,7 @@
 // These tests run the real server on a simulated network, disk and clock.
-import server/scenarios { TestClient, anonymous, becomes_true, power_loss, start }
+import server/scenarios {
+  TestClient, anonymous, becomes_true, count_files_containing, power_loss, start,
+}
 import server/scenarios_disk { disk_store_rows }
 import ./printer { banner, blank, garbled, layout_json, page, statement }
 import ./scenes { add_agent, add_person, assign, index, log_in, publish, try_login, upload }
@@ -276,5 +278,22 @@ test "a head agent loses an outlet's pages when it moves to another" with scenar
     expect download(wanjiku, "101") is none
     expect wanjiku.get("/accounts/100/outlets/2026-12/joined").status() == 404
     expect kamau.get("/accounts/200/outlets/2026-12/joined").body == statement("101", 1)
+  })
+}
+
+test "withdrawing a rerun brings back what it replaced, and it can then be deleted" with scenarios {
+  with_server(() => {
+    ops = log_in("ops")
+    _ = publish(ops, statement("100", 1))
+    mistake = publish(ops, statement("100", 1, "WRONG MONTH"))
+    expect ops.delete("/runs/{mistake}").status() == 409
+    expect ops.post("/runs/{mistake}/withdraw", "").text_at("stage") == "indexed"
+    expect download(ops, "100") == statement("100", 1)
+
+    expect count_files_containing("WRONG MONTH") == 1
+    expect ops.delete("/runs/{mistake}").status() == 204
+    expect becomes_true(10m, () => count_files_containing("WRONG MONTH") == 0)
+    expect becomes_true(1m, () => disk_store_rows("stretches").size == 1)
+    expect download(ops, "100") == statement("100", 1)
   })
 }

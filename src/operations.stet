@@ -27,6 +27,8 @@ pub fn add_routes(edit router: http.Router<Text>) {
   router.write("PUT /runs/:id/layout", describe)
   router.read("GET /runs/:id/stretches", list_stretches)
   router.write("POST /runs/:id/publish", publish)
+  router.write("POST /runs/:id/withdraw", withdraw)
+  router.write("DELETE /runs/:id", delete)
 }
 
 data RunView is Json {
@@ -162,10 +164,29 @@ fn publish(staff: Staff<Text>, request: Request, id: Str) -> Response {
   })
 }
 
+// For a run that was published by mistake. The statements that it replaced are served again.
+fn withdraw(staff: Staff<Text>, request: Request, id: Str) -> Response {
+  database.write(request, staff, (state, _) => {
+    var run = error.found(state.runs.get(id))
+    run.is_published = false
+    state.runs.put(id, run)
+    http.json_of(200, view_of(id, run))
+  })
+}
+
+fn delete(staff: Staff<Text>, request: Request, id: Str) -> Response {
+  database.write(request, staff, (state, tx) => {
+    run = unpublished(state, id)
+    indexer.drop_scan(edit state, edit tx, id, run)
+    state.runs.remove(id)
+    http.empty(204)
+  })
+}
+
 fn unpublished(state: State, id: Str) -> Run {
   run = error.found(state.runs.get(id))
   if run.is_published {
-    fail error.conflict("the run is published", code: "published")
+    fail error.conflict("withdraw the run first", code: "published")
   }
 
   run

@@ -73,13 +73,19 @@ pub State is saved_state.Stored {
     tx.guard_rule("only staff change who may see an account", directory_kept)
 
     runs_kept = runs.all_changes(before.runs, (_, was, now) => by_staff or is_progress(was, now))
-    tx.guard_rule("only staff upload, describe or publish a run", runs_kept)
+    tx.guard_rule("only staff make decisions about a run", runs_kept)
 
     none_early = runs.all_changes(before.runs, (_, _, now) => {
       if now is some(run) { run.is_published == (run.stage() is :published) } else { true }
     })
 
     tx.guard_rule("a published run is wholly indexed", none_early)
+
+    published_kept = runs.all_changes(before.runs, (_, was, now) => {
+      was?.is_published != true or was?.scan == now?.scan
+    })
+
+    tx.guard_rule("a published run isn't deleted or indexed again", published_kept)
 
     files_kept = runs.all_changes(before.runs, (_, was, now) => keeps_upload(was, now))
     tx.guard_rule("a run keeps its file, its month and its number", files_kept)

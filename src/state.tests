@@ -101,3 +101,12 @@ test can_publish {
   access.staff_role, 2 => false
   agent_role, 4        => false
 }
+
+test "a published run isn't deleted or indexed again" {
+  is_published = each(true, false)
+  var before = scanned_to(4)
+  _ = before.runs.update("r", run => { run.is_published = is_published })
+  expect is_allowed(before, access.staff_role, state => state.runs.remove("r")) != is_published
+  expect is_allowed(before, access.staff_role, state => state.runs.put("r", run_of("abcd")))
+    != is_published
+}
