@@ -1,6 +1,6 @@
 // These tests run the real server on a simulated network, disk and clock.
 import server/scenarios {
-  TestClient, anonymous, becomes_true, count_files_containing, power_loss, start,
+  TestClient, anonymous, becomes_true, count_files_containing, main_host, power_loss, start,
 }
 import server/scenarios_disk { disk_store_rows }
 import ./printer { banner, blank, garbled, layout_json, page, statement }
@@ -295,5 +295,26 @@ test "withdrawing a rerun brings back what it replaced, and it can then be delet
     expect becomes_true(10m, () => count_files_containing("WRONG MONTH") == 0)
     expect becomes_true(1m, () => disk_store_rows("stretches").size == 1)
     expect download(ops, "100") == statement("100", 1)
+  })
+}
+
+test "a page isn't served if the stored file no longer has the agent's header on it"
+    with scenarios {
+  with_server(() => {
+    ops = log_in("ops")
+    otieno = add_agent(ops, "otieno", "100")
+    uploaded = statement("100", 1)
+    _ = publish(ops, uploaded)
+    main_host().edit_disk(disk => {
+      for path in disk.files.keys() {
+        if disk.files.get(path) is some(stored) and stored.contains(uploaded) {
+          disk.files[path] = stored.replace(uploaded, statement("200", 1))
+        }
+      }
+    })
+
+    // The library notices the damage as it reads the file, before the header is looked at.
+    reply = otieno.get("/accounts/100/statements/2026-12")
+    expect reply.status() == 503 and not reply.contains("AGENT NO")
   })
 }

@@ -50,8 +50,8 @@ pub fn send_statement(caller: SignedIn<Text>, statement: Statement, edit to: htt
   }
 }
 
-// The header is read from the very bytes that go out, so a wrong index or a damaged file breaks
-// off the download and can't leak a page.
+// The header is read from the very bytes that go out, so a wrong index breaks off the download and
+// can't leak a page.
 fn send_page(permit: Permit, layout: Layout, text: [u8], edit to: http.BodyWriter) {
   claim before http.BodyWriter.add(_, sent) {
     sent == [form_feed]
