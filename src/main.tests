@@ -1,10 +1,16 @@
 // These tests run the real server on a simulated network, disk and clock.
+import tasks
+import server/access_test { Customer }
+import server/request_search
 import server/scenarios {
-  TestClient, anonymous, becomes_true, count_files_containing, main_host, power_loss, start,
+  TestClient, anonymous, becomes_true, count_files_containing, main_host, power_loss, start, wait,
 }
 import server/scenarios_disk { disk_store_rows }
+import server/two_worlds
 import ./printer { banner, blank, garbled, layout_json, page, statement }
-import ./scenes { add_agent, add_person, assign, index, log_in, publish, try_login, upload }
+import ./scenes {
+  add_agent, add_person, assign, index, log_in, publish, try_login, upload, wait_until_indexed,
+}
 
 fn with_server(scene: fn()) {
   scenarios.run(main, settings: ["ADMIN_NAME=ops", "ADMIN_PASSWORD=ops's long secret"], scene)
@@ -316,5 +322,140 @@ test "a page isn't served if the stored file no longer has the agent's header on
     // The library notices the damage as it reads the file, before the header is looked at.
     reply = otieno.get("/accounts/100/statements/2026-12")
     expect reply.status() == 503 and not reply.contains("AGENT NO")
+  })
+}
+
+const full_layout = `{"account":{"line":2,"column":11,"width":32},`
+  + `"counter":{"line":1,"column":20,"label":"PAGE","width":20},`
+  + `"total_label":"OF","end_text":"CLOSING","banner_texts":["*** JOB","*** END"]}`
+
+// One customer is a head agent and their outlet.
+fn set_up_customer(name: Str) -> Customer {
+  ops = log_in("ops")
+  (head, outlet) = ("{name}-100", "{name}-101")
+  people = [add_agent(ops, name, head), add_agent(ops, "{name}-outlet", outlet, head)]
+  _ = publish(ops, statement(head, 1) + statement(outlet, 2) + garbled)
+  index(ops, upload(ops, page(outlet, 1, 2)), full_layout)
+
+  spare = log_in(name)
+  Customer {
+    people,
+    staff: [ops],
+    staff_only: ["/people/*", "/months/*", "/runs/*", "GET /accounts", "PUT /accounts/:account"],
+    leavers: [(spare, spare.new_request("POST", "/logout", ""))],
+  }
+}
+
+test "each route keeps agents apart" with scenarios {
+  set_time_limit(5m)
+  access_test.run(with_server, set_up_customer)
+}
+
+test "no sequence of requests breaks a rule" (seed: request_search.Seed) with scenarios {
+  request_search.run(with_server, seed, set_up_customer)
+}
+
+test "nobody else can tell that an agent has a statement" with scenarios {
+  two_worlds.run(with_server, worlds => {
+    ops = log_in("ops")
+    (wanjiku, kamau) = (add_agent(ops, "wanjiku", "100"), add_agent(ops, "kamau", "200"))
+    id = upload(ops, statement("100", 1))
+    index(ops, id)
+    holder = ops.get("/accounts/100").text_at("holder")
+    outsiders = [kamau, anonymous()]
+    _ = worlds.secretly(
+      owner: wanjiku,
+      outsiders: outsiders,
+      () => ops.post("/runs/{id}/publish", ""),
+    )
+    for outsider in outsiders {
+      _ = outsider.post("/runs/{id}/withdraw", "")
+      _ = outsider.delete("/runs/{id}")
+      for action in ["disable", "enable"] { _ = outsider.post("/people/{holder}/{action}", "") }
+    }
+
+    worlds.also_get(["/accounts/100/statements/2026-12"])
+  })
+}
+
+test "whatever fails, an upload is saved once and its indexing finishes" with scenarios {
+  with_server(() => {
+    ops = log_in("ops")
+    file = statement("100", 2) + garbled
+    sender = ops.with_header("idempotency-key", "december")
+    first = simulate(() => {
+      reply = sender.post("/months/2026-12/runs", file, :text)
+      if reply.end is :status(201) {
+        _ = ops.put("/runs/{reply.text_at("id")}/layout", layout_json)
+      }
+
+      wait(1s)
+      reply
+    })
+
+    id = sender.post("/months/2026-12/runs", file, :text).text_at("id")
+    if first.end is :status(201) { expect first.text_at("id") == id }
+    expect ops.get("/runs").int_at("items.size") == 1
+
+    if ops.get("/runs/{id}").text_at("stage") == "uploaded" { index(ops, id) }
+    wait_until_indexed(ops, id)
+    expect ops.get("/runs/{id}/stretches").int_at("items.size") == 2
+    expect ops.post("/runs/{id}/publish", "").status() == 200
+    expect download(ops, "100") == statement("100", 2)
+  })
+}
+
+test "while staff publish, describe and delete a rerun at once, an agent gets a whole statement"
+    with scenarios {
+  with_server(() => {
+    ops = log_in("ops")
+    otieno = add_agent(ops, "otieno", "100")
+    (original, corrected) = (statement("100", 2), statement("100", 3, "CORRECTED"))
+    _ = publish(ops, original)
+    id = upload(ops, corrected)
+    index(ops, id)
+    calls = [
+      ops.new_request("POST", "/runs/{id}/publish", ""),
+      ops.new_request("PUT", "/runs/{id}/layout", layout_json),
+      ops.new_request("PUT", "/runs/{id}/layout", layout_json),
+      ops.new_request("DELETE", "/runs/{id}", ""),
+      otieno.new_request("GET", "/accounts/100/statements/2026-12", ""),
+    ]
+
+    replies = simulate(only: [], () => tasks.map_index(calls.size, at => calls[at].send()))
+    is_published = replies[0].status() == 200
+    expect replies[3].status() == if is_published { 409 } else { 204 }
+    expect replies[4].body == original or (is_published and replies[4].body == corrected)
+    expect download(otieno, "100") == if is_published { corrected } else { original }
+    expect becomes_true(
+      1m,
+      () => disk_store_rows("stretches").size == if is_published { 2 } else { 1 },
+    )
+  })
+}
+
+type Printing = absent | whole | short | twice
+data Rerun { printings: [Printing; 3], is_withdrawn: Bool }
+type Reruns = List<Rerun> where it.size <= 5
+
+test "the server agrees with a plain map of the latest complete statements" (reruns: Reruns)
+    with scenarios {
+  with_server(() => {
+    ops = log_in("ops")
+    var model = Map<Int, Text>()
+    for number, rerun in reruns {
+      var file = "{banner}", tail = "{garbled}"
+      for account, printing in rerun.printings {
+        text = statement("{account}", 2, "RUN {number}")
+        if printing is :whole | :twice { file.add(text) }
+        if printing is :twice { tail.add(text) }
+        if printing is :short { file.add(page("{account}", 1, 2)) }
+        if printing is :whole and not rerun.is_withdrawn { model[account] = text }
+      }
+
+      id = publish(ops, file + tail)
+      if rerun.is_withdrawn { expect ops.post("/runs/{id}/withdraw", "").status() == 200 }
+      for account in 0..3 { expect download(ops, "{account}") == model.get(account) }
+    }
   })
 }
