@@ -15,6 +15,8 @@ pub type Phrase = Text
   where 1 <= it.size <= 200 and it == it.trim(),
     "must be 1 to 200 bytes, with no space at either end"
 
+pub type Phrases = List<Phrase> where it.size <= 20
+
 // Where a value is printed. Line 1 is the page's first line that isn't blank. The value follows
 // `label`, which is looked for from `column` on. With no label, it starts at `column`. It fills a
 // field of `width` bytes, or with no width, it ends at a space.
@@ -33,7 +35,7 @@ pub data Layout {
   counter: Place,
   total_label: Phrase? = none,
   end_text: Phrase? = none,
-  banner_texts: List<Phrase> = [],
+  banner_texts: Phrases = [],
 } where total_label is not none or end_text is not none, "needs a total_label or an end_text"
 
 pub Layout is Json
@@ -138,7 +140,8 @@ fn splits_word(line: [u8], at: Int) -> Bool {
 }
 
 fn parse_account(text: [u8]) -> (AccountNumber, Int)? {
-  size = text.find_in(padding) else text.size
+  longest = text.first_items(names.max_account_bytes)  // A longer word is refused as a split one.
+  size = longest.find_in(padding) else longest.size
   (try AccountNumber.of(try text[..size].utf8()), size)
 }
 

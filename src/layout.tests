@@ -19,6 +19,7 @@ test read_usual {
   banner                                       => :separator
   page("", 1, 1)                               => :doubtful(:no_header)
   page("  TILL 200", 1, 1)                     => :doubtful(:no_header)
+  page("1".repeat(33), 1, 1)                   => :doubtful(:no_header)
   page("10#0", 1, 1)                           => :doubtful(:no_header)
   page("100 AGENT NO: 200", 1, 1)              => :doubtful(:no_header)
   "PAGE 1 OF 1O\nAGENT NO: 100\n\u{c}"         => :doubtful(:no_header)

@@ -1,5 +1,7 @@
 // The names that statements are found by.
 
+pub const max_account_bytes = 32
+
 // It's compared exactly as printed, so 0042 and 42 are different accounts.
 pub type AccountNumber = Text
   where is_account_number(it),
@@ -7,7 +9,7 @@ pub type AccountNumber = Text
 
 // Asking for a digit keeps the word after an empty field from being read as an account.
 fn is_account_number(text: Str) -> Bool {
-  text.size <= 32
+  text.size <= max_account_bytes
     and text.bytes.any(byte => byte.is_digit())
     and text.bytes.all(byte => byte.is_digit() or byte.is_letter() or byte == '-')
 }

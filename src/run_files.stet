@@ -1,5 +1,6 @@
 // Reads uploaded files. They hold every agent's pages, so no other module may open one.
 import error
+import tasks
 import server/blobs
 import server/http { SignedIn, Staff }
 import ./access { Permit }
@@ -34,6 +35,7 @@ pub fn send_statement(caller: SignedIn<Text>, statement: Statement, edit to: htt
   account = stretch.content.account() else panic("a statement has an account")
   var cursor = Cursor { at: stretch.start }
   while cursor.at < stretch.end {
+    if not tasks.yield_now() { fail error.stopped("the download was canceled") }
     start = cursor.at
     end = min(start + pages.max_page_bytes + 1, stretch.end)
     window = read(run, start, end)

@@ -13,9 +13,13 @@ import ./state { State, database }
 
 pub fn add_routes(edit router: http.Router<Text>) {
   router.read("GET /accounts/:account/statements", list_months)
-  router.stream("GET /accounts/:account/statements/:month", download)
   router.read("GET /accounts/:account/outlets/:month", list_outlets)
-  router.stream("GET /accounts/:account/outlets/:month/joined", download_joined)
+
+  // A download sends nothing while it passes over separators, and only sending resets this limit.
+  router.with(http.Options { cpu: 60s }, group => {
+    group.stream("GET /accounts/:account/statements/:month", download)
+    group.stream("GET /accounts/:account/outlets/:month/joined", download_joined)
+  })
 }
 
 // `run` lets an agent tell that a statement has been corrected since they last downloaded it.

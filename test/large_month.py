@@ -1,0 +1,174 @@
+#!/usr/bin/env python3
+"""Runs a large month, and some awkward files, through the built server.
+
+Usage: large_month.py [AGENTS PAGES_EACH OUTLETS], with PROGRAM and PORT set.
+"""
+import hashlib
+import http.client
+import json
+import os
+import subprocess
+import sys
+import time
+from concurrent.futures import ThreadPoolExecutor
+from contextlib import closing, contextmanager
+
+AGENTS, PAGES_EACH, OUTLETS = map(int, sys.argv[1:] or (20_000, 2, 500))
+MIB = 1 << 20
+PASSWORD = "a long enough secret"
+LINE = b"01/12/2026 08:15  TL51XK2P9Q  CUSTOMER DEPOSIT  2547XXXXX123   1,500.00  48,250.00\r\n"
+LAYOUT = {
+    "account": {"line": 2, "label": "AGENT NO:"},
+    "counter": {"line": 1, "label": "PAGE"},
+    "total_label": "OF",
+}
+
+
+def statement(account, pages, body=LINE * 60):
+    return b"".join(
+        b"PAGE %d OF %d\r\nAGENT NO: %07d\r\n%s\f" % (number, pages, account, body)
+        for number in range(1, pages + 1)
+    )
+
+
+def start_server():
+    settings = {**os.environ, "ADMIN_NAME": "ops", "ADMIN_PASSWORD": PASSWORD}
+    started = subprocess.Popen([os.environ["PROGRAM"]], env=settings, stdout=subprocess.PIPE)
+    assert started.stdout.readline(), "the server didn't start"
+    return started
+
+
+@contextmanager
+def timed(step):
+    began = time.monotonic()
+    yield
+    print(f"{step}: {time.monotonic() - began:.2f} s", flush=True)
+
+
+@contextmanager
+def response(token, method, path, body=None):
+    headers = {"authorization": f"Bearer {token}"} if token else {}
+    if isinstance(body, dict):
+        body, headers["content-type"] = json.dumps(body), "application/json"
+    port = int(os.environ["PORT"])
+    with closing(http.client.HTTPConnection("127.0.0.1", port, timeout=300)) as connection:
+        connection.request(method, path, body, headers)
+        reply = connection.getresponse()
+        assert reply.status < 300, (method, path, reply.status, reply.read())
+        yield reply
+
+
+def call(token, method, path, body=None):
+    with response(token, method, path, body) as reply:
+        return json.load(reply)
+
+
+def expect_download(token, path, parts):
+    with response(token, "GET", path) as reply:
+        assert all(reply.read(len(part)) == part for part in parts) and not reply.read(), path
+
+
+def log_in(name):
+    return call(None, "POST", "/login", {"name": name, "password": PASSWORD})["token"]
+
+
+def upload(ops, month, parts):
+    sent = hashlib.sha256()
+
+    def hashed():
+        for part in parts:
+            sent.update(part)
+            yield part
+
+    run = call(ops, "POST", f"/months/{month}/runs", hashed())
+    assert run["sha256"] == sent.hexdigest()
+    call(ops, "PUT", f"/runs/{run['id']}/layout", LAYOUT)
+    return f"/runs/{run['id']}"
+
+
+def wait_for(ops, run, is_ready):
+    deadline = time.monotonic() + 600
+    while not is_ready(call(ops, "GET", run)):
+        assert time.monotonic() < deadline, "indexing has stalled"
+        time.sleep(0.02)
+
+
+def publish(ops, run):
+    """Returns the counts of statements, separators and quarantined stretches."""
+    wait_for(ops, run, lambda shown: shown["stage"] == "indexed")
+    shown = call(ops, "POST", f"{run}/publish")
+    at, cursor = 0, ""
+    while cursor is not None:
+        listed = call(ops, "GET", f"{run}/stretches?limit=1000&from={cursor}")
+        for stretch in listed["items"]:
+            assert at == stretch["start"] < stretch["end"], stretch
+            at = stretch["end"]
+        cursor = listed["next"]
+    assert at == shown["bytes"]
+    return tuple(tally["count"] for tally in shown["summary"].values())
+
+
+def check_head_agent(ops):
+    holder = call(ops, "POST", "/people", {"name": "wanjiku", "password": PASSWORD})["id"]
+    call(ops, "PUT", "/accounts/HEAD-1", {"holder": holder})
+    with ThreadPoolExecutor(8) as pool:
+        paths = (f"/accounts/{outlet:07}" for outlet in range(OUTLETS))
+        list(pool.map(lambda path: call(ops, "PUT", path, {"head": "HEAD-1"}), paths))
+
+    # Account 1's rerun spans several windows. Account 2's is cut off.
+    corrected = statement(1, 5_000)
+    assert publish(ops, upload(ops, "2026-12", [corrected, statement(2, 1)[:-9]])) == (1, 0, 1)
+    wanjiku = log_in("wanjiku")
+    with timed("download 5,000 pages"):
+        expect_download(wanjiku, "/accounts/0000001/statements/2026-12", [corrected])
+    with timed(f"download {OUTLETS:,} outlets"):
+        joined = (corrected if n == 1 else statement(n, PAGES_EACH) for n in range(OUTLETS))
+        expect_download(wanjiku, "/accounts/HEAD-1/outlets/2026-12/joined", joined)
+
+
+def check_awkward_files(ops):
+    def check(name, parts, counts, served=None):
+        with timed(name):
+            assert publish(ops, upload(ops, "2026-11", parts)) == counts
+            if served:
+                expect_download(ops, "/accounts/0000007/statements/2026-11", [served])
+
+    check("no form feeds", [LINE * 300_000], (0, 0, 1))
+    check("only form feeds", [b"\f" * (20 * MIB)], (0, 1, 0))
+    tiny = b"".join(statement(n, 1, b"") for n in [*range(10_000), 0])
+    check("an account repeated far apart", [tiny], (9_999, 0, 2))
+
+    room = MIB - len(statement(7, 1, b""))
+    largest = statement(7, 9, b"\n" * room)
+    check("the largest pages", [largest], (1, 0, 0), largest)
+    check("pages one byte larger", [statement(7, 9, b"\n" * (room + 1))], (0, 0, 1), largest)
+    padded = statement(7, 2).replace(b"\f", b"\f" * (40 * MIB), 1)
+    check("a long gap inside a statement", [padded], (1, 0, 0), statement(7, 2))
+    labels = b"PAGE 1 OF 1\n" + b"AGENT NO:" * 100_000 + b"\f"
+    check("a line full of labels", [labels, b"PAGE" * 250_000 + b"\f"], (0, 0, 1))
+
+
+def main():
+    server = start_server()
+    try:
+        ops = log_in("ops")
+        with timed(f"upload {AGENTS:,} statements"):
+            run = upload(ops, "2026-12", (statement(n, PAGES_EACH) for n in range(AGENTS)))
+        with timed("index them, across a kill"):
+            wait_for(ops, run, lambda shown: shown["summary"]["statements"]["count"] > 0)
+            server.kill()
+            server.wait()
+            server = start_server()
+            assert publish(ops, run) == (AGENTS, 0, 0)
+        with timed("read the file back"):
+            expect_download(ops, f"{run}/bytes", (statement(n, PAGES_EACH) for n in range(AGENTS)))
+
+        check_head_agent(ops)
+        check_awkward_files(ops)
+        server.terminate()
+        assert server.wait(60) == 0
+    finally:
+        server.kill()
+
+
+main()
