@@ -1,4 +1,5 @@
 // These tests run the real server on a simulated network, disk and clock.
+import json
 import tasks
 import server/access_test { Customer }
 import server/request_search
@@ -333,7 +334,11 @@ const full_layout = `{"account":{"line":2,"column":11,"width":32},`
 fn set_up_customer(name: Str) -> Customer {
   ops = log_in("ops")
   (head, outlet) = ("{name}-100", "{name}-101")
-  people = [add_agent(ops, name, head), add_agent(ops, "{name}-outlet", outlet, head)]
+  change = json.object()
+    .put("old_password", "{name}'s long secret")
+    .put("password", "{name}'s long secret")
+  expect add_agent(ops, name, head).put("/me/password", change.finish()).status() == 200
+  people = [log_in(name), add_agent(ops, "{name}-outlet", outlet, head)]
   _ = publish(ops, statement(head, 1) + statement(outlet, 2) + garbled)
   index(ops, upload(ops, page(outlet, 1, 2)), full_layout)
 

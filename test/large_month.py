@@ -125,6 +125,14 @@ def check_head_agent(ops):
         joined = (corrected if n == 1 else statement(n, PAGES_EACH) for n in range(OUTLETS))
         expect_download(wanjiku, "/accounts/HEAD-1/outlets/2026-12/joined", joined)
 
+    with response(wanjiku, "GET", "/accounts/0000001/statements/2026-12") as stalled:
+        call(ops, "PUT", "/accounts/0000001", {"head": None})
+        try:
+            stalled.read()
+        except (http.client.IncompleteRead, ConnectionResetError):
+            return
+    raise AssertionError("a download outlasted the head agent's right to it")
+
 
 def check_awkward_files(ops):
     def check(name, parts, counts, served=None):
