@@ -13,3 +13,19 @@
 5. A rerun replaces only the accounts that it contains.
 6. An uploaded file is kept whole, and is never changed.
 7. Only operations staff can upload, publish, or change who may see an account.
+
+## Other rules
+- Agents see nothing of a run until staff publish it, so that a wrong layout or month can be caught first.
+- The later run is the one whose upload finished later, whichever is published first. Withdrawing a run brings back the statements that it replaced.
+- A complete rerun replaces a statement even if it has fewer pages. Pages from two runs are never combined into one statement.
+- Completeness is judged by headers, form feeds and the end text. Lines lost from inside a page aren't noticed.
+- Blank and banner pages between two pages of one account belong to that account's stretch, but aren't served.
+- Pages are served as they were printed, except that a file's last page is given a form feed if it has none.
+- A joined download is ordered by account number, compared as text. It leaves out the head agent's own statement, and is 404 if no outlet has one.
+- A head agent doesn't see their outlets' outlets, and an outlet doesn't see its head.
+- An account that the caller may not see gets the same 404 as a missing or quarantined statement.
+- A download breaks off if the caller loses the account partway through.
+- An account number is up to 32 letters, digits and hyphens, with at least one digit. Case and leading zeros count.
+- An account has one holder at most, and a person may hold several. It needn't be listed before its statements are uploaded.
+- Staff see every statement, and set agents' first and forgotten passwords, so they could log in as an agent. Nobody signs up by themselves.
+- An empty upload is refused. Runs are kept until staff delete them, and the disk is the only quota.

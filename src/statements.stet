@@ -22,7 +22,7 @@ pub fn add_routes(edit router: http.Router<Text>) {
   })
 }
 
-// `run` lets an agent tell that a statement has been corrected since they last downloaded it.
+// `uploaded_at` lets an agent tell that a statement has been corrected since they downloaded it.
 data StatementView is Json { month: Text, run: Int, uploaded_at: Moment }
 
 fn view_of(statement: Statement) -> StatementView {
