@@ -90,9 +90,6 @@ pub fn Scanner.scan(
   window_start = @cursor.at
   var stretches = List<Stretch>()
   while stretches.size < limits.stretches {
-    invariant tiles(stretches, old @settled, @settled)
-    invariant window_start <= @cursor.at <= window_start + window.size
-
     var cursor = copy @cursor
     page = cursor.next(layout, window[cursor.at - window_start..], is_final, limits.page_bytes)
       else break

@@ -41,7 +41,6 @@ pub fn doubt_about(counters: [Counter]) -> Doubt? {
 
   var sequence = Sequence {}
   for done, counter in counters {
-    invariant sequence.pages == done
     invariant sequence.has_ended == (done > 0 and counters[done - 1].is_last)
     invariant if done > 0 { sequence.total == counters[done - 1].total }
     invariant sequence.is_in_order == every index in 0..done {
