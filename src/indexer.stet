@@ -84,12 +84,13 @@ fn quarantine_repeat(edit state: State, edit scan: Scan, start: Int) {
 }
 
 // Removes a dropped scan's rows, few enough at a time that other writers don't wait long.
-fn sweep(edit state: State, edit _tx: Tx, scan_id: Str) {
+fn sweep(edit state: State, edit tx: Tx, scan_id: Str) {
   removed = state.stretches.remove_range(:under(scan_id), rows_per_sweep).size
     + state.first_stretches.remove_range(:under(scan_id), rows_per_sweep).size
 
   if removed == 0 {
     state.dropped_scans.remove(scan_id)
+    tx.log_after_commit("swept scan {scan_id}")
   } else {
     _ = state.dropped_scans.update(scan_id, due => { due += 1ms })
   }

@@ -4,9 +4,9 @@ import tasks
 import server/access_test { Customer }
 import server/request_search
 import server/scenarios {
-  TestClient, anonymous, becomes_true, count_files_containing, main_host, power_loss, start, wait,
+  TestClient, anonymous, becomes_true, checkpoint, count_files_containing, main_host, power_loss,
+  start, wait,
 }
-import server/scenarios_disk { disk_store_rows }
 import server/two_worlds
 import ./printer { banner, blank, garbled, layout_json, page, statement }
 import ./scenes {
@@ -142,10 +142,10 @@ test "a wrong layout is corrected without another upload, and its rows are swept
     id = upload(ops, statement("100", 1) + statement("200", 1))
     index(ops, id, layout_json.replace(`2,"label":"AGENT NO:"`, `3,"label":"DEPOSIT"`))
     expect ops.get("/runs/{id}").int_at("summary.statements.count") == 0
+    since = checkpoint()
     index(ops, id)
     expect ops.get("/runs/{id}").int_at("summary.statements.count") == 2
-    expect becomes_true(1m, () => disk_store_rows("stretches").size == 2)
-    expect disk_store_rows("first_stretches").size == 2
+    expect becomes_true(1m, () => since.was_logged("swept scan"))
   })
 }
 
@@ -298,9 +298,10 @@ test "withdrawing a rerun brings back what it replaced, and it can then be delet
     expect download(ops, "100") == statement("100", 1)
 
     expect count_files_containing("WRONG MONTH") == 1
+    since = checkpoint()
     expect ops.delete("/runs/{mistake}").status() == 204
     expect becomes_true(10m, () => count_files_containing("WRONG MONTH") == 0)
-    expect becomes_true(1m, () => disk_store_rows("stretches").size == 1)
+    expect becomes_true(1m, () => since.was_logged("swept scan"))
     expect download(ops, "100") == statement("100", 1)
   })
 }
@@ -427,15 +428,17 @@ test "while staff publish, describe and delete a rerun at once, an agent gets a 
       otieno.new_request("GET", "/accounts/100/statements/2026-12", ""),
     ]
 
+    since = checkpoint()
     replies = simulate(only: [], () => tasks.map_index(calls.size, at => calls[at].send()))
     is_published = replies[0].status() == 200
     expect replies[3].status() == if is_published { 409 } else { 204 }
     expect replies[4].body == original or (is_published and replies[4].body == corrected)
     expect download(otieno, "100") == if is_published { corrected } else { original }
-    expect becomes_true(
-      1m,
-      () => disk_store_rows("stretches").size == if is_published { 2 } else { 1 },
-    )
+
+    // Each new layout drops a scan, and so does the deletion.
+    wait(1m)
+    dropped = replies.count(reply => reply.status() is 202 | 204)
+    expect since.log_lines().count(line => line.contains("swept scan")) == dropped
   })
 }
 
