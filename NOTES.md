@@ -28,4 +28,5 @@
 - An account number is up to 32 letters, digits and hyphens, with at least one digit. Case and leading zeros count.
 - An account has one holder at most, and a person may hold several. It needn't be listed before its statements are uploaded.
 - Staff see every statement, and set agents' first and forgotten passwords, so they could log in as an agent. Nobody signs up by themselves.
-- An empty upload is refused. Runs are kept until staff delete them, and the disk is the only quota.
+- An empty upload is refused. Runs are kept until staff delete them, and the disk is the only quota: an upload gets 507 if it would leave under 512 MiB free.
+- Uploading the same bytes as a month's latest run answers 200 with that run, so an upload is safe to retry.

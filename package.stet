@@ -7,7 +7,5 @@ limits src/main.stet
   // `including` lets an operator link a subfolder to another disk, which they name in MORE_DATA.
   may edit ($DATA or data) including $MORE_DATA
   // An uploaded file holds every agent's pages, so it's read in one place.
-  only src/run_files may use server/blobs
+  only src/main, src/run_files may use files
   only src/indexer may use src/run_files.read
-  only src/main, src/operations, src/run_files may use files
-  nobody may use attachments.send, attachments.show

@@ -4,7 +4,6 @@
 import cores
 import settings
 import system
-import server/attachments
 import server/auth
 import server/config
 import server/http
@@ -40,6 +39,7 @@ fn main() {
   system.private_file_modes()  // so that this machine's other users can't read what it saves
   host = settings.host("HOST") else "127.0.0.1"
   port = settings.port("PORT") else 8080
+  data_folder = settings.path("DATA") else "data"
   http_config = http.Config {
     max_body: 65_536,
     staff_role: access.staff_role,
@@ -48,21 +48,22 @@ fn main() {
 
   // Check the settings first, since opening the data may upgrade it, and that can't be undone.
   http_config.validate(host)
-
-  // Only staff upload, and every month is kept, so the disk is the only quota.
-  files = attachments.Options { max_bytes_per_owner: system.no_limit }
-  with saved_state.Store = saved_state_disk.open(database, saved_state.Options { files }) {
+  with saved_state.Store = saved_state_disk.open(database) {
     members.add_admin_from_env("ADMIN_NAME", "ADMIN_PASSWORD", database, access.admin_role)
-    cores.each(config.core_count(port), _ => {
-      http.serve(
-        host,
-        port,
-        http_config,
-        sign_in,
-        http.coded_errors,
-        add_routes,
-        store: database.upkeep(),
-      )
-    })
+    with settings.Given = settings.give(run_files.Folder.open("{data_folder}/runs")) {
+      for name in database.state().loose_files.all().keys() { run_files.remove_if_loose(name) }
+
+      cores.each(config.core_count(port), _ => {
+        http.serve(
+          host,
+          port,
+          http_config,
+          sign_in,
+          http.coded_errors,
+          add_routes,
+          store: database.upkeep(),
+        )
+      })
+    }
   }
 }

@@ -4,8 +4,8 @@ import tasks
 import server/access_test { Customer }
 import server/request_search
 import server/scenarios {
-  TestClient, anonymous, becomes_true, checkpoint, count_files_containing, main_host, power_loss,
-  start, wait,
+  TestClient, anonymous, becomes_true, checkpoint, count_files_containing, kill, main_host,
+  power_loss, set_disk_fault, start, wait,
 }
 import server/two_worlds
 import ./printer { banner, blank, garbled, layout_json, page, statement }
@@ -98,11 +98,13 @@ test "an upload is kept byte for byte, and only staff can read it" with scenario
   })
 }
 
-test "runs are numbered within their month, and an empty one is refused" with scenarios {
+test "runs are numbered within their month, and an empty or repeated upload adds none"
+    with scenarios {
   with_server(() => {
     ops = log_in("ops")
-    ids = ["2026-12", "2026-11", "2026-12"].map(month => upload(ops, "x", month))
+    ids = [upload(ops, "x"), upload(ops, "x", "2026-11"), upload(ops, "y")]
     expect ids.map(id => ops.get("/runs/{id}").int_at("number")) == [1, 1, 2]
+    expect ops.post("/months/2026-12/runs", "y", :text).text_at("id") == ids[2]
     expect ops.post("/months/2026-12/runs", "", :text).contains("empty_file")
     expect ops.post("/months/2026-13/runs", "x", :text).status() == 404
     expect ops.get("/runs").int_at("items.size") == 3
@@ -321,9 +323,8 @@ test "a page isn't served if the stored file no longer has the agent's header on
       }
     })
 
-    // The library notices the damage as it reads the file, before the header is looked at.
     reply = otieno.get("/accounts/100/statements/2026-12")
-    expect reply.status() == 503 and not reply.contains("AGENT NO")
+    expect reply.status() == 500 and not reply.contains("AGENT NO")
   })
 }
 
@@ -408,6 +409,24 @@ test "whatever fails, an upload is saved once and its indexing finishes" with sc
     expect ops.get("/runs/{id}/stretches").int_at("items.size") == 2
     expect ops.post("/runs/{id}/publish", "").status() == 200
     expect download(ops, "100") == statement("100", 2)
+
+    // By the next start, no failed or repeated upload has left a copy behind.
+    kill()
+    start([])
+    expect ops.get("/runs/{id}/bytes").body == file
+    expect count_files_containing("AGENT NO: 100") == 1
+  })
+}
+
+test "on a full disk an upload is refused, and staff can still delete a run" with scenarios {
+  with_server(() => {
+    ops = log_in("ops")
+    id = upload(ops, statement("100", 1))
+    main_host().edit_disk(disk => { disk.free_bytes = 0 })
+    expect ops.post("/months/2026-12/runs", statement("200", 1), :text).status() == 507
+    wait(1s)
+    expect ops.delete("/runs/{id}").status() == 204
+    expect count_files_containing("AGENT NO") == 0
   })
 }
 
@@ -452,7 +471,7 @@ test "the server agrees with a plain map of the latest complete statements" (rer
     ops = log_in("ops")
     var model = Map<Int, Text>()
     for number, rerun in reruns {
-      var file = "{banner}", tail = "{garbled}"
+      var file = banner.replace("4411", "{number}"), tail = "{garbled}"
       for account, printing in rerun.printings {
         text = statement("{account}", 2, "RUN {number}")
         if printing is :whole | :twice { file.add(text) }

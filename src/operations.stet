@@ -1,14 +1,14 @@
 // The routes with which operations staff upload, review and publish runs.
 import error
 import json { Json }
-import server/attachments
 import server/http { Created, Reply, Request, Response, Staff }
+import server/rules
 import server/verbs { Verbs }
 import ./indexer
 import ./layout { Doubt, Layout }
 import ./listing { Listing, Wanted }
 import ./names { AccountNumber, Month }
-import ./run { Run, Stage, Summary }
+import ./run { Run, Stage, StoredFile, Summary }
 import ./run_files
 import ./scanner { Kind, Stretch }
 import ./state { State, database }
@@ -60,24 +60,43 @@ fn view_of(id: Str, run: Run) -> RunView {
 }
 
 fn upload(staff: Staff<Text>, edit out: http.Stream, month: Month, request: Request) {
-  attachments.receive(
-    request,
-    staff,
-    database.upload_folder(),
-    max_file_bytes,
-    edit out,
-    database,
-    (_, _) => "operations",
-    (state, tx, file) => {
-      error.check(file.blob.size > 0, "the file is empty", code: "empty_file")
-      latest = state.runs.all_by(it => it.order).under(month).reversed().limit(1).values()
-      number = (latest.first()?.number else 0) + 1
-      run = Run { month, number, file, uploaded_by: tx.user_id, uploaded_at: tx.now }
-      id = tx.new_id()
-      state.runs.insert(id, run)
-      Created(view_of(id, run)).respond()
-    },
-  )
+  // The file is listed as loose before it exists, so that no crash can leave one unaccounted for.
+  id = database.change(staff, (state, tx) => {
+    name = tx.new_id()
+    state.loose_files.insert(name, tx.now)
+    name
+  })
+
+  file = run_files.receive(id, request, edit out) catch e {
+    run_files.remove_if_loose(id)
+    fail e
+  }
+
+  response = add_run(staff, request, month, file) catch e {
+    // If the outcome is unknown, the run may yet be saved, and needs its file.
+    if e.had_no_effect() { run_files.remove_if_loose(id) }
+    fail e
+  }
+
+  run_files.remove_if_loose(id)  // A repeated upload adds no run.
+  out.send(response)
+}
+
+// An idempotency key can't be used with a streamed body, so a retry is known by its file's hash.
+fn add_run(staff: Staff<Text>, request: Request, month: Month, file: StoredFile) -> Response {
+  database.write(request, rules.staff(staff).ignore_idempotency_key(), (state, tx) => {
+    error.check(file.size > 0, "the file is empty", code: "empty_file")
+    latest = state.runs.all_by(it => it.order).under(month).reversed().limit(1).values()
+    if latest.first() is some(same) and same.file.sha256 == file.sha256 {
+      return http.json_of(200, view_of(same.file.name, same))
+    }
+
+    number = (latest.first()?.number else 0) + 1
+    run = Run { month, number, file, uploaded_by: tx.user_id, uploaded_at: tx.now }
+    state.runs.insert(file.name, run)
+    state.loose_files.remove(file.name)
+    Created(view_of(file.name, run)).respond()
+  })
 }
 
 fn list(_: Staff<Text>, request: Request, wanted: Wanted) -> Listing<RunView> {
@@ -175,12 +194,17 @@ fn withdraw(staff: Staff<Text>, request: Request, id: Str) -> Response {
 }
 
 fn delete(staff: Staff<Text>, request: Request, id: Str) -> Response {
-  database.write(request, staff, (state, tx) => {
+  response = database.write(request, staff, (state, tx) => {
     run = unpublished(state, id)
     indexer.drop_scan(edit state, edit tx, id, run)
     state.runs.remove(id)
+    state.loose_files.insert(id, tx.now)
+    tx.allow_when_full()  // This is how staff make room.
     http.empty(204)
   })
+
+  run_files.remove_if_loose(id)
+  response
 }
 
 fn unpublished(state: State, id: Str) -> Run {

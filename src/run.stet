@@ -1,15 +1,17 @@
 // A run is one uploaded file: a month's first printing, or a rerun of some of its accounts.
 import json { Json }
-import server/attachments
 import ./layout { Layout }
 import ./names { Month }
 import ./scanner { Kind, Scanner, Stretch }
+
+// Its name is its run's id.
+pub data StoredFile { name: Text, size: Size, sha256: Text }
 
 // `number` orders a month's runs by when their uploads finished.
 pub data Run {
   month: Month,
   number: Int,
-  file: attachments.File,
+  file: StoredFile,
   uploaded_by: Text,
   uploaded_at: Moment,
   scan: Scan? = none,
@@ -28,7 +30,7 @@ pub data Scan {
 pub type Stage = uploaded | indexing | indexed | published
 pub Stage is Json
 
-pub fn Run.size(self) -> Size { @file.blob.size }
+pub fn Run.size(self) -> Size { @file.size }
 
 pub fn Run.stage(self) -> Stage {
   scan = @scan else return :uploaded

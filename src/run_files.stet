@@ -1,31 +1,86 @@
-// Reads uploaded files. They hold every agent's pages, so no other module may open one.
+// Keeps the uploaded files. They hold every agent's pages, so no other module may open one.
+import codec
 import error
+import file_changes
+import file_details
+import io
+import settings
+import sha256 { Sha256 }
+import system { Disk }
 import tasks
-import server/blobs
-import server/http { SignedIn, Staff }
+import server/http { Request, SignedIn, Staff }
+import server/rules
 import ./access { Permit }
 import ./layering { Statement }
 import ./layout { Layout, form_feed }
 import ./pages { Cursor }
-import ./run { Run }
+import ./run { Run, StoredFile }
 import ./state { database }
+
+const raw_chunk_bytes = 256 << 10
+
+// An upload leaves this much of the disk free, so that the store can go on saving.
+const spare_disk_bytes = 512 << 20
+
+pub type Folder { path: Path }
+
+// Call this once the store is open, since its lock keeps out any other server's uploads.
+pub fn Folder.open(path: Path) -> Folder {
+  io.make_folders(path)
+  _ = file_changes.remove_temps(path)
+  Folder { path }
+}
+
+fn path_of(name: Str) -> Path { "{settings.Given<Folder>.get().path}/{name}" }
+
+// Saves the request's body, which is on the disk when this returns.
+pub fn receive(name: Str, request: Request, edit out: http.Stream) -> StoredFile {
+  folder = io.open(settings.Given<Folder>.get().path) catch e { fail e.no_effect_error() }
+  var hash = Sha256.new(), size: Size = 0
+  io.save_with(path_of(name), add => out.each_chunk(request, chunk => {
+    if Disk.free_space(folder.handle) is :ok(free) and free - chunk.size < spare_disk_bytes {
+      fail folder.error(:full)
+    }
+
+    hash.add(chunk)
+    size += chunk.size
+    add(chunk)
+  })) catch io.Error(e) {
+    fail e.no_effect_error()
+  }
+
+  StoredFile { name, size, sha256: codec.hex(hash.digest()) }
+}
+
+// Deletes the file unless a run has it. If that fails, it's tried again at the next start.
+pub fn remove_if_loose(name: Str) {
+  if not database.state().loose_files.has(name) { return }
+  as_cleanup(() => {
+    io.remove(path_of(name))
+    database.change(rules.no_caller(), (state, _) => state.loose_files.remove(name))
+  }) catch e {
+    Log.line("couldn't remove the loose file {name}: {e}")
+  }
+}
+
+pub fn read(run: Run, start: Size, end: Size) -> List<u8> {
+  require start <= end <= run.size()
+
+  var bytes = List.filled(end - start, u8(0))
+  size = file_details.open_yielding(path_of(run.file.name)).read_at(start, edit bytes) catch e {
+    fail error.other("couldn't read a run's file: {e}")
+  }
+
+  if size != bytes.size { fail error.other("a stored file is shorter than its upload") }
+  bytes
+}
 
 // Sends any part of a file, whoever's pages it holds.
 pub fn send_raw(_: Staff<Text>, run: Run, start: Size, end: Size, edit to: http.BodyWriter) {
   require start <= end <= run.size()
 
   to.set_length(end - start)
-  blobs.read(database.upload_folder(), run.file.blob, start, end, chunk => to.add(chunk))
-}
-
-pub fn read(run: Run, start: Size, end: Size) -> List<u8> {
-  require start <= end <= run.size()
-
-  var bytes = List<u8>()
-  bytes.reserve(end - start)
-  blobs.read(database.upload_folder(), run.file.blob, start, end, chunk => bytes.extend(chunk))
-  if bytes.size != end - start { fail error.other("a stored file is shorter than its upload") }
-  bytes
+  for at in start..end by raw_chunk_bytes { to.add(read(run, at, min(at + raw_chunk_bytes, end))) }
 }
 
 // Sends a statement's pages, without any separators that were printed among them.

@@ -45,6 +45,9 @@ pub type State {
   pub accounts: store.Table<Text, Account, store.InMemory, AccountIndexes> = store.Table(),
   pub runs: store.Table<Text, Run, store.InMemory, RunIndexes> = store.Table(),
 
+  // The files that no run has, since their upload hasn't finished or their run was deleted.
+  pub loose_files: store.Table<Text, Moment> = store.Table(),
+
   // By scan and start.
   pub stretches: store.Table<(Text, Int), Stretch, store.OnDisk, StretchIndexes> = store.Table(),
 
@@ -61,12 +64,11 @@ pub const database = saved_state.Database<State>.new()
 
 pub State is saved_state.Stored {
   keeps_members = true
-  keeps_files = true
   keeps_jobs = true
 
   fn rules(before: State, after: State, edit tx: Tx) {
     // A new table won't compile until it's listed here.
-    State { accounts, runs, stretches, first_stretches: _, dropped_scans: _ } = after
+    State { accounts, runs, loose_files, stretches, first_stretches: _, dropped_scans: _ } = after
     by_staff = tx.role >= access.staff_role
 
     directory_kept = accounts.all_changes(before.accounts, (_, _, _) => by_staff)
@@ -89,6 +91,17 @@ pub State is saved_state.Stored {
 
     files_kept = runs.all_changes(before.runs, (_, was, now) => keeps_upload(was, now))
     tx.guard_rule("a run keeps its file, its month and its number", files_kept)
+
+    none_loose = runs.all_changes(
+      before.runs,
+      (id, _, now) => now is none or not loose_files.has(id),
+    )
+      and loose_files.all_changes(
+        before.loose_files,
+        (id, _, now) => now is none or not runs.has(id),
+      )
+
+    tx.guard_rule("a run's file is never listed for removal", none_loose)
 
     all_placed =
       runs.all_changes(before.runs, (_, _, now) => places_new_bytes(before, after, now?.scan))
@@ -123,9 +136,7 @@ fn is_progress(was: Run?, now: Run?) -> Bool {
 
 fn keeps_upload(was: Run?, now: Run?) -> Bool {
   (some(earlier), some(later)) = (was, now) else return true
-  earlier.month == later.month
-    and earlier.number == later.number
-    and earlier.file.sha256 == later.file.sha256
+  earlier.month == later.month and earlier.number == later.number and earlier.file == later.file
 }
 
 // The stretches that a change adds to a scan cover just the bytes that it settles, end to end.

@@ -1,10 +1,9 @@
 // These tests break each rule in `State.rules` on purpose. The routes never do, so nothing else
 // would notice if a rule were weakened or removed.
 
-import server/attachments
 import ./pages { Cursor }
 import ./printer
-import ./run { Summary, Tally }
+import ./run { StoredFile, Summary, Tally }
 import ./scanner { Content, Scanner }
 
 const agent_role = 0
@@ -23,7 +22,7 @@ test "only staff change who may see an account" {
 }
 
 fn run_of(contents: Str) -> Run {
-  file = attachments.fake_file(contents)
+  file = StoredFile { name: "r", size: contents.size, sha256: "hash of {contents}" }
   Run { month: "2026-12", number: 1, file, uploaded_by: "ann", uploaded_at: Moment.epoch() }
 }
 
@@ -38,6 +37,15 @@ test "a run keeps its file, its month and its number" {
   before.runs.put("r", run)
   changed = each(run_of("abce"), Run { ..run, month: "2026-11" }, Run { ..run, number: 2 })
   expect not is_allowed(before, access.staff_role, state => state.runs.put("r", changed))
+}
+
+test "a run's file is never listed for removal" {
+  var uploading = State {}, uploaded = State {}
+  uploading.loose_files.put("r", Moment.epoch())
+  uploaded.runs.put("r", run_of("abcd"))
+  staff = access.staff_role
+  expect not is_allowed(uploading, staff, state => state.runs.put("r", run_of("abcd")))
+  expect not is_allowed(uploaded, staff, state => state.loose_files.put("r", Moment.epoch()))
 }
 
 // Saves a run of four bytes, whose scan has settled this many.
