@@ -418,6 +418,19 @@ test "whatever fails, an upload is saved once and its indexing finishes" with sc
   })
 }
 
+test "an upload that couldn't clean up after itself is erased at the next start" with scenarios {
+  with_server(() => {
+    ops = log_in("ops")
+    faults = "cancel(Disk.publish, 1), error(Disk.unlink, 1, failed(other))"
+    _ = simulate(replay: faults, () => ops.post("/months/2026-12/runs", statement("100", 1), :text))
+    expect count_files_containing("AGENT NO") == 1
+    kill()
+    start([])
+    expect ops.get("/runs").int_at("items.size") == 0
+    expect count_files_containing("AGENT NO") == 0
+  })
+}
+
 test "on a full disk an upload is refused, and staff can still delete a run" with scenarios {
   with_server(() => {
     ops = log_in("ops")

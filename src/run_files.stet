@@ -28,6 +28,7 @@ pub type Folder { path: Path }
 pub fn Folder.open(path: Path) -> Folder {
   io.make_folders(path)
   _ = file_changes.remove_temps(path)
+  io.sync(path)  // Otherwise a power failure could bring them back.
   Folder { path }
 }
 
