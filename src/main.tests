@@ -308,23 +308,73 @@ test "withdrawing a rerun brings back what it replaced, and it can then be delet
   })
 }
 
+// Damages an uploaded file behind the server's back.
+fn overwrite_stored(original: Str, damaged: Str) {
+  expect damaged.size == original.size and count_files_containing(original) == 1
+  main_host().edit_disk(disk => {
+    for path in disk.files.keys() {
+      if disk.files.get(path) is some(stored) and stored.contains(original) {
+        disk.files[path] = stored.replace(original, damaged)
+      }
+    }
+  })
+}
+
 test "a page isn't served if the stored file no longer has the agent's header on it"
     with scenarios {
   with_server(() => {
     ops = log_in("ops")
     otieno = add_agent(ops, "otieno", "100")
-    uploaded = statement("100", 1)
-    _ = publish(ops, uploaded)
-    main_host().edit_disk(disk => {
-      for path in disk.files.keys() {
-        if disk.files.get(path) is some(stored) and stored.contains(uploaded) {
-          disk.files[path] = stored.replace(uploaded, statement("200", 1))
-        }
-      }
-    })
+    _ = publish(ops, statement("100", 1))
+    overwrite_stored(statement("100", 1), statement("200", 1))
 
     reply = otieno.get("/accounts/100/statements/2026-12")
     expect reply.status() == 500 and not reply.contains("AGENT NO")
+  })
+}
+
+test "a download fails if the stored statement has a page missing, repeated or out of order"
+    with scenarios {
+  with_server(() => {
+    ops = log_in("ops")
+    wanjiku = add_agent(ops, "wanjiku", "1")
+    assign(ops, "100", head: "1")
+    assign(ops, "200", head: "1")
+    (first, second, third) = (page("100", 1, 3), page("100", 2, 3), page("100", 3, 3))
+    whole = first + second + third
+    _ = publish(ops, banner + whole + statement("200", 1))
+
+    zeroed = "\u{0}".repeat(second.size)
+    emptied = zeroed.first_bytes(second.size - 1) + "\u{c}"
+    damages = [
+      first + zeroed + third,
+      first + emptied + third,
+      first + first + third,
+      first + third + second,
+      zeroed + second + third,
+      first + second + zeroed,
+      first + second + page("100", 3, 4),
+      first + second + third.replace("\u{c}", "\n"),
+      zeroed.repeat(3),
+    ]
+
+    for damaged in damages {
+      overwrite_stored(banner + whole, banner + damaged)
+      expect wanjiku.get("/accounts/100/statements/2026-12").status() == 500
+      expect wanjiku.get("/accounts/1/outlets/2026-12/joined").status() == 500
+      expect download(wanjiku, "200") == statement("200", 1)
+      overwrite_stored(banner + damaged, banner + whole)
+      expect download(wanjiku, "100") == whole
+    }
+  })
+}
+
+test "a download that has begun breaks off if its last page has been lost" with scenarios {
+  with_server(() => {
+    ops = log_in("ops")
+    _ = publish(ops, page("100", 1, 2, "DEPOSIT 500\n".repeat(10_000)) + page("100", 2, 2))
+    overwrite_stored(page("100", 2, 2), " ".repeat(page("100", 2, 2).size))
+    expect ops.get("/accounts/100/statements/2026-12").end is :truncated
   })
 }
 

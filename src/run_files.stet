@@ -15,6 +15,7 @@ import ./layering { Statement }
 import ./layout { Layout, form_feed }
 import ./pages { Cursor }
 import ./run { Run, StoredFile }
+import ./sequence { Sequence }
 import ./state { database }
 
 const raw_chunk_bytes = 256 << 10
@@ -89,7 +90,7 @@ pub fn send_statement(caller: SignedIn<Text>, statement: Statement, edit to: htt
   Statement { run, stretch } = statement
   scan = run.scan else panic("a statement was found by a scan")
   account = stretch.content.account() else panic("a statement has an account")
-  var cursor = Cursor { at: stretch.start }
+  var cursor = Cursor { at: stretch.start }, delivery = Delivery {}
   while cursor.at < stretch.end {
     if not tasks.yield_now() { fail error.stopped("the download was canceled") }
     start = cursor.at
@@ -102,27 +103,48 @@ pub fn send_statement(caller: SignedIn<Text>, statement: Statement, edit to: htt
       page_start = cursor.at - start
       page = cursor.next(scan.layout, window[page_start..], is_final: end == stretch.end) else break
       if page is not :separator {
-        send_page(permit, scan.layout, window[page_start..cursor.at - start], edit to)
+        delivery.send_page(permit, scan.layout, window[page_start..cursor.at - start], edit to)
       }
     }
   }
+
+  delivery.finish()
 }
 
-// The header is read from the very bytes that go out, so a wrong index breaks off the download and
-// can't leak a page.
-fn send_page(permit: Permit, layout: Layout, text: [u8], edit to: http.BodyWriter) {
+// What has been sent of one statement.
+type Delivery { sequence: Sequence = Sequence {} }
+
+// The header is read from the very bytes that go out, so a wrong index or a damaged file breaks off
+// the download before another account's page, or one that's out of turn.
+fn Delivery.send_page(
+  edit self,
+  permit: Permit,
+  layout: Layout,
+  text: [u8],
+  edit to: http.BodyWriter,
+) {
   claim before http.BodyWriter.add(_, sent) {
     sent == [form_feed]
       or (layout.read_page(sent) is :headed(header) and header.account == permit.account)
   }
 
-  is_theirs = layout.read_page(text) is :headed(header) and header.account == permit.account
-  if not is_theirs {
-    fail error.other("a stored page doesn't match its run's index")
-  }
+  :headed(header) = layout.read_page(text) else fail damaged("a page has no sound header")
+  if header.account != permit.account { fail damaged("a page is another account's") }
+  longer = @sequence.followed_by(header.counter)
+  if not longer.is_in_order { fail damaged("a page is out of sequence") }
 
   to.add(text)
 
   // A file's last page may have none, and would run into the next page of a joined download.
   if text.last() != form_feed { to.add([form_feed]) }
+  @sequence = longer
+}
+
+// A page that has been wiped reads as a separator, so only this notices the loss of a last page.
+fn Delivery.finish(self) {
+  if @sequence.doubt() is not none { fail damaged("a statement stops before its last page") }
+}
+
+fn damaged(how: Literal) -> error.Error {
+  error.other("a stored file doesn't match its run's index: {how}")
 }
