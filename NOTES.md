@@ -4,6 +4,8 @@
 - **How does the accounting system end a page?** There's no sample file. The service takes a form feed as the end of a page, and expects ASCII or UTF-8 headers. A file without form feeds is quarantined.
 - **Should an outlet's new head agent, or an account's new holder, see its earlier months?** They do, and the former one loses them all: access follows the directory as it is today.
 - **If a file prints an account twice, is either copy right?** Both are quarantined, even if one is complete, and the account waits for a rerun.
+- **Is there a fixed page length, or a check total on each page?** Without one, damage that takes a form feed *and* spoils a header beside it can leave what looks like one sound page, so an agent could be sent the rest of the next agent's page. Nothing notices that today.
+- **Does the real header have labels?** If a place on line 1 has none, a body line that merely looks like another account's page 1 quarantines its page. That was chosen over the risk of a leak. It applies to runs that are already published too: such a page breaks off the download.
 
 ## Rules that always hold
 1. No page is served to an agent unless its header names an account that they may see: one that they hold, or an outlet of one.
@@ -24,7 +26,7 @@
 - A joined download is ordered by account number, compared as text. It leaves out the head agent's own statement, and is 404 if no outlet has one.
 - A head agent doesn't see their outlets' outlets, and an outlet doesn't see its head.
 - An account that the caller may not see gets the same 404 as a missing or quarantined statement.
-- A download breaks off if the caller loses the account partway through.
+- A download fails, or breaks off if it has begun, when the caller loses the account or the stored file no longer has the whole statement. In a joined download, one such statement stops the rest.
 - An account number is up to 32 letters, digits and hyphens, with at least one digit. Case and leading zeros count.
 - An account has one holder at most, and a person may hold several. It needn't be listed before its statements are uploaded.
 - Staff see every statement, and set agents' first and forgotten passwords, so they could log in as an agent. Nobody signs up by themselves.

@@ -66,9 +66,16 @@ pub fn Layout.read_page(self, text: [u8]) -> Page {
 
   // A lost form feed runs two pages together, which could put one agent's under another's header.
   for skipped in 1..lines.size {
-    lower = @header_at_top(lines[skipped..], has_end_text)
+    below = lines[skipped..]
+    if not @counter.slides() and not @shows_counter(below) { continue }  // Most lines stop here.
+
+    lower = @header_at_top(below, has_end_text)
     if lower is not none and lower != header {
       return :doubtful(if header is none { :no_header } else { :two_headers })
+    }
+
+    if header is some(own) and @hides_first_page(below, own.account) {
+      return :doubtful(:two_headers)
     }
   }
 
@@ -103,26 +110,90 @@ fn Layout.header_at_top(self, lines: [[u8]], has_end_text: Bool) -> Header? {
   Header { account, counter: Counter { number, total, is_last } }
 }
 
+// Whether another account's page 1 could start partway along the first of these lines. That's where
+// it ends up if the form feed before it was overwritten, or didn't follow a line feed. Its columns
+// are then out of place, and its labels may share the line with a footer's. Other page numbers
+// aren't looked for, since too many sound lines would match a layout that has no labels.
+fn Layout.hides_first_page(self, lines: [[u8]], own: Str) -> Bool {
+  if not @counter.slides() and not @shows_page_one(lines, 0) { return false }
+  if not @account.slides() and not @shows_other_account(lines, 0, own) { return false }
+  if @counter.slides() and not @may_count_one(lines[0]) { return false }
+
+  for shift in 0..=lines[0].size {
+    if (not @counter.slides() or @shows_page_one(lines, shift))
+        and (not @account.slides() or @shows_other_account(lines, shift, own)) {
+      return true
+    }
+  }
+
+  false
+}
+
+// Whether finding the value depends on knowing just where its page starts.
+fn Place.slides(self) -> Bool { @line == 1 and @label is none }
+
+fn Layout.shows_counter(self, lines: [[u8]]) -> Bool {
+  line = lines.get(@counter.line - 1) else return false
+  @counter.first_value(line, field => parse_counter(field, @total_label)) is not none
+}
+
+fn Layout.shows_page_one(self, lines: [[u8]], shift: Size) -> Bool {
+  line = lines.get(@counter.line - 1) else return false
+  @counter.first_value(line[shift..], field => parse_page_one(field, @total_label)) is not none
+}
+
+fn Layout.shows_other_account(self, lines: [[u8]], shift: Size, own: Str) -> Bool {
+  line = lines.get(@account.line - 1) else return false
+  @account.first_value(line[shift..], field => parse_other_account(field, own)) is not none
+}
+
+// A quick test that spares most lines from being read at every shift.
+fn Layout.may_count_one(self, line: [u8]) -> Bool {
+  var end = 0
+  while line[end..].find('1') is some(distance) {
+    end = line.skip(end + distance, digits)
+    last_digit = line[end - 1..]
+    if last_digit[0] == '1'
+        and parse_counter(last_digit, @total_label) is some((_, size))
+        and not splits_word(last_digit, size) {
+      return true
+    }
+  }
+
+  false
+}
+
 // Returns none unless there's exactly one value here. `parse` returns the value that its text
 // starts with, and how many bytes that takes.
 fn Place.read<T: Copy + Owned>(self, lines: [[u8]], parse: fn([u8]) -> (T, Int)?) -> T? {
   line = try lines.get(@line - 1)
-  var at = @column - 1
+  (value, at) = try @first_value(line, parse)
+  if @label is some(label) and @value_after(label, line, at, parse) is not none { return none }
+  value
+}
+
+// Returns the value, and where its field starts.
+fn Place.first_value<T: Copy + Owned>(self, line: [u8], parse: fn([u8]) -> (T, Int)?) -> (T, Int)? {
+  at = @column - 1
   if at > line.size { return none }
+  if @label is some(label) { return @value_after(label, line, at, parse) }
+  if splits_word(line, at) { none } else { (try @read_field(line[at..], parse), at) }
+}
 
-  label = @label else {
-    return if splits_word(line, at) { none } else { @read_field(line[at..], parse) }
-  }
-
-  var found: T? = none
+fn Place.value_after<T: Copy + Owned>(
+  self,
+  label: Str,
+  line: [u8],
+  from: Int,
+  parse: fn([u8]) -> (T, Int)?,
+) -> (T, Int)? {
+  var at = from
   while line[at..].find_bytes(label) is some(distance) {
     at += distance + label.size
-    value = @read_field(line[at..], parse) else continue
-    if found is not none { return none }
-    found = value
+    if @read_field(line[at..], parse) is some(value) { return (value, at) }
   }
 
-  found
+  none
 }
 
 fn Place.read_field<T: Copy + Owned>(self, text: [u8], parse: fn([u8]) -> (T, Int)?) -> T? {
@@ -143,6 +214,16 @@ fn parse_account(text: [u8]) -> (AccountNumber, Int)? {
   longest = text.first_items(names.max_account_bytes)  // A longer word is refused as a split one.
   size = longest.find_in(padding) else longest.size
   (try AccountNumber.of(try text[..size].utf8()), size)
+}
+
+fn parse_other_account(text: [u8], own: Str) -> (AccountNumber, Int)? {
+  parsed = try parse_account(text)
+  if parsed.0 == own { none } else { parsed }
+}
+
+fn parse_page_one(text: [u8], total_label: Str?) -> ((Int, Int?), Int)? {
+  parsed = try parse_counter(text, total_label)
+  if parsed.0.0 == 1 { parsed } else { none }
 }
 
 fn parse_counter(text: [u8], total_label: Str?) -> ((Int, Int?), Int)? {

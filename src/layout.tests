@@ -51,6 +51,19 @@ test read_columns {
   "  123456"                => :doubtful(:no_header)
 }
 
+fn read_columns_above(lower: Str) -> Page { read_columns("  123456 999 1/1\n{lower}") }
+
+test read_columns_above {
+  "TOTAL 500  654321 999 1/2"    => :doubtful(:two_headers)
+  "TOTAL 11  654321 999 001/002" => :doubtful(:two_headers)
+  "\u{0}    4321 999  1 / 3"     => :doubtful(:two_headers)
+  "\u{feff}  654321 999 1/1"     => :doubtful(:two_headers)
+  "YOUR COPY  123456 999 1/1"    => headed("123456", 1, 1, true)
+  "FLOAT TO  654321 999 11/12"   => headed("123456", 1, 1, true)
+  "FLOAT TO  654321 999 1/12/26" => headed("123456", 1, 1, true)
+  "FLOAT TO  654321 ON THE 1/12" => headed("123456", 1, 1, true)
+}
+
 fn read_with_end_text(total_label: Phrase?, counter: Str, rest: Str) -> Page {
   described = Layout { ..usual_layout(), total_label, end_text: "CLOSING" }
   described.read_page("PAGE {counter}\nAGENT NO: 100\n{rest}")

@@ -22,6 +22,11 @@ LAYOUT = {
     "counter": {"line": 1, "label": "PAGE"},
     "total_label": "OF",
 }
+COLUMNS = {
+    "account": {"line": 2, "column": 11, "width": 7},
+    "counter": {"line": 1, "column": 6, "width": 12},
+    "total_label": "OF",
+}
 
 
 def statement(account, pages, body=LINE * 60):
@@ -72,7 +77,7 @@ def log_in(name):
     return call(None, "POST", "/login", {"name": name, "password": PASSWORD})["token"]
 
 
-def upload(ops, month, parts):
+def upload(ops, month, parts, layout=LAYOUT):
     sent = hashlib.sha256()
 
     def hashed():
@@ -82,7 +87,7 @@ def upload(ops, month, parts):
 
     run = call(ops, "POST", f"/months/{month}/runs", hashed())
     assert run["sha256"] == sent.hexdigest()
-    call(ops, "PUT", f"/runs/{run['id']}/layout", LAYOUT)
+    call(ops, "PUT", f"/runs/{run['id']}/layout", layout)
     return f"/runs/{run['id']}"
 
 
@@ -135,9 +140,9 @@ def check_head_agent(ops):
 
 
 def check_awkward_files(ops):
-    def check(name, parts, counts, served=None):
+    def check(name, parts, counts, served=None, layout=LAYOUT):
         with timed(name):
-            assert publish(ops, upload(ops, "2026-11", parts)) == counts
+            assert publish(ops, upload(ops, "2026-11", parts, layout)) == counts
             if served:
                 expect_download(ops, "/accounts/0000007/statements/2026-11", [served])
 
@@ -154,6 +159,12 @@ def check_awkward_files(ops):
     check("a long gap inside a statement", [padded], (1, 0, 0), statement(7, 2))
     labels = b"PAGE 1 OF 1\n" + b"AGENT NO:" * 100_000 + b"\f"
     check("a line full of labels", [labels, b"PAGE" * 250_000 + b"\f"], (0, 0, 1))
+
+    # A layout without labels has each line searched for a header that has slid along it.
+    for filler, is_header in [(b"1", False), (b"1 ", False), (b" ", False), (b"1 OF 1 ", True)]:
+        wide = statement(7, 2, filler * (room // 2 // len(filler)) + b"\nAGENT NO: 0000008\n")
+        counts, served = ((0, 0, 1), None) if is_header else ((1, 0, 0), wide)
+        check(f"a line full of {filler}", [wide], counts, served, COLUMNS)
 
 
 def main():

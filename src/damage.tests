@@ -1,0 +1,153 @@
+// Prints a small month in several styles, damages it, and looks at what each agent would be sent.
+// The printer knows whose each line is, so these tests don't share `Layout.read_page`'s mistakes.
+import ./layout { Layout, Place, form_feed }
+import ./scanner { Scanner }
+
+type Style =
+  | labels
+  | label_in_footer
+  | columns
+  | column_then_label
+  | label_then_column
+  | column_above_label
+  | bare_columns
+  | under_a_title
+
+fn Style.layout(self) -> Layout {
+  agent = Place { line: 1, label: "AGENT" }
+  page = Place { line: 1, label: "PAGE" }
+  left = Place { line: 1, column: 3, width: 6 }
+  right = Place { line: 1, column: 20, width: 5 }
+  (account, counter) = match self {
+    :labels => (Place { ..agent, line: 2 }, page)
+    :label_in_footer => (agent, page)
+    :columns => (left, right)
+    :column_then_label => (left, page)
+    :label_then_column => (agent, right)
+    :column_above_label => (left, Place { ..page, line: 2 })
+    :bare_columns => (Place { ..left, line: 2 }, right)
+    :under_a_title => (Place { ..left, line: 2 }, Place { ..page, line: 3 })
+  }
+
+  if self is :bare_columns { return Layout { account, counter, end_text: "CLOSING" } }
+  Layout { account, counter, total_label: "/" }
+}
+
+// 999 is a till's number, which mustn't be taken for the account's.
+fn Style.header(self, account: Str, number: Int, total: Int) -> Text {
+  column = "  {account.pad_end(6)} 999"
+  match self {
+    :labels => "PAGE {number}/{total}\nAGENT {account}\n"
+    :label_in_footer => "AGENT {account} PAGE {number}/{total}\n"
+    :columns => "{column.pad_end(19)}{number}/{total}\n"
+    :column_then_label => "{column} PAGE {number}/{total}\n"
+    :label_then_column => "AGENT {account.pad_end(13)}{number}/{total}\n"
+    :column_above_label => "{column}\nPAGE {number}/{total}\n"
+    :bare_columns => "{"STATEMENT".pad_end(19)}{number}\n{column}\n"
+    :under_a_title => "STATEMENT\n{column}\nPAGE {number}/{total}\n"
+  }
+}
+
+// `mark` is in the body of each of this agent's pages, and nowhere else.
+data Agent { account: Text, pages: Int, mark: Text }
+
+const agents: List<Agent> = [
+  Agent { account: "222", pages: 2, mark: "@" },
+  Agent { account: "333333", pages: 1, mark: "$" },
+  Agent { account: "4444", pages: 2, mark: "&" },
+]
+
+data Span { start: Int, end: Int }
+
+fn Span.overlaps(self, other: Span) -> Bool { @start < other.end and other.start < @end }
+
+data Month { style: Style, text: Text = "", headers: List<Span> = [], statements: List<Span> = [] }
+
+table Ending     | text: Str {
+  line_feed      | "\n\u{c}"
+  crlf           | "\r\n\u{c}"
+  form_feed_only | "\u{c}"
+}
+
+fn print_month(style: Style, ending: Ending) -> Month {
+  var month = Month { style }
+  for Agent { account, pages, mark } in agents {
+    start = month.text.size
+    for number in 1..=pages {
+      header = style.header(account, number, pages)
+      month.headers.push(Span { start: month.text.size, end: month.text.size + header.size })
+      month.text.add("{header}{mark}\n{if number == pages { "CLOSING" } else { "MORE" }} {mark}50")
+      if style is :label_in_footer { month.text.add("\nEND OF AGENT {account} ") }
+      month.text.add(ending.text)
+    }
+
+    month.statements.push(Span { start, end: month.text.size })
+  }
+
+  month
+}
+
+// Returns each stretch that's indexed as a statement, with its account.
+fn statements_in(layout: Layout, file: [u8]) -> List<(Text, List<u8>)> {
+  var scanner = Scanner {}, found = List<(Text, List<u8>)>()
+  for stretch in scanner.scan(layout, file, is_final: true) {
+    if stretch.content is :statement(account) {
+      found.push((account, copy file[stretch.start..stretch.end]))
+    }
+  }
+
+  found
+}
+
+test "every style's statements are found in a sound file" {
+  month = print_month(each(Style.all), each(Ending.all))
+  expect statements_in(month.style.layout(), month.text) == List.filled_by(agents.size, at => {
+    Span { start, end } = month.statements[at]
+    (agents[at].account, copy month.text.bytes[start..end])
+  })
+}
+
+// Overwrites the span with `fill`, or with no fill drops it.
+fn expect_no_leak(month: Month, span: Span, fill: u8?) {
+  file = month.text.bytes
+  filler = if fill is some(byte) { List.filled(span.end - span.start, byte) } else { [] }
+  found =
+    statements_in(month.style.layout(), concat([file[..span.start], filler, file[span.end..]]))
+
+  // What's left can be just like a sound page, so NOTES.md lists this as a limit.
+  spoils_header = month.headers.any(header => header.overlaps(span))
+  if spoils_header and file[span.start..span.end].has(form_feed) { return }
+
+  for (account, text) in found {
+    // A spoiled header may really name an account that's nobody's here.
+    if spoils_header and not agents.any(agent => agent.account == account) { continue }
+    others = agents.filter(agent => agent.account != account and text.contains(agent.mark))
+    expect others.is_empty()
+  }
+
+  // Damage reaches no further than the next statement, so quarantining everything won't do.
+  for at, agent in agents {
+    near = Span { start: month.statements[max(at - 1, 0)].start, end: month.statements[at].end }
+    if not near.overlaps(span) { expect found.any(((account, _)) => account == agent.account) }
+  }
+}
+
+test "no agent is sent another's lines, wherever a few bytes are lost or overwritten" {
+  month = print_month(each(Style.all), each(Ending.all))
+  fills: List<u8?> = [none, 0, '7', '\n']
+  for fill in fills {
+    for size in 1..=3 {
+      for start in 0..=month.text.size - size {
+        expect_no_leak(month, Span { start, end: start + size }, fill)
+      }
+    }
+  }
+}
+
+test "no agent is sent another's lines, however much of a page's end is lost" (fill: u8?) {
+  month = print_month(each(Style.all), each(Ending.all))
+  for at in 1..month.headers.size {
+    end = month.headers[at].start
+    for start in month.headers[at - 1].end..end { expect_no_leak(month, Span { start, end }, fill) }
+  }
+}
