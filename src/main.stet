@@ -21,6 +21,8 @@ import ./statements
 
 // A download's bytes are either a page whose header was checked, or go to staff.
 claim never uses http.BodyWriter.add except [run_files.Delivery.send_page, run_files.send_raw]
+claim never uses http.BodyWriter.add_now
+claim never uses run_files.Delivery.send_page except [run_files.send_statement]
 
 fn add_routes(edit router: http.Router<Text>) {
   people.add_routes(edit router)

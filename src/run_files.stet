@@ -12,10 +12,10 @@ import server/http { Request, SignedIn, Staff }
 import server/rules
 import ./access { Permit }
 import ./layering { Statement }
-import ./layout { Layout, form_feed }
+import ./layout { Counter, Layout, form_feed }
 import ./pages { Cursor }
 import ./run { Run, StoredFile }
-import ./sequence { Sequence }
+import ./sequence { Sequence, are_in_order, is_complete }
 import ./state { database }
 
 const raw_chunk_bytes = 256 << 10
@@ -87,6 +87,12 @@ pub fn send_raw(_: Staff<Text>, run: Run, start: Size, end: Size, edit to: http.
 
 // Sends a statement's pages, without any separators that were printed among them.
 pub fn send_statement(caller: SignedIn<Text>, statement: Statement, edit to: http.BodyWriter) {
+  claim if succeeds {
+    Delivery.finish returned _ and Delivery.send_page never failed
+  }
+
+  claim before Delivery.send_page(_, _, _, _, _) { Delivery.finish never called }
+
   Statement { run, stretch } = statement
   scan = run.scan else panic("a statement was found by a scan")
   account = stretch.content.account() else panic("a statement has an account")
@@ -112,7 +118,11 @@ pub fn send_statement(caller: SignedIn<Text>, statement: Statement, edit to: htt
 }
 
 // What has been sent of one statement.
-type Delivery { sequence: Sequence = Sequence {} }
+type Delivery {
+  sequence: Sequence = Sequence {},
+  counters: ProofOnly<List<Counter>> = proof_only([]),
+}
+  claim @sequence.sums_up(@counters) and are_in_order(@counters)
 
 // The header is read from the very bytes that go out, so a wrong index or a damaged file breaks off
 // the download before another account's page, or one that's out of turn.
@@ -125,23 +135,34 @@ fn Delivery.send_page(
 ) {
   claim before http.BodyWriter.add(_, sent) {
     sent == [form_feed]
-      or (layout.read_page(sent) is :headed(header) and header.account == permit.account)
+      or (layout.read_page(sent) is :headed(header)
+        and header.account == permit.account
+        and are_in_order(old @counters + [header.counter]))
+  }
+
+  claim if succeeds {
+    layout.read_page(text) is :headed(header)
+      and @counters == old @counters + [header.counter]
+      and any http.BodyWriter.add(_, sent) returned _ { sent == text }
   }
 
   :headed(header) = layout.read_page(text) else fail damaged("a page has no sound header")
   if header.account != permit.account { fail damaged("a page is another account's") }
   longer = @sequence.followed_by(header.counter)
+  proof sequence.order_with_one_more(@counters, header.counter)
   if not longer.is_in_order { fail damaged("a page is out of sequence") }
 
   to.add(text)
 
   // A file's last page may have none, and would run into the next page of a joined download.
   if text.last() != form_feed { to.add([form_feed]) }
-  @sequence = longer
+  self = Delivery { sequence: longer, counters: proof_only(@counters + [header.counter]) }
 }
 
 // A page that has been wiped reads as a separator, so only this notices the loss of a last page.
 fn Delivery.finish(self) {
+  claim succeeds == is_complete(@counters)
+
   if @sequence.doubt() is not none { fail damaged("a statement stops before its last page") }
 }
 

@@ -26,7 +26,7 @@ pub fn Sequence.doubt(self) -> Doubt? {
 }
 
 // The pages count up from 1, they all give the right total or none does, and just the last ends it.
-spec fn is_complete(counters: [Counter]) -> Bool {
+pub spec fn is_complete(counters: [Counter]) -> Bool {
   counters.size > 0 and every index, counter in counters {
     counter.number == index + 1
       and counter.total == counters[0].total
@@ -35,22 +35,36 @@ spec fn is_complete(counters: [Counter]) -> Bool {
   }
 }
 
-// The scanner takes these same steps, spread over its windows.
-pub fn doubt_about(counters: [Counter]) -> Doubt? {
-  claim (result is none) == is_complete(counters)
+// This is what following each of these counters in turn leaves.
+pub spec fn Sequence.sums_up(self, counters: [Counter]) -> Bool {
+  @pages == counters.size
+    and @has_ended == (counters.size > 0 and counters[counters.size - 1].is_last)
+    and (counters.size == 0 or @total == counters[counters.size - 1].total)
+    and @is_in_order == are_in_order(counters)
+}
 
-  var sequence = Sequence {}
-  for done, counter in counters {
-    invariant sequence.has_ended == (done > 0 and counters[done - 1].is_last)
-    invariant if done > 0 { sequence.total == counters[done - 1].total }
-    invariant sequence.is_in_order == every index in 0..done {
-      counters[index].number == index + 1
-        and counters[index].total == sequence.total
-        and (index == done - 1 or not counters[index].is_last)
-    }
-
-    sequence = sequence.followed_by(counter)
+// The pages count up from 1 and agree on the total, and none comes after one that ends it.
+pub spec fn are_in_order(counters: [Counter]) -> Bool {
+  every index, counter in counters {
+    counter.number == index + 1
+      and counter.total == counters[0].total
+      and (index == counters.size - 1 or not counter.is_last)
   }
+}
 
-  sequence.doubt()
+pub proof fn order_with_one_more(counters: [Counter], next: Counter) {
+  claim are_in_order(counters + [next])
+    == (are_in_order(counters)
+      and next.number == counters.size + 1
+      and if counters.last() is some(last) { not last.is_last and next.total == last.total })
+}
+
+pub proof fn doubts_all_but_the_complete(sequence: Sequence, counters: [Counter]) {
+  require sequence.sums_up(counters)
+  claim sequence.doubt() == doubt_about(counters)
+}
+
+pub spec fn doubt_about(counters: [Counter]) -> Doubt? {
+  if is_complete(counters) { return none }
+  if are_in_order(counters) { :unfinished } else { :out_of_sequence }
 }

@@ -1,5 +1,12 @@
+fn doubt_after(counters: [Counter]) -> Doubt? {
+  var sequence = Sequence {}
+  for counter in counters { sequence = sequence.followed_by(counter) }
+
+  sequence.doubt()
+}
+
 fn with_totals(pages: [(Int, Int)]) -> Doubt? {
-  doubt_about(pages.map(((number, total)) => Counter { number, total, is_last: number == total }))
+  doubt_after(pages.map(((number, total)) => Counter { number, total, is_last: number == total }))
 }
 
 test with_totals {
@@ -16,7 +23,7 @@ test with_totals {
 }
 
 fn with_end_text(pages: [(Int, Bool)]) -> Doubt? {
-  doubt_about(pages.map(((number, is_last)) => Counter { number, total: none, is_last }))
+  doubt_after(pages.map(((number, is_last)) => Counter { number, total: none, is_last }))
 }
 
 test with_end_text {
