@@ -40,6 +40,15 @@ pub fn drop_scan(edit state: State, edit tx: Tx, id: Str, run: Run) {
 data Progress { scanner: Scanner, stretches: List<Stretch> }
 
 fn scan_window(job: jobs.Job<Text>) -> Progress {
+  // The scanner is given the file from its cursor on, and enough of it to move.
+  claim before Scanner.scan(from, _, given, is_final, limits) {
+    limits.stretches > 0
+      and (is_final or given.size > limits.page_bytes)
+      and any run_files.read(source, first, last) returned bytes {
+        bytes == given and first == from.cursor.at and is_final == (last == source.size())
+      }
+  }
+
   run = error.found(database.state().runs.get(job.value))
   scan = run.scan else panic("a run that has a job has a scan")
   var scanner = scan.scanner

@@ -67,6 +67,7 @@ pub fn remove_if_loose(name: Str) {
 
 pub fn read(run: Run, start: Size, end: Size) -> List<u8> {
   require start <= end <= run.size()
+  claim if succeeds { result.size == end - start }
 
   var bytes = List.filled(end - start, u8(0))
   size = file_details.open_yielding(path_of(run.file.name)).read_at(start, edit bytes) catch e {

@@ -3,7 +3,8 @@ import json { Json }
 import ./layout { Doubt, Layout, Page }
 import ./names { AccountNumber }
 import ./pages { Cursor }
-import ./sequence { Sequence }
+import ./printout { Printout, all_name, counters_of }
+import ./sequence { Sequence, doubt_about, is_complete }
 
 pub type Content = statement(AccountNumber) | separator | quarantined(Doubt, AccountNumber?)
 
@@ -83,13 +84,43 @@ pub fn Scanner.scan(
   is_final: Bool,
   limits: Limits = Limits {},
 ) -> List<Stretch> {
+  claim terminates
   claim tiles(result, old @settled, @settled)
   claim old @cursor.at <= @cursor.at <= old @cursor.at + window.size
   claim if is_final and @cursor.at == old @cursor.at + window.size { @settled == @cursor.at }
 
+  // It stops only once it has its fill of stretches, or needs another window.
+  claim result.size >= limits.stretches
+    or not pages.can_move(window[@cursor.at - old @cursor.at..], is_final, limits.page_bytes)
+  claim if limits.stretches > 0 and pages.can_move(window, is_final, limits.page_bytes) {
+    @cursor.at > old @cursor.at
+  }
+
+  // However a file is cut into windows, each stretch is what the whole file says that it is.
+  claim every file: Printout {
+    if file.layout == layout
+        and file.max_page_bytes == limits.page_bytes
+        and (old self).has_read(file)
+        and file.has_window(old @cursor.at, window, is_final) {
+      @has_read(file) and all_true_to(file, result)
+    }
+  }
+
   window_start = @cursor.at
   var stretches = List<Stretch>()
   while stretches.size < limits.stretches {
+    invariant stretches.is_empty() or @cursor.at > window_start
+    invariant every file: Printout {
+      if file.layout == layout
+          and file.max_page_bytes == limits.page_bytes
+          and (old self).has_read(file)
+          and file.has_window(window_start, window, is_final) {
+        @has_read(file)
+          and all_true_to(file, stretches)
+          and file.has_window(@cursor.at, window[@cursor.at - window_start..], is_final)
+      }
+    }
+
     var cursor = copy @cursor
     page = cursor.next(layout, window[cursor.at - window_start..], is_final, limits.page_bytes)
       else break
@@ -102,6 +133,27 @@ pub fn Scanner.scan(
 
 // Takes in the page that lies between the cursor and `after`.
 fn Scanner.add(edit self, page: Page, after: Cursor, edit stretches: List<Stretch>) {
+  claim every file: Printout {
+    if (old self).has_read(file)
+        and all_true_to(file, old stretches)
+        and (old @cursor).passes(file, page, after) {
+      @has_read(file) and all_true_to(file, stretches)
+    }
+  } by {
+    spec before = old self
+    spec from = before.cursor
+    passing_adds_page(file, 0, from, page, after)
+    passing_adds_page(file, before.settled, from, page, after)
+    passing_adds_page(file, before.group_end, from, page, after)
+    passing_adds_page(file, from.at, from, page, after)
+    if page is :headed(header) {
+      spec held = file.pages(before.settled, from.at)
+      prove counters_of(held + [page]) == counters_of(held) + [header.counter]
+      prove counters_of([page]) == [header.counter]
+      sequence.order_with_one_more(counters_of(held), header.counter)
+    }
+  }
+
   fresh = Group.starting_with(page) else {
     @cursor = after
     return
@@ -114,6 +166,21 @@ fn Scanner.add(edit self, page: Page, after: Cursor, edit stretches: List<Stretc
 
 // Gives out everything up to the cursor.
 fn Scanner.settle(edit self, edit stretches: List<Stretch>) {
+  claim every file: Printout {
+    if (old self).has_read(file)
+        and not old @cursor.is_inside_page
+        and all_true_to(file, old stretches) {
+      all_true_to(file, stretches)
+    }
+  } by {
+    if old @group is some(:of_account(_, counted)) {
+      sequence.doubts_all_but_the_complete(
+        counted,
+        counters_of(file.pages(old @settled, old @group_end)),
+      )
+    }
+  }
+
   end = @cursor.at
   if @group is some(group) {
     stretches.push(Stretch { start: @settled, end: @group_end, content: group.content() })
@@ -124,6 +191,66 @@ fn Scanner.settle(edit self, edit stretches: List<Stretch>) {
   }
 
   self = Scanner { settled: end, group: none, group_end: end, cursor: @cursor }
+}
+
+// The stretch holds what its content says. An account's stretch never carries on from a page of the
+// same account, so a complete statement can't be split up and quarantined in parts.
+pub spec fn Stretch.is_true_to(self, file: Printout) -> Bool {
+  held = file.pages(@start, @end)
+  file.is_page_break(@start) and file.is_page_break(@end) and match @content {
+    :separator => held.is_empty()
+    :statement(account) => all_name(held, account)
+      and is_complete(counters_of(held))
+      and not file.follows_page_of(@start, account)
+    :quarantined(doubt, some(account)) => all_name(held, account)
+      and doubt_about(counters_of(held)) == doubt
+      and not file.follows_page_of(@start, account)
+    :quarantined(doubt, none) => held.size > 0 and every page in held { page == :doubtful(doubt) }
+  }
+}
+
+pub spec fn all_true_to(file: Printout, stretches: [Stretch]) -> Bool {
+  every stretch in stretches { stretch.is_true_to(file) }
+}
+
+// The scanner is as it should be after reading the file up to its cursor.
+pub spec fn Scanner.has_read(self, file: Printout) -> Bool {
+  held = file.pages(@settled, @group_end)
+  @cursor.is_in(file)
+    and file.is_page_break(@settled)
+    and (if @cursor.is_inside_page {
+      @group_end == @cursor.at and @group is some(:unreadable(:oversized))
+    } else {
+      file.is_page_break(@group_end)
+    })
+    and file.pages(@settled, @cursor.at) == held
+    and file.pages(@group_end, @cursor.at).is_empty()
+    and match @group {
+      some(:of_account(account, counted)) => all_name(held, account)
+        and counted.sums_up(counters_of(held))
+        and not file.follows_page_of(@settled, account)
+        and file.follows_page_of(@cursor.at, account)
+      some(:unreadable(doubt)) => held.size > 0
+        and (every page in held { page == :doubtful(doubt) })
+        and file.pages(0, @cursor.at).last() is some(:doubtful(_))
+      none => @cursor.at == file.bytes.size or file.pages(0, @cursor.at).is_empty()
+    }
+}
+
+pub proof fn new_scanner_has_read_nothing(file: Printout) { claim Scanner {}.has_read(file) }
+
+proof fn passing_adds_page(file: Printout, start: Int, from: Cursor, page: Page, after: Cursor) {
+  require 0 <= start <= from.at, from.is_in(file), from.passes(file, page, after)
+  claim if from.is_inside_page {
+    page is :doubtful(:oversized)
+      and (start == from.at or file.pages(start, after.at) == file.pages(start, from.at))
+  } else if page is :separator {
+    file.pages(start, after.at) == file.pages(start, from.at)
+  } else {
+    file.pages(start, after.at) == file.pages(start, from.at) + [page]
+  }
+
+  claim if after.is_inside_page { page is :doubtful(:oversized) }
 }
 
 // The stretches run from `start` to `end`, each one beginning where the last one ended.

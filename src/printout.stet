@@ -1,0 +1,63 @@
+// What a whole file holds, for claims to compare the scanner with. It knows nothing of windows.
+import ./layout { Counter, Layout, Page, form_feed }
+
+pub spec data Printout { bytes: List<u8>, layout: Layout, max_page_bytes: u32 }
+
+// `window` is the part of the file that starts at `at`, and `is_final` says whether it's the last.
+pub spec fn Printout.has_window(self, at: Int, window: [u8], is_final: Bool) -> Bool {
+  0 <= at <= @bytes.size - window.size
+    and @bytes[at..at + window.size] == window
+    and is_final == (at + window.size == @bytes.size)
+}
+
+pub spec fn Printout.is_page_break(self, at: Int) -> Bool {
+  at == 0 or at == @bytes.size or (0 < at < @bytes.size and @bytes[at - 1] == form_feed)
+}
+
+// Where the page starts that has the byte just before `end`.
+pub spec fn Printout.page_start(self, end: Int) -> Int {
+  decreases end
+  claim 0 <= result and (end <= 0 or result < end)
+
+  if end <= 1 { return 0 }
+  if @is_page_break(end - 1) { end - 1 } else { @page_start(end - 1) }
+}
+
+pub spec fn Printout.page_before(self, end: Int) -> Page {
+  start = @page_start(end)
+  if not (0 < end <= @bytes.size) { return :separator }
+  if end - start > @max_page_bytes { return :doubtful(:oversized) }
+  @layout.read_page(@bytes[start..end])
+}
+
+// The pages from `start` to `end`, other than separators.
+pub spec fn Printout.pages(self, start: Int, end: Int) -> [Page] {
+  decreases end
+
+  if end <= start or end <= 0 { return [] }
+  earlier = @pages(start, @page_start(end))
+  if @page_before(end) is :separator { earlier } else { earlier + [@page_before(end)] }
+}
+
+// Whether the last page before `end`, other than separators, names this account.
+pub spec fn Printout.follows_page_of(self, end: Int, account: Str) -> Bool {
+  @pages(0, end).last() is some(:headed(header)) and header.account == account
+}
+
+pub spec fn all_name(pages: [Page], account: Str) -> Bool {
+  pages.size > 0 and every page in pages { page is :headed(header) and header.account == account }
+}
+
+pub spec fn counters_of(pages: [Page]) -> [Counter] {
+  last = pages.last() else return []
+  earlier = counters_of(pages[..pages.size - 1])
+  if last is :headed(header) { earlier + [header.counter] } else { earlier }
+}
+
+pub proof fn page_start_is_last_break(file: Printout, start: Int, end: Int) {
+  require 0 <= start < end, every at in start + 1..end { not file.is_page_break(at) }
+  claim file.page_start(end) == file.page_start(start + 1)
+  decreases end
+
+  if start + 1 < end { page_start_is_last_break(file, start, end - 1) }
+}
