@@ -2,6 +2,7 @@
 import server/saved_state { Tx }
 import server/store
 import ./access
+import ./filing
 import ./names { AccountNumber }
 import ./run { Run, Scan }
 import ./scanner { Stretch }
@@ -68,7 +69,7 @@ pub State is saved_state.Stored {
 
   fn rules(before: State, after: State, edit tx: Tx) {
     // A new table won't compile until it's listed here.
-    State { accounts, runs, loose_files, stretches, first_stretches: _, dropped_scans: _ } = after
+    State { accounts, runs, loose_files, stretches, first_stretches: _, dropped_scans } = after
     by_staff = tx.role >= access.staff_role
 
     directory_kept = accounts.all_changes(before.accounts, (_, _, _) => by_staff)
@@ -103,21 +104,60 @@ pub State is saved_state.Stored {
 
     tx.guard_rule("a run's file is never listed for removal", none_loose)
 
+    none_swept = runs.all_changes(before.runs, (_, _, now) => {
+      if now?.scan is some(scan) { not dropped_scans.has(scan.id) } else { true }
+    })
+      and dropped_scans.all_changes(
+        before.dropped_scans,
+        (id, _, now) => now is none or after.scan(id) is none,
+      )
+
+    tx.guard_rule("a run's scan is never listed for sweeping", none_swept)
+
     all_placed =
       runs.all_changes(before.runs, (_, _, now) => places_new_bytes(before, after, now?.scan))
+    none_beyond = runs.all_changes(before.runs, (_, _, now) => {
+      if now is some(run) and run.scan is some(scan) {
+        scan.scanner.settled <= run.size()
+      } else {
+        true
+      }
+    })
+
     none_moved = stretches.all_changes(before.stretches, ((scan_id, start), was, now) => {
       if after.scan(scan_id) is none { return now is none }
       earlier = was else return before.settled(scan_id) <= start < after.settled(scan_id)
-      now is some(later) and is_quarantine_of(earlier, later)
+      now is some(later) and earlier.start == later.start and earlier.end == later.end
     })
 
-    tx.guard_rule("every indexed byte is in exactly one stretch", all_placed and none_moved)
+    tx.guard_rule(
+      "every indexed byte is in exactly one stretch",
+      all_placed and none_beyond and none_moved,
+    )
+
+    verdicts_kept = stretches.all_changes(before.stretches, ((scan_id, _), was, now) => {
+      (some(earlier), some(later)) = (was, now) else return true
+      before.is_indexing(scan_id) and is_repeat_of(earlier, later)
+    })
+
+    tx.guard_rule(
+      "a stretch only changes while indexing, when its account is repeated",
+      verdicts_kept,
+    )
+
+    all_filed =
+      filing.entries_are_right(before, after) and filing.stretches_are_filed(before, after)
+    tx.guard_rule("a statement is filed under its account, and is its only stretch", all_filed)
   }
 }
 
-fn State.scan(self, id: Str) -> Scan? {
+pub fn State.scan(self, id: Str) -> Scan? {
   (_, run) = try @runs.find(it => it.scan, id)
   run.scan
+}
+
+fn State.is_indexing(self, scan_id: Str) -> Bool {
+  @runs.find(it => it.scan, scan_id) is some((_, run)) and run.stage() is :indexing
 }
 
 // A scan that hasn't begun has settled nothing.
@@ -145,13 +185,14 @@ fn places_new_bytes(before: State, after: State, changed: Scan?) -> Bool {
   var at = before.settled(scan.id)
   for row in after.stretches.all().under(scan.id).from((scan.id, at)) {
     stretch = row.value()
-    if stretch.start != at or stretch.end <= at { return false }
+    if row.key().1 != at or stretch.start != at or stretch.end <= at { return false }
     at = stretch.end
   }
 
   at == scan.scanner.settled and at == scan.summary.bytes()
 }
 
-fn is_quarantine_of(earlier: Stretch, later: Stretch) -> Bool {
-  earlier.start == later.start and earlier.end == later.end and later.content.kind() is :quarantined
+fn is_repeat_of(earlier: Stretch, later: Stretch) -> Bool {
+  earlier.content is :statement(account)
+    and later.content == :quarantined(:repeated_account, account)
 }

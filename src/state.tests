@@ -8,11 +8,15 @@ import ./scanner { Content, Scanner }
 
 const agent_role = 0
 
-fn is_allowed(before: State, role: Int, make_edit: fn(edit State)) -> Bool {
+fn broken_rule(before: State, role: Int, make_edit: fn(edit State)) -> Text? {
   var after = copy before, tx = saved_state.fake_tx("ann", Moment.epoch(), role: role)
   make_edit(edit after)
   saved_state.run_rules(before, after, edit tx)
-  tx.broken_rule is none
+  tx.broken_rule.map(name => "{name}")
+}
+
+fn is_allowed(before: State, role: Int, make_edit: fn(edit State)) -> Bool {
+  broken_rule(before, role, make_edit) is none
 }
 
 test "only staff change who may see an account" {
@@ -90,12 +94,100 @@ test can_finish_with {
   [(0, 1), (2, 4)] => false
 }
 
-test "a stretch can be quarantined, but not removed or made a statement" {
-  before = scanned_to(2)
-  doubted = Content.quarantined(:repeated_account, "100")
-  expect is_allowed(before, agent_role, state => put_stretch(edit state, 0, 2, doubted))
-  expect not is_allowed(before, agent_role, state => put_stretch(edit state, 0, 2, :statement("1")))
-  expect not is_allowed(before, agent_role, state => state.stretches.remove(("s", 0)))
+test "a stretch is stored under its start, and ends inside the file" {
+  expect not is_allowed(scanned_to(2), agent_role, state => {
+    settle(edit state, 4)
+    state.stretches.put(("s", 3), Stretch { start: 2, end: 4, content: :separator })
+  })
+
+  expect not is_allowed(scanned_to(2), agent_role, state => {
+    settle(edit state, 5)
+    put_stretch(edit state, 2, 5)
+  })
+}
+
+// Account 100's statement takes up what's settled.
+fn with_statement(settled: Size) -> State {
+  var state = State {}
+  settle(edit state, settled)
+  put_stretch(edit state, 0, settled, :statement("100"))
+  state.first_stretches.put(("s", "100"), 0)
+  state
+}
+
+fn can_change_statement(settled: Size, content: Content) -> Bool {
+  is_allowed(
+    with_statement(settled),
+    agent_role,
+    state => put_stretch(edit state, 0, settled, content),
+  )
+}
+
+test can_change_statement {
+  2, :quarantined(:repeated_account, "100") => true
+  4, :quarantined(:repeated_account, "100") => false
+  2, :quarantined(:repeated_account, none)  => false
+  2, :quarantined(:unfinished, "100")       => false
+  2, :separator                             => false
+}
+
+test "a stretch can't be removed or made a statement" {
+  expect not is_allowed(scanned_to(2), agent_role, state => state.stretches.remove(("s", 0)))
+  expect not is_allowed(scanned_to(2), agent_role, state => {
+    put_stretch(edit state, 0, 2, :statement("1"))
+    state.first_stretches.put(("s", "1"), 0)
+  })
+}
+
+const filing_rule = "a statement is filed under its account, and is its only stretch"
+
+// Finishes the scan with these two stretches, the first of which was account 100's statement.
+fn can_file(first: Content, second: Content, entries: [(Str, Int)]) -> Bool {
+  broken = broken_rule(with_statement(2), agent_role, state => {
+    settle(edit state, 4)
+    put_stretch(edit state, 0, 2, first)
+    put_stretch(edit state, 2, 4, second)
+    for (account, start) in entries { state.first_stretches.put(("s", account), start) }
+  })
+
+  expect broken is none or broken == filing_rule
+  broken is none
+}
+
+const repeated = Content.quarantined(:repeated_account, "100")
+
+test can_file {
+  :statement("100"), :statement("200"), [("200", 2)]             => true
+  :statement("100"), :statement("200"), []                       => false
+  :statement("100"), :statement("200"), [("200", 0)]             => false
+  :statement("100"), :statement("200"), [("200", 2), ("300", 2)] => false
+  :statement("100"), :separator, [("200", 3)]                    => false
+  :statement("100"), :quarantined(:unfinished, "200"), []        => false
+  repeated, repeated, []                                         => true
+  repeated, :statement("100"), []                                => false
+  :statement("100"), repeated, []                                => false
+  :statement("100"), :statement("100"), [("100", 2)]             => false
+}
+
+test "an account's entry is removed only once its scan is dropped" {
+  var before = with_statement(4)
+  key = ("s", "100")
+  expect broken_rule(before, agent_role, state => state.first_stretches.remove(key)) == filing_rule
+
+  before.runs.remove("r")
+  expect is_allowed(before, agent_role, state => state.first_stretches.remove(key))
+  expect not is_allowed(before, agent_role, state => state.first_stretches.put(("s", "2"), 0))
+}
+
+test "a run's scan is never listed for sweeping" {
+  var swept = State {}
+  swept.dropped_scans.put("s", Moment.epoch())
+  expect not is_allowed(swept, access.staff_role, state => settle(edit state, 0))
+  expect not is_allowed(
+    scanned_to(4),
+    agent_role,
+    state => state.dropped_scans.put("s", Moment.epoch()),
+  )
 }
 
 fn can_publish(role: Int, settled: Size) -> Bool {
