@@ -9,3 +9,5 @@ limits src/main.stet
   // An uploaded file holds every agent's pages, so it's read in one place.
   only src/main, src/run_files may use files
   only src/indexer may use src/run_files.read
+  // It would let a change go round the proofs of State.rules.
+  nobody may use saved_state.Tx.skip_proof

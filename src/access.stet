@@ -1,6 +1,7 @@
 // Who may do what.
 import error
 import server/http { SignedIn, Staff }
+import server/saved_state { Tx }
 import ./state { State }
 
 // Agents have role 0.
@@ -36,6 +37,11 @@ pub fn require_holder(state: State, caller: SignedIn<Text>, account: Str) {
 
 fn acts_for(state: State, caller: SignedIn<Text>, account: Str) -> Bool {
   caller.role >= staff_role or state.accounts.get(account)?.holder == some(caller.id)
+}
+
+// For a change whose proof can't tell from its route that staff are making it.
+pub fn require_staff(tx: Tx) {
+  if tx.role < staff_role { fail error.forbidden("only staff can do that") }
 }
 
 pub fn require_admin(staff: Staff<Text>) {

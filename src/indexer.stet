@@ -62,6 +62,10 @@ fn scan_window(job: jobs.Job<Text>) -> Progress {
 fn save_window(edit state: State, edit tx: Tx, id: Text, progress: Progress) {
   var run = state.runs.get(id) else panic("a run's job is removed with it")
   var scan = run.scan else panic("a run that has a job has a scan")
+  if run.is_published or run.stage() is not :indexing {
+    panic("a run that has a job is being indexed")
+  }
+
   for stretch in progress.stretches { add_stretch(edit state, edit scan, stretch) }
 
   scan.scanner = progress.scanner

@@ -4,6 +4,7 @@ import json { Json }
 import server/http { Created, Reply, Request, Response, Staff }
 import server/rules
 import server/verbs { Verbs }
+import ./access
 import ./indexer
 import ./layout { Doubt, Layout }
 import ./listing { Listing, Wanted }
@@ -85,6 +86,7 @@ fn upload(staff: Staff<Text>, edit out: http.Stream, month: Month, request: Requ
 // An idempotency key can't be used with a streamed body, so a retry is known by its file's hash.
 fn add_run(staff: Staff<Text>, request: Request, month: Month, file: StoredFile) -> Response {
   database.write(request, rules.staff(staff).ignore_idempotency_key(), (state, tx) => {
+    access.require_staff(tx)
     error.check(file.size > 0, "the file is empty", code: "empty_file")
     latest = state.runs.all_by(it => it.order).under(month).reversed().limit(1).values()
     if latest.first() is some(same) and same.file.sha256 == file.sha256 {

@@ -72,26 +72,32 @@ pub State is saved_state.Stored {
     State { accounts, runs, loose_files, stretches, first_stretches: _, dropped_scans } = after
     by_staff = tx.role >= access.staff_role
 
-    directory_kept = accounts.all_changes(before.accounts, (_, _, _) => by_staff)
-    tx.guard_rule("only staff change who may see an account", directory_kept)
+    only_staff_assign = accounts.all_changes(before.accounts, (_, _, _) => by_staff)
+    kept_directory = tx.keeps_rule("only staff change who may see an account", only_staff_assign)
+    proved require kept_directory
 
-    runs_kept = runs.all_changes(before.runs, (_, was, now) => by_staff or is_progress(was, now))
-    tx.guard_rule("only staff make decisions about a run", runs_kept)
+    only_staff_decide =
+      runs.all_changes(before.runs, (_, was, now) => by_staff or is_progress(was, now))
+    kept_decisions = tx.keeps_rule("only staff make decisions about a run", only_staff_decide)
+    proved require kept_decisions
 
     none_early = runs.all_changes(before.runs, (_, _, now) => {
       if now is some(run) { run.is_published == (run.stage() is :published) } else { true }
     })
 
-    tx.guard_rule("a published run is wholly indexed", none_early)
+    kept_stages = tx.keeps_rule("a published run is wholly indexed", none_early)
+    proved require kept_stages
 
-    published_kept = runs.all_changes(before.runs, (_, was, now) => {
+    published_stay = runs.all_changes(before.runs, (_, was, now) => {
       was?.is_published != true or was?.scan == now?.scan
     })
 
-    tx.guard_rule("a published run isn't deleted or indexed again", published_kept)
+    kept_published = tx.keeps_rule("a published run isn't deleted or indexed again", published_stay)
+    proved require kept_published
 
-    files_kept = runs.all_changes(before.runs, (_, was, now) => keeps_upload(was, now))
-    tx.guard_rule("a run keeps its file, its month and its number", files_kept)
+    files_stay = runs.all_changes(before.runs, (_, was, now) => keeps_upload(was, now))
+    kept_files = tx.keeps_rule("a run keeps its file, its month and its number", files_stay)
+    proved require kept_files
 
     none_loose = runs.all_changes(
       before.runs,
