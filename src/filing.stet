@@ -26,3 +26,38 @@ fn names(stretch: Stretch?, account: Str) -> Bool {
 }
 
 fn is_statement(stretch: Stretch?) -> Bool { stretch?.content is some(:statement(_)) }
+
+// What those two rules are for. Only a scan that's being swept away is let off.
+pub spec fn is_sound(state: State) -> Bool {
+  every scan_id: Text {
+    state.dropped_scans.row(scan_id) is not none or is_filed(state, scan_id)
+  }
+}
+
+// Each account that the scan has met leads to one of its stretches, and if it has another, neither
+// is a statement.
+pub spec fn is_filed(state: State, scan_id: Text) -> Bool {
+  has_right_entries(state, scan_id) and has_filed_stretches(state, scan_id)
+}
+
+spec fn has_right_entries(state: State, scan_id: Text) -> Bool {
+  every account: Text {
+    if state.first_stretches.row((scan_id, account)) is some(first) {
+      names(state.stretches.row((scan_id, first)), account)
+    }
+  }
+}
+
+spec fn has_filed_stretches(state: State, scan_id: Text) -> Bool {
+  every start: Int {
+    if state.stretches.row((scan_id, start)) is some(stretch)
+        and stretch.content.account() is some(account) {
+      state.first_stretches.row((scan_id, account)) is some(first)
+        and (first == start
+          or (not is_statement(stretch)
+            and not is_statement(state.stretches.row((scan_id, first)))))
+    }
+  }
+}
+
+pub proof fn new_state_is_sound() { claim is_sound(State {}) }

@@ -4,6 +4,7 @@ import error
 import server/http
 import server/jobs
 import server/saved_state { Tx }
+import ./filing
 import ./layout { Layout }
 import ./pages
 import ./run { Run, Scan }
@@ -66,7 +67,11 @@ fn save_window(edit state: State, edit tx: Tx, id: Text, progress: Progress) {
     panic("a run that has a job is being indexed")
   }
 
-  for stretch in progress.stretches { add_stretch(edit state, edit scan, stretch) }
+  for stretch in progress.stretches {
+    invariant if filing.is_sound(old state) { filing.is_sound(state) }
+
+    add_stretch(edit state, edit scan, stretch)
+  }
 
   scan.scanner = progress.scanner
   run.scan = scan
@@ -76,6 +81,25 @@ fn save_window(edit state: State, edit tx: Tx, id: Text, progress: Progress) {
 
 // If an account is printed in two places, there's no telling which is right, so neither is served.
 fn add_stretch(edit state: State, edit scan: Scan, stretch: Stretch) {
+  claim every id: Text {
+    if filing.is_filed(old state, id) { filing.is_filed(state, id) }
+  }
+
+  // The stretch is saved as it was found, unless its account has been met before.
+  claim if not (stretch.content.account() is some(account)
+      and (old state).first_stretches.row((scan.id, account)) is not none) {
+    state.stretches.row((scan.id, stretch.start)) == stretch
+  }
+
+  // It has no effect on any other account's.
+  claim every key: (Text, Int) {
+    if filing.is_filed(old state, scan.id)
+        and (old state).stretches.row(key) is some(saved)
+        and (key.0 != scan.id or saved.content.account() != stretch.content.account()) {
+      state.stretches.row(key) == saved
+    }
+  }
+
   state.stretches.insert((scan.id, stretch.start), stretch)
   scan.summary.add(stretch)
   account = stretch.content.account() else return
@@ -98,6 +122,7 @@ fn quarantine_repeat(edit state: State, edit scan: Scan, start: Int) {
 
 // Removes a dropped scan's rows, few enough at a time that other writers don't wait long.
 fn sweep(edit state: State, edit tx: Tx, scan_id: Str) {
+  if not state.dropped_scans.has(scan_id) { panic("only a dropped scan is swept") }
   removed = state.stretches.remove_range(:under(scan_id), rows_per_sweep).size
     + state.first_stretches.remove_range(:under(scan_id), rows_per_sweep).size
 

@@ -154,6 +154,10 @@ pub State is saved_state.Stored {
     all_filed =
       filing.entries_are_right(before, after) and filing.stretches_are_filed(before, after)
     tx.guard_rule("a statement is filed under its account, and is its only stretch", all_filed)
+
+    if not tx.skips_proof {
+      proved require if filing.is_sound(before) { filing.is_sound(after) }
+    }
   }
 }
 
