@@ -1,42 +1,59 @@
 // Decides which run an account's statement comes from. Nothing is overwritten by a rerun: the
 // answer is worked out from the month's published runs each time that it's needed.
+import ./filing
 import ./run { Run }
 import ./scanner { Stretch }
 import ./state { State }
 
 pub data Statement { run: Run, stretch: Stretch }
 
+// A month's runs, which a joined download fetches once for all of its outlets.
+pub type Layers { pub readonly month: Text, runs: List<Run> }
+
 // The latest comes first, which saves `current` from looking in runs that have been replaced.
-pub fn runs_of(state: State, month: Str) -> List<Run> {
-  state.runs.all_by(it => it.order).under(month).reversed().values()
+pub fn Layers.of(state: State, month: Str) -> Layers {
+  claim result.month == month and result.are_those_of(state)
+
+  Layers { month, runs: state.runs.all_by(it => it.order).under(month).reversed().values() }
 }
 
-// Returns the account's statement from the latest of `runs` that offers a complete one.
-pub fn current(state: State, runs: [Run], account: Str) -> Statement? {
-  claim if result is some(found) {
-    found.run.is_published and found.stretch.content is :statement(named) and named == account
+// These are all of the month's stored runs, and no others.
+pub spec fn Layers.are_those_of(self, state: State) -> Bool {
+  (every run in @runs { is_stored_for(state, @month, run) }) and every id: Text {
+    if state.runs.row(id) is some(run) and run.month == @month { @runs.has(run) }
   }
+}
 
-  claim if result is some(found) {
-    any run in runs {
-      identical(run, found.run) and offered(state, run, account) == found.stretch
-    }
-  }
+spec fn is_stored_for(state: State, month: Str, run: Run) -> Bool {
+  run.month == month and any id: Text { state.runs.row(id) == run }
+}
 
-  // So a complete statement gives way to nothing but a later complete one, for the same account.
-  claim every run in runs {
-    if offered(state, run, account) is not none {
-      result is some(found) and found.run.number >= run.number
-    }
-  }
+// Returns the account's statement from the month's latest published run that has a complete one.
+pub fn Layers.current(self, state: State, account: Str) -> Statement? {
+  proved require @are_those_of(state)
+  claim is_current(state, @month, account, result)
 
   var latest: Statement? = none
-  for run in runs {
+  for run in @runs {
     if latest is some(found) and found.run.number >= run.number { continue }
     if statement_in(state, run, account) is some(later) { latest = later }
   }
 
   latest
+}
+
+// The answer comes from one of the month's runs, and no later one offers a statement.
+pub spec fn is_current(state: State, month: Str, account: Str, answer: Statement?) -> Bool {
+  (if answer is some(found) {
+    is_stored_for(state, month, found.run) and offered(state, found.run, account) == found.stretch
+  })
+    and every id: Text {
+      if state.runs.row(id) is some(run)
+          and run.month == month
+          and offered(state, run, account) is not none {
+        answer is some(found) and found.run.number >= run.number
+      }
+    }
 }
 
 fn statement_in(state: State, run: Run, account: Str) -> Statement? {
@@ -51,9 +68,38 @@ fn statement_in(state: State, run: Run, account: Str) -> Statement? {
   Statement { run, stretch }
 }
 
-// The stretch that a published run has indexed as a complete statement under this account.
+// The stretch that a published run has indexed as a complete statement of this account.
 spec fn offered(state: State, run: Run, account: Str) -> Stretch? {
   scan = try run.scan
   stretch = try state.stretches.row((scan.id, try state.first_stretches.row((scan.id, account))))
-  if run.is_published and stretch.content is :statement(_) { stretch } else { none }
+  if run.is_published and stretch.content is :statement(named) and named == account {
+    stretch
+  } else {
+    none
+  }
+}
+
+// Rules 4 and 5, in terms of the stretches themselves and not of how they're looked up: a published
+// statement gives way to nothing but a later published one, of the same account and month.
+pub proof fn only_a_statement_displaces_one(
+  state: State,
+  id: Text,
+  start: Int,
+  account: Text,
+  answer: Statement?,
+) {
+  claim if filing.is_sound(state)
+      and state.runs.row(id) is some(run)
+      and run.is_published
+      and run.scan is some(scan)
+      and state.dropped_scans.row(scan.id) is none
+      and state.stretches.row((scan.id, start))?.content is some(:statement(printed))
+      and printed == account
+      and is_current(state, run.month, account, answer) {
+    answer is some(found)
+      and found.run.is_published
+      and found.run.month == run.month
+      and found.run.number >= run.number
+      and found.stretch.content == :statement(printed)
+  }
 }

@@ -4,10 +4,9 @@ import json { Json }
 import server/http { Request, SignedIn }
 import server/verbs { Verbs }
 import ./access
-import ./layering { Statement }
+import ./layering { Layers, Statement }
 import ./listing { Listing, Wanted }
 import ./names { AccountNumber, Month }
-import ./run { Run }
 import ./run_files
 import ./state { State, database }
 
@@ -37,8 +36,8 @@ fn list_months(caller: SignedIn<Text>, request: Request, account: AccountNumber)
     permit = access.permit(state, caller, account)
     var items = List<StatementView>()
     newest_first = state.runs.all_by(it => it.order).reversed().values()
-    for _, runs in newest_first.group_by(run => run.month) {
-      if layering.current(state, runs, permit.account) is some(found) { items.push(view_of(found)) }
+    for month in Set.of(newest_first.map(run => run.month)) {
+      items.push(view_of(Layers.of(state, month).current(state, permit.account) else continue))
     }
 
     Months { items }
@@ -53,7 +52,7 @@ fn download(
   request: Request,
 ) {
   statement = database.read(request, state => {
-    error.found(find(state, caller, layering.runs_of(state, month), account))
+    error.found(find(state, caller, Layers.of(state, month), account))
   })
 
   out.send_with(http.user_file_download("text/plain", "{account}-{month}.txt", []), to => {
@@ -61,8 +60,11 @@ fn download(
   })
 }
 
-fn find(state: State, caller: SignedIn<Text>, runs: [Run], account: Str) -> Statement? {
-  layering.current(state, runs, access.permit(state, caller, account).account)
+fn find(state: State, caller: SignedIn<Text>, layers: Layers, account: Str) -> Statement? {
+  proved require layers.are_those_of(state)
+  claim if succeeds { layering.is_current(state, layers.month, account, result) }
+
+  layers.current(state, access.permit(state, caller, account).account)
 }
 
 data OutletView { account: Text, statement: StatementView? }
@@ -77,11 +79,18 @@ fn list_outlets(
 ) -> Listing<OutletView> {
   database.read(request, state => {
     access.require_holder(state, caller, account)
-    runs = layering.runs_of(state, month)
+    layers = Layers.of(state, month)
     outlets = state.accounts.all_with_key(it => it.head, account)
-    listing.of(outlets.page(wanted.from, wanted.limit, (outlet, _) => {
-      OutletView { account: outlet, statement: find(state, caller, runs, outlet).map(view_of) }
-    }))
+    page = outlets.page(wanted.from, wanted.limit, (outlet, _) => copy outlet)
+    var items = List<OutletView>()
+    for outlet in page.items {
+      items.push(OutletView {
+        account: outlet,
+        statement: find(state, caller, layers, outlet).map(view_of),
+      })
+    }
+
+    Listing { items, next: page.next }
   })
 }
 
@@ -95,10 +104,12 @@ fn download_joined(
 ) {
   (statements, missing) = database.read(request, state => {
     access.require_holder(state, caller, account)
-    runs = layering.runs_of(state, month)
+    layers = Layers.of(state, month)
     outlets = state.accounts.all_with_key(it => it.head, account).keys()
     var found = List<Statement>()
-    for outlet in outlets { found.push(find(state, caller, runs, outlet) else continue) }
+    for outlet in outlets {
+      found.push(find(state, caller, layers, outlet) else continue)
+    }
 
     left_out = outlets.size - found.size
     (found, left_out)
