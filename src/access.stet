@@ -15,6 +15,7 @@ pub check Permit { pub readonly account: Text }
 pub fn permit(state: State, caller: SignedIn<Text>, account: Str) -> Permit {
   claim succeeds == may_see(state, caller, account)
   claim if succeeds { result.account == account }
+  claim if fails refusal { tells_nothing(refusal) }
 
   if acts_for(state, caller, account) { return Permit { account } }
   head = error.found(state.accounts.get(account)?.head)
@@ -23,15 +24,25 @@ pub fn permit(state: State, caller: SignedIn<Text>, account: Str) -> Permit {
 }
 
 // Staff see every account. An agent sees those that they hold, and the outlets of those.
-spec fn may_see(state: State, caller: SignedIn<Text>, account: Str) -> Bool {
+pub spec fn may_see(state: State, caller: SignedIn<Text>, account: Str) -> Bool {
   if caller.role >= 1 { return true }
   listed = state.accounts.row(account) else return false
   listed.holder == some(caller.id)
     or (listed.head is some(head) and state.accounts.row(head)?.holder == some(caller.id))
 }
 
+// Every refusal of an agent is this same 404, whatever is stored.
+pub spec fn tells_nothing(refusal: error.Error) -> Bool { identical(refusal, error.not_found()) }
+
+pub spec fn may_see_outlets(state: State, caller: SignedIn<Text>, account: Str) -> Bool {
+  caller.role >= 1 or state.accounts.row(account)?.holder == some(caller.id)
+}
+
 // An account's outlets are shown to its holder and to staff, but not to its own head.
 pub fn require_holder(state: State, caller: SignedIn<Text>, account: Str) {
+  claim succeeds == may_see_outlets(state, caller, account)
+  claim if fails refusal { tells_nothing(refusal) }
+
   if not acts_for(state, caller, account) { fail error.not_found() }
 }
 

@@ -3,8 +3,8 @@ import error
 import json { Json }
 import server/http { Request, SignedIn }
 import server/verbs { Verbs }
-import ./access
-import ./layering { Layers, Statement }
+import ./access { may_see, may_see_outlets, tells_nothing }
+import ./layering { Layers, Statement, is_current }
 import ./listing { Listing, Wanted }
 import ./names { AccountNumber, Month }
 import ./run_files
@@ -32,16 +32,21 @@ fn view_of(statement: Statement) -> StatementView {
 data Months is Json { items: List<StatementView> }
 
 fn list_months(caller: SignedIn<Text>, request: Request, account: AccountNumber) -> Months {
-  database.read(request, state => {
-    permit = access.permit(state, caller, account)
-    var items = List<StatementView>()
-    newest_first = state.runs.all_by(it => it.order).reversed().values()
-    for month in Set.of(newest_first.map(run => run.month)) {
-      items.push(view_of(Layers.of(state, month).current(state, permit.account) else continue))
-    }
+  database.read(request, state => months_for(state, caller, account))
+}
 
-    Months { items }
-  })
+fn months_for(state: State, caller: SignedIn<Text>, account: Str) -> Months {
+  claim succeeds == may_see(state, caller, account)
+  claim if fails refusal { tells_nothing(refusal) }
+
+  permit = access.permit(state, caller, account)
+  var items = List<StatementView>()
+  newest_first = state.runs.all_by(it => it.order).reversed().values()
+  for month in Set.of(newest_first.map(run => run.month)) {
+    items.push(view_of(Layers.of(state, month).current(state, permit.account) else continue))
+  }
+
+  Months { items }
 }
 
 fn download(
@@ -51,18 +56,26 @@ fn download(
   month: Month,
   request: Request,
 ) {
-  statement = database.read(request, state => {
-    error.found(find(state, caller, Layers.of(state, month), account))
-  })
-
+  statement = database.read(request, state => statement_for(state, caller, account, month))
   out.send_with(http.user_file_download("text/plain", "{account}-{month}.txt", []), to => {
     run_files.send_statement(caller, statement, edit to)
   })
 }
 
+fn statement_for(state: State, caller: SignedIn<Text>, account: Str, month: Str) -> Statement {
+  claim if succeeds {
+    may_see(state, caller, account) and is_current(state, month, account, result)
+  }
+
+  claim if fails and may_see(state, caller, account) { is_current(state, month, account, none) }
+  claim if fails refusal { tells_nothing(refusal) }
+
+  error.found(find(state, caller, Layers.of(state, month), account))
+}
+
 fn find(state: State, caller: SignedIn<Text>, layers: Layers, account: Str) -> Statement? {
   proved require layers.are_those_of(state)
-  claim if succeeds { layering.is_current(state, layers.month, account, result) }
+  claim if succeeds { is_current(state, layers.month, account, result) }
 
   layers.current(state, access.permit(state, caller, account).account)
 }
@@ -77,21 +90,29 @@ fn list_outlets(
   month: Month,
   wanted: Wanted,
 ) -> Listing<OutletView> {
-  database.read(request, state => {
-    access.require_holder(state, caller, account)
-    layers = Layers.of(state, month)
-    outlets = state.accounts.all_with_key(it => it.head, account)
-    page = outlets.page(wanted.from, wanted.limit, (outlet, _) => copy outlet)
-    var items = List<OutletView>()
-    for outlet in page.items {
-      items.push(OutletView {
-        account: outlet,
-        statement: find(state, caller, layers, outlet).map(view_of),
-      })
-    }
+  database.read(request, state => outlets_for(state, caller, account, month, wanted))
+}
 
-    Listing { items, next: page.next }
-  })
+fn outlets_for(
+  state: State,
+  caller: SignedIn<Text>,
+  account: Str,
+  month: Str,
+  wanted: Wanted,
+) -> Listing<OutletView> {
+  claim if not may_see_outlets(state, caller, account) { fails refusal and tells_nothing(refusal) }
+
+  access.require_holder(state, caller, account)
+  layers = Layers.of(state, month)
+  outlets = state.accounts.all_with_key(it => it.head, account)
+  page = outlets.page(wanted.from, wanted.limit, (outlet, _) => copy outlet)
+  var items = List<OutletView>()
+  for outlet in page.items {
+    statement = find(state, caller, layers, outlet).map(view_of)
+    items.push(OutletView { account: outlet, statement })
+  }
+
+  Listing { items, next: page.next }
 }
 
 // The response counts the outlets that it leaves out, so that a head agent can't take it for all.
@@ -102,19 +123,8 @@ fn download_joined(
   month: Month,
   request: Request,
 ) {
-  (statements, missing) = database.read(request, state => {
-    access.require_holder(state, caller, account)
-    layers = Layers.of(state, month)
-    outlets = state.accounts.all_with_key(it => it.head, account).keys()
-    var found = List<Statement>()
-    for outlet in outlets {
-      found.push(find(state, caller, layers, outlet) else continue)
-    }
-
-    left_out = outlets.size - found.size
-    (found, left_out)
-  })
-
+  Joined { statements, missing } =
+    database.read(request, state => joined_for(state, caller, account, month))
   if statements.is_empty() { fail error.not_found() }
   response = http.user_file_download("text/plain", "{account}-outlets-{month}.txt", [])
     .header("x-statements", "{statements.size}")
@@ -123,4 +133,48 @@ fn download_joined(
   out.send_with(response, to => {
     for statement in statements { run_files.send_statement(caller, statement, edit to) }
   })
+}
+
+data Joined { statements: List<Statement>, missing: Int }
+
+fn joined_for(state: State, caller: SignedIn<Text>, account: Str, month: Str) -> Joined {
+  claim succeeds == may_see_outlets(state, caller, account)
+  claim if fails refusal { tells_nothing(refusal) }
+
+  // It has nothing but the outlets' current statements, and leaves out none of those.
+  claim if succeeds {
+    every statement in result.statements {
+      statement.stretch.content is :statement(outlet)
+        and is_outlet(state, outlet, account)
+        and is_current(state, month, outlet, statement)
+    }
+  }
+
+  claim if succeeds {
+    every outlet: Text {
+      if is_outlet(state, outlet, account) { is_covered(state, month, outlet, result.statements) }
+    }
+  }
+
+  access.require_holder(state, caller, account)
+  layers = Layers.of(state, month)
+  outlets = state.accounts.all_with_key(it => it.head, account).keys()
+  var statements = List<Statement>()
+  for done, outlet in outlets {
+    invariant every at in 0..done { is_covered(state, month, outlets[at], statements) }
+
+    statements.push(find(state, caller, layers, outlet) else continue)
+  }
+
+  Joined { missing: outlets.size - statements.size, statements }
+}
+
+spec fn is_outlet(state: State, outlet: Str, head: Str) -> Bool {
+  state.accounts.row(outlet)?.head is some(listed) and listed == head
+}
+
+spec fn is_covered(state: State, month: Str, outlet: Str, statements: [Statement]) -> Bool {
+  is_current(state, month, outlet, none) or any statement in statements {
+    statement.stretch.content is :statement(named) and named == outlet
+  }
 }
