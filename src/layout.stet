@@ -58,6 +58,9 @@ pub type Page = headed(Header) | separator | doubtful(Doubt)
 
 // `text` is one page, with the form feed that ends it. Only a file's last page can lack that.
 pub fn Layout.read_page(self, text: [u8]) -> Page {
+  // The account is really printed on its line, and isn't just a part of the number that's there.
+  claim if result is :headed(header) { @account.has_word(printed_lines(text), header.account) }
+
   lines = printed_lines(text)
   if lines.is_empty() { return :separator }
 
@@ -87,6 +90,22 @@ pub fn Layout.read_page(self, text: [u8]) -> Page {
   }
 }
 
+spec fn Place.has_word(self, lines: [[u8]], word: [u8]) -> Bool {
+  lines.get(@line - 1) is some(line)
+    and any at in @column - 1..line.size { @has_word_at(line, word, at) }
+}
+
+// The word ends at padding or the line's end, and starts the line, or follows padding or the label.
+spec fn Place.has_word_at(self, line: [u8], word: [u8], at: Int) -> Bool {
+  end = at + word.size
+  0 <= at < end <= line.size
+    and line[at..end] == word
+    and (end == line.size or padding.has(line[end]))
+    and (at == 0
+      or padding.has(line[at - 1])
+      or (@label is some(label) and line[..at].ends_with(label)))
+}
+
 // Returns the page's lines, from the first that isn't blank.
 fn printed_lines(text: [u8]) -> List<[u8]> {
   var lines = List<[u8]>()
@@ -104,6 +123,8 @@ fn has_line_starting(lines: [[u8]], phrase: Str) -> Bool {
 fn after_padding(text: [u8]) -> [u8] { text[text.skip(0, padding)..] }
 
 fn Layout.header_at_top(self, lines: [[u8]], has_end_text: Bool) -> Header? {
+  claim if result is some(header) { @account.has_word(lines, header.account) }
+
   (number, total) = try @counter.read(lines, field => parse_counter(field, @total_label))
   account = try @account.read(lines, parse_account)
   is_last = (total is none or total == number) and (@end_text is none or has_end_text)
@@ -187,6 +208,12 @@ fn Place.value_after<T: Copy + Owned>(
   from: Int,
   parse: fn([u8]) -> (T, Int)?,
 ) -> (T, Int)? {
+  claim if result is some((value, at)) {
+    from <= at <= line.size
+      and line[..at].ends_with(label)
+      and identical(@read_field(line[at..], parse), some(value))
+  }
+
   var at = from
   while line[at..].find_bytes(label) is some(distance) {
     at += distance + label.size
@@ -211,6 +238,13 @@ fn splits_word(line: [u8], at: Int) -> Bool {
 }
 
 fn parse_account(text: [u8]) -> (AccountNumber, Int)? {
+  claim if result is some((account, size)) {
+    0 < size <= text.size
+      and text[..size] == account
+      and not padding.has(text[0])
+      and not padding.has(text[size - 1])
+  }
+
   longest = text.first_items(names.max_account_bytes)  // A longer word is refused as a split one.
   size = longest.find_in(padding) else longest.size
   (try AccountNumber.of(try text[..size].utf8()), size)
