@@ -378,6 +378,28 @@ test "a download that has begun breaks off if its last page has been lost" with 
   })
 }
 
+const columns_layout = `{"account":{"line":1,"width":3},`
+  + `"counter":{"line":1,"column":5,"width":3},"total_label":"/"}`
+
+test "a page that has run into another agent's isn't served, in an upload or in the stored file"
+    with scenarios {
+  with_server(() => {
+    ops = log_in("ops")
+    otieno = add_agent(ops, "otieno", "100")
+    (own, other) = ("100 1/1\nOTIENO\n\u{c}", "200 1/1\nKAMAU\n\u{c}")
+    run_together = own.replace("\u{c}", " ") + other
+    _ = publish(ops, own + other, layout: columns_layout)
+    _ = publish(ops, run_together, layout: columns_layout)
+    expect download(otieno, "100") == own
+
+    long = own.replace("OTIENO", "OTIENO".repeat(4))
+    _ = publish(ops, long, "2027-01", columns_layout)
+    overwrite_stored(long, run_together.replace("KAMAU", "KAMAU   "))
+    reply = otieno.get("/accounts/100/statements/2027-01")
+    expect reply.status() == 500 and not reply.contains("KAMAU")
+  })
+}
+
 const full_layout = `{"account":{"line":2,"column":11,"width":32},`
   + `"counter":{"line":1,"column":20,"label":"PAGE","width":20},`
   + `"total_label":"OF","end_text":"CLOSING","banner_texts":["*** JOB","*** END"]}`
