@@ -67,11 +67,7 @@ fn save_window(edit state: State, edit tx: Tx, id: Text, progress: Progress) {
     panic("a run that has a job is being indexed")
   }
 
-  for stretch in progress.stretches {
-    invariant if filing.is_sound(old state) { filing.is_sound(state) }
-
-    add_stretch(edit state, edit scan, stretch)
-  }
+  for stretch in progress.stretches { add_stretch(edit state, edit scan, stretch) }
 
   scan.scanner = progress.scanner
   run.scan = scan

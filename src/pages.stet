@@ -26,13 +26,6 @@ pub fn Cursor.next(
         and file.has_window(old @at, rest, is_final) {
       if result is some(page) { (old self).passes(file, page, self) }
     }
-  } by {
-    if result is not none {
-      prove every at in old @at + 1..@at { file.bytes[at - 1] == rest[at - 1 - old @at] }
-      prove file.bytes[@at - 1] == rest[@at - 1 - old @at]
-      printout.page_start_is_last_break(file, old @at, @at)
-      prove file.bytes[old @at..@at] == rest[..@at - old @at]
-    }
   }
 
   end = rest.find(form_feed)

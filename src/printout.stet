@@ -53,11 +53,3 @@ pub spec fn counters_of(pages: [Page]) -> [Counter] {
   earlier = counters_of(pages[..pages.size - 1])
   if last is :headed(header) { earlier + [header.counter] } else { earlier }
 }
-
-pub proof fn page_start_is_last_break(file: Printout, start: Int, end: Int) {
-  require 0 <= start < end, every at in start + 1..end { not file.is_page_break(at) }
-  claim file.page_start(end) == file.page_start(start + 1)
-  decreases end
-
-  if start + 1 < end { page_start_is_last_break(file, start, end - 1) }
-}

@@ -150,7 +150,6 @@ fn Delivery.send_page(
   :headed(header) = layout.read_page(text) else fail damaged("a page has no sound header")
   if header.account != permit.account { fail damaged("a page is another account's") }
   longer = @sequence.followed_by(header.counter)
-  proof sequence.order_with_one_more(@counters, header.counter)
   if not longer.is_in_order { fail damaged("a page is out of sequence") }
 
   to.add(text)

@@ -109,7 +109,6 @@ pub fn Scanner.scan(
   window_start = @cursor.at
   var stretches = List<Stretch>()
   while stretches.size < limits.stretches {
-    invariant stretches.is_empty() or @cursor.at > window_start
     invariant every file: Printout {
       if file.layout == layout
           and file.max_page_bytes == limits.page_bytes
@@ -140,18 +139,8 @@ fn Scanner.add(edit self, page: Page, after: Cursor, edit stretches: List<Stretc
       @has_read(file) and all_true_to(file, stretches)
     }
   } by {
-    spec before = old self
-    spec from = before.cursor
-    passing_adds_page(file, 0, from, page, after)
-    passing_adds_page(file, before.settled, from, page, after)
-    passing_adds_page(file, before.group_end, from, page, after)
-    passing_adds_page(file, from.at, from, page, after)
-    if page is :headed(header) {
-      spec held = file.pages(before.settled, from.at)
-      prove counters_of(held + [page]) == counters_of(held) + [header.counter]
-      prove counters_of([page]) == [header.counter]
-      sequence.order_with_one_more(counters_of(held), header.counter)
-    }
+    passing_adds_page(file, old @cursor.at, old @cursor, page, after)
+    if page is :headed(header) { prove counters_of([page]) == [header.counter] }
   }
 
   fresh = Group.starting_with(page) else {
@@ -171,13 +160,6 @@ fn Scanner.settle(edit self, edit stretches: List<Stretch>) {
         and not old @cursor.is_inside_page
         and all_true_to(file, old stretches) {
       all_true_to(file, stretches)
-    }
-  } by {
-    if old @group is some(:of_account(_, counted)) {
-      sequence.doubts_all_but_the_complete(
-        counted,
-        counters_of(file.pages(old @settled, old @group_end)),
-      )
     }
   }
 

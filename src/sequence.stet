@@ -52,13 +52,6 @@ pub spec fn are_in_order(counters: [Counter]) -> Bool {
   }
 }
 
-pub proof fn order_with_one_more(counters: [Counter], next: Counter) {
-  claim are_in_order(counters + [next])
-    == (are_in_order(counters)
-      and next.number == counters.size + 1
-      and if counters.last() is some(last) { not last.is_last and next.total == last.total })
-}
-
 pub proof fn doubts_all_but_the_complete(sequence: Sequence, counters: [Counter]) {
   require sequence.sums_up(counters)
   claim sequence.doubt() == doubt_about(counters)
