@@ -21,6 +21,7 @@
 - The later run is the one whose upload finished later, whichever is published first. Withdrawing a run brings back the statements that it replaced.
 - A complete rerun replaces a statement even if it has fewer pages. Pages from two runs are never combined into one statement.
 - Completeness is judged by headers, form feeds and the end text. Lines lost from inside a page aren't noticed.
+- A page may repeat its own header further down, as on a tear-off slip, or have a line that starts with a banner text. So if a form feed is lost before a banner, or before a second copy of the same page, that's served as part of the page.
 - Blank and banner pages between two pages of one account belong to that account's stretch, but aren't served.
 - Pages are served as they were printed, except that a file's last page is given a form feed if it has none.
 - A joined download is ordered by account number, compared as text. It leaves out the head agent's own statement, and is 404 if no outlet has one.
