@@ -4,7 +4,7 @@
 - **How does the accounting system end a page?** There's no sample file. The service takes a form feed as the end of a page, and expects ASCII or UTF-8 headers. A file without form feeds is quarantined.
 - **Should an outlet's new head agent, or an account's new holder, see its earlier months?** They do, and the former one loses them all: access follows the directory as it is today.
 - **If a file prints an account twice, is either copy right?** Both are quarantined, even if one is complete, and the account waits for a rerun.
-- **Is there a fixed page length, or a check total on each page?** Without one, damage that takes a form feed *and* spoils a header beside it can leave what looks like one sound page, so an agent could be sent the rest of the next agent's page. Nothing notices that today.
+- **Is there a fixed page length, or a check total on each page?** Without one, damage that takes a form feed *and* spoils a header beside it can leave what looks like one sound page, so an agent could be sent the rest of the next agent's page. If the layout has no totals, a statement can lose its middle pages in the same way. Nothing notices either today.
 - **Does the real header have labels?** If a place on line 1 has none, a body line that merely looks like another account's page 1 quarantines its page. That was chosen over the risk of a leak. It applies to runs that are already published too: such a page breaks off the download.
 
 ## Rules that always hold

@@ -48,13 +48,14 @@ fn Style.header(self, account: Str, number: Int, total: Int) -> Text {
   }
 }
 
-// `mark` is in the body of each of this agent's pages, and nowhere else.
+// `mark` is in the body of each of this agent's pages, and nowhere else. It's two different bytes,
+// so that no filler can be taken for it.
 data Agent { account: Text, pages: Int, mark: Text }
 
 const agents: List<Agent> = [
-  Agent { account: "222", pages: 2, mark: "@" },
-  Agent { account: "333333", pages: 1, mark: "$" },
-  Agent { account: "4444", pages: 2, mark: "&" },
+  Agent { account: "222", pages: 2, mark: "@!" },
+  Agent { account: "333333", pages: 1, mark: "$%" },
+  Agent { account: "4444", pages: 2, mark: "&*" },
 ]
 
 data Span { start: Int, end: Int }
