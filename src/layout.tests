@@ -64,6 +64,12 @@ test read_columns_above {
   "FLOAT TO  654321 ON THE 1/12" => headed("123456", 1, 1, true)
 }
 
+test "another account's page 1 is noticed on the header's own line" {
+  after_one_line = "  123456 999 1/1     NO ACTIVITY  654321 999 1/1\nDEPOSIT 500"
+  without_line_feeds = "  123456 999 1/1    \rDEPOSIT 500\r\u{0}  654321 999 1/1    \rDEPOSIT 70"
+  expect read_columns(each(after_one_line, without_line_feeds)) == :doubtful(:two_headers)
+}
+
 fn read_with_end_text(total_label: Phrase?, counter: Str, rest: Str) -> Page {
   described = Layout { ..usual_layout(), total_label, end_text: "CLOSING" }
   described.read_page("PAGE {counter}\nAGENT NO: 100\n{rest}")
