@@ -70,14 +70,36 @@ table Ending     | text: Str {
   form_feed_only | "\u{c}"
 }
 
-fn print_month(style: Style, ending: Ending) -> Month {
+// The spaces fill out the header's last field.
+table LineBreak   | text: Str {
+  line_feed       | "\n"
+  carriage_return | "  \r"
+  spaces          | "  "
+}
+
+// Without line feeds a page is all on line 1, so its header has to be, and can't be repeated.
+fn every_month() -> List<Month> {
+  one_line_styles: List<Style> = [:columns, :column_then_label, :label_then_column]
+  var months = List<Month>()
+  for line_break in LineBreak.all {
+    for style in Style.all {
+      if line_break is not :line_feed and not one_line_styles.has(style) { continue }
+      for ending in Ending.all { months.push(print_month(style, line_break, ending)) }
+    }
+  }
+
+  months
+}
+
+fn print_month(style: Style, line_break: LineBreak, ending: Ending) -> Month {
   var month = Month { style }
   for Agent { account, pages, mark } in agents {
     start = month.text.size
     for number in 1..=pages {
-      header = style.header(account, number, pages)
+      header = style.header(account, number, pages).replace("\n", line_break.text)
       month.headers.push(Span { start: month.text.size, end: month.text.size + header.size })
-      month.text.add("{header}{mark}\n{if number == pages { "CLOSING" } else { "MORE" }} {mark}50")
+      month.text.add("{header}{mark}{line_break.text}")
+      month.text.add("{if number == pages { "CLOSING" } else { "MORE" }} {mark}50")
       if style is :label_in_footer { month.text.add("\nEND OF AGENT {account} ") }
       month.text.add(ending.text)
     }
@@ -101,7 +123,7 @@ fn statements_in(layout: Layout, file: [u8]) -> List<(Text, List<u8>)> {
 }
 
 test "every style's statements are found in a sound file" {
-  month = print_month(each(Style.all), each(Ending.all))
+  month = each(every_month())
   expect statements_in(month.style.layout(), month.text) == List.filled_by(agents.size, at => {
     Span { start, end } = month.statements[at]
     (agents[at].account, copy month.text.bytes[start..end])
@@ -134,7 +156,7 @@ fn expect_no_leak(month: Month, span: Span, fill: u8?) {
 }
 
 test "no agent is sent another's lines, wherever a few bytes are lost or overwritten" {
-  month = print_month(each(Style.all), each(Ending.all))
+  month = each(every_month())
   fills: List<u8?> = [none, 0, '7', '\n']
   for fill in fills {
     for size in 1..=3 {
@@ -146,7 +168,7 @@ test "no agent is sent another's lines, wherever a few bytes are lost or overwri
 }
 
 test "no agent is sent another's lines, however much of a page's end is lost" (fill: u8?) {
-  month = print_month(each(Style.all), each(Ending.all))
+  month = each(every_month())
   for at in 1..month.headers.size {
     end = month.headers[at].start
     for start in month.headers[at - 1].end..end { expect_no_leak(month, Span { start, end }, fill) }
