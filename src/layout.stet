@@ -82,6 +82,13 @@ pub fn Layout.read_page(self, text: [u8]) -> Page {
     }
   }
 
+  // A page that has no line feed is all on its header's line.
+  if header is some(own)
+      and @after_unlabeled_header(lines[0]) is some(rest)
+      and @hides_first_page([rest], own.account) {
+    return :doubtful(:two_headers)
+  }
+
   is_whole = text.last() == form_feed or (has_end_text and text.ends_with("\n"))
   match header {
     some(found) => if is_whole { :headed(found) } else { :doubtful(:cut_off) }
@@ -152,6 +159,14 @@ fn Layout.hides_first_page(self, lines: [[u8]], own: Str) -> Bool {
 
 // Whether finding the value depends on knowing just where its page starts.
 fn Place.slides(self) -> Bool { @line == 1 and @label is none }
+
+// Returns what follows the header, if that's all on line 1 and has no labels. Where there's a
+// label, a second header on the line makes a second value, which `Place.read` refuses.
+fn Layout.after_unlabeled_header(self, line: [u8]) -> [u8]? {
+  if not (@account.slides() and @counter.slides()) { return none }
+  end = max(@account.column + (try @account.width), @counter.column + (try @counter.width)) - 1
+  line[line.first_items(end).trim_end().size..]
+}
 
 fn Layout.shows_counter(self, lines: [[u8]]) -> Bool {
   line = lines.get(@counter.line - 1) else return false

@@ -41,14 +41,16 @@ fn read_columns(line: Str) -> Page {
 }
 
 test read_columns {
-  "  123456 999 2/3"        => headed("123456", 2, 3, false)
-  "    3456 999  3 / 3"     => headed("3456", 3, 3, true)
-  " 123456  999 2/3"        => :doubtful(:no_header)
-  "   123456    2/3"        => :doubtful(:no_header)
-  "  12 456 999 2/3"        => :doubtful(:no_header)
-  "         999 2/3"        => :doubtful(:no_header)
-  "  123456 999 01/12/2026" => :doubtful(:no_header)
-  "  123456"                => :doubtful(:no_header)
+  "  123456 999 2/3"                               => headed("123456", 2, 3, false)
+  "    3456 999  3 / 3"                            => headed("3456", 3, 3, true)
+  " 123456  999 2/3"                               => :doubtful(:no_header)
+  "   123456    2/3"                               => :doubtful(:no_header)
+  "  12 456 999 2/3"                               => :doubtful(:no_header)
+  "         999 2/3"                               => :doubtful(:no_header)
+  "  123456 999 01/12/2026"                        => :doubtful(:no_header)
+  "  123456"                                       => :doubtful(:no_header)
+  "  1      999     1/1"                           => headed("1", 1, 1, true)
+  "  123456 999 1/1     TILL 654321 FROM THE 1/12" => headed("123456", 1, 1, true)
 }
 
 fn read_columns_above(lower: Str) -> Page { read_columns("  123456 999 1/1\n{lower}") }
