@@ -72,6 +72,19 @@ test "another account's page 1 is noticed on the header's own line" {
   expect read_columns(each(after_one_line, without_line_feeds)) == :doubtful(:two_headers)
 }
 
+test "a banner that has run into a page without labels isn't a separator" {
+  layout = Layout {
+    account: Place { line: 1, width: 3 },
+    counter: Place { line: 1, column: 5, width: 3 },
+    total_label: "/",
+    banner_texts: ["*** JOB"],
+  }
+
+  expect layout.read_page("*** JOB 4411\n\u{c}") == :separator
+  expect layout.read_page("*** JOB 4411{each("\n\u{0}", "")}200 1/1\nDEPOSIT 500\n\u{c}")
+    == :doubtful(:no_header)
+}
+
 fn read_with_end_text(total_label: Phrase?, counter: Str, rest: Str) -> Page {
   described = Layout { ..usual_layout(), total_label, end_text: "CLOSING" }
   described.read_page("PAGE {counter}\nAGENT NO: 100\n{rest}")
