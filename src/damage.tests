@@ -29,8 +29,12 @@ fn Style.layout(self) -> Layout {
     :under_a_title => (Place { ..left, line: 2 }, Place { ..page, line: 3 })
   }
 
-  if self is :bare_columns { return Layout { account, counter, end_text: "CLOSING" } }
-  Layout { account, counter, total_label: "/" }
+  layout = Layout { account, counter, total_label: "/", banner_texts: ["JOB"] }
+  if self is :bare_columns {
+    Layout { ..layout, total_label: none, end_text: "CLOSING" }
+  } else {
+    layout
+  }
 }
 
 // 999 is a till's number, which mustn't be taken for the account's.
@@ -84,16 +88,24 @@ fn every_month() -> List<Month> {
   for line_break in LineBreak.all {
     for style in Style.all {
       if line_break is not :line_feed and not one_line_styles.has(style) { continue }
-      for ending in Ending.all { months.push(print_month(style, line_break, ending)) }
+      for ending in Ending.all {
+        for has_banners in [false, true] {
+          months.push(print_month(style, line_break, ending, has_banners))
+        }
+      }
     }
   }
 
   months
 }
 
-fn print_month(style: Style, line_break: LineBreak, ending: Ending) -> Month {
+fn print_month(style: Style, line_break: LineBreak, ending: Ending, has_banners: Bool) -> Month {
   var month = Month { style }
   for Agent { account, pages, mark } in agents {
+    if has_banners and not month.text.is_empty() {
+      month.text.add("JOB{line_break.text}NEXT{ending.text}")
+    }
+
     start = month.text.size
     for number in 1..=pages {
       header = style.header(account, number, pages).replace("\n", line_break.text)
@@ -110,12 +122,17 @@ fn print_month(style: Style, line_break: LineBreak, ending: Ending) -> Month {
   month
 }
 
-// Returns each stretch that's indexed as a statement, with its account.
-fn statements_in(layout: Layout, file: [u8]) -> List<(Text, List<u8>)> {
-  var scanner = Scanner {}, found = List<(Text, List<u8>)>()
+// What isn't here has been quarantined.
+data Found { statements: List<(Text, List<u8>)> = [], separators: List<u8> = [] }
+
+fn index(layout: Layout, file: [u8]) -> Found {
+  var scanner = Scanner {}, found = Found {}
   for stretch in scanner.scan(layout, file, is_final: true) {
-    if stretch.content is :statement(account) {
-      found.push((account, copy file[stretch.start..stretch.end]))
+    text = file[stretch.start..stretch.end]
+    match stretch.content {
+      :statement(account) => found.statements.push((account, copy text))
+      :separator => found.separators.extend(text)
+      :quarantined(_, _) => {}
     }
   }
 
@@ -124,53 +141,62 @@ fn statements_in(layout: Layout, file: [u8]) -> List<(Text, List<u8>)> {
 
 test "every style's statements are found in a sound file" {
   month = each(every_month())
-  expect statements_in(month.style.layout(), month.text) == List.filled_by(agents.size, at => {
+  expect index(month.style.layout(), month.text).statements == List.filled_by(agents.size, at => {
     Span { start, end } = month.statements[at]
     (agents[at].account, copy month.text.bytes[start..end])
   })
 }
 
 // Overwrites the span with `fill`, or with no fill drops it.
-fn expect_no_leak(month: Month, span: Span, fill: u8?) {
+fn expect_none_astray(month: Month, span: Span, fill: u8?) {
   file = month.text.bytes
   filler = if fill is some(byte) { List.filled(span.end - span.start, byte) } else { [] }
-  found =
-    statements_in(month.style.layout(), concat([file[..span.start], filler, file[span.end..]]))
+  Found { statements, separators } =
+    index(month.style.layout(), concat([file[..span.start], filler, file[span.end..]]))
 
   // What's left can be just like a sound page, so NOTES.md lists this as a limit.
   spoils_header = month.headers.any(header => header.overlaps(span))
   if spoils_header and file[span.start..span.end].has(form_feed) { return }
 
-  for (account, text) in found {
+  for (account, text) in statements {
     // A spoiled header may really name an account that's nobody's here.
     if spoils_header and not agents.any(agent => agent.account == account) { continue }
     others = agents.filter(agent => agent.account != account and text.contains(agent.mark))
     expect others.is_empty()
   }
 
+  // Nobody looks in a separator, so a line that ended up in one would be lost without warning.
+  expect not agents.any(agent => separators.contains(agent.mark))
+
   // Damage reaches no further than the next statement, so quarantining everything won't do.
   for at, agent in agents {
     near = Span { start: month.statements[max(at - 1, 0)].start, end: month.statements[at].end }
-    if not near.overlaps(span) { expect found.any(((account, _)) => account == agent.account) }
+    if not near.overlaps(span) {
+      expect statements.any(((account, _)) => account == agent.account)
+    }
   }
 }
 
-test "no agent is sent another's lines, wherever a few bytes are lost or overwritten" {
+test "no line goes to another agent or a separator, wherever a few bytes are lost or overwritten" {
   month = each(every_month())
   fills: List<u8?> = [none, 0, '7', '\n']
   for fill in fills {
     for size in 1..=3 {
       for start in 0..=month.text.size - size {
-        expect_no_leak(month, Span { start, end: start + size }, fill)
+        expect_none_astray(month, Span { start, end: start + size }, fill)
       }
     }
   }
 }
 
-test "no agent is sent another's lines, however much of a page's end is lost" (fill: u8?) {
+test "no line goes to another agent or a separator, however much of a page's end is lost" (
+  fill: u8?,
+) {
   month = each(every_month())
   for at in 1..month.headers.size {
     end = month.headers[at].start
-    for start in month.headers[at - 1].end..end { expect_no_leak(month, Span { start, end }, fill) }
+    for start in month.headers[at - 1].end..end {
+      expect_none_astray(month, Span { start, end }, fill)
+    }
   }
 }
