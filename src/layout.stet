@@ -65,36 +65,15 @@ pub fn Layout.read_page(self, text: [u8]) -> Page {
   if lines.is_empty() { return :separator }
 
   has_end_text = @end_text is some(phrase) and has_line_starting(lines, phrase)
-  header = @header_at_top(lines, has_end_text)
-
-  // A lost form feed runs two pages together, which could put one agent's under another's header.
-  for skipped in 1..lines.size {
-    below = lines[skipped..]
-    if not @counter.slides() and not @shows_counter(below) { continue }  // Most lines stop here.
-
-    lower = @header_at_top(below, has_end_text)
-    if lower is not none and lower != header {
-      return :doubtful(if header is none { :no_header } else { :two_headers })
-    }
-
-    if header is some(own) and @hides_first_page(below, own.account) {
-      return :doubtful(:two_headers)
-    }
+  header = @header_at_top(lines, has_end_text) else {
+    is_banner = @banner_texts.any(phrase => has_line_starting(lines, phrase))
+      and not @hides_page(lines, none, has_end_text)
+    return if is_banner { :separator } else { :doubtful(:no_header) }
   }
 
-  // A page that has no line feed is all on its header's line.
-  if header is some(own)
-      and @after_unlabeled_header(lines[0]) is some(rest)
-      and @hides_first_page([rest], own.account) {
-    return :doubtful(:two_headers)
-  }
-
+  if @hides_page(lines, header, has_end_text) { return :doubtful(:two_headers) }
   is_whole = text.last() == form_feed or (has_end_text and text.ends_with("\n"))
-  match header {
-    some(found) => if is_whole { :headed(found) } else { :doubtful(:cut_off) }
-    none if @banner_texts.any(phrase => has_line_starting(lines, phrase)) => :separator
-    none => :doubtful(:no_header)
-  }
+  if is_whole { :headed(header) } else { :doubtful(:cut_off) }
 }
 
 spec fn Place.has_word(self, lines: [[u8]], word: [u8]) -> Bool {
@@ -138,11 +117,28 @@ fn Layout.header_at_top(self, lines: [[u8]], has_end_text: Bool) -> Header? {
   Header { account, counter: Counter { number, total, is_last } }
 }
 
+// A lost form feed runs two pages together, which could put one agent's under another's header, or
+// under a banner. `header` is the one at the top of these lines, which a banner lacks.
+fn Layout.hides_page(self, lines: [[u8]], header: Header?, has_end_text: Bool) -> Bool {
+  own = header?.account
+  for skipped in 1..lines.size {
+    below = lines[skipped..]
+    if not @counter.slides() and not @shows_counter(below) { continue }  // Most lines stop here.
+
+    lower = @header_at_top(below, has_end_text)
+    if (lower is not none and lower != header) or @hides_first_page(below, own) { return true }
+  }
+
+  // If no line feed came before the form feed, the other page starts on the first line.
+  if header is none { return @hides_first_page(lines, none) }
+  @after_unlabeled_header(lines[0]) is some(rest) and @hides_first_page([rest], own)
+}
+
 // Whether another account's page 1 could start partway along the first of these lines. That's where
 // it ends up if the form feed before it was overwritten, or didn't follow a line feed. Its columns
 // are then out of place, and its labels may share the line with a footer's. Other page numbers
 // aren't looked for, since too many sound lines would match a layout that has no labels.
-fn Layout.hides_first_page(self, lines: [[u8]], own: Str) -> Bool {
+fn Layout.hides_first_page(self, lines: [[u8]], own: Str?) -> Bool {
   if not @counter.slides() and not @shows_page_one(lines, 0) { return false }
   if not @account.slides() and not @shows_other_account(lines, 0, own) { return false }
   if @counter.slides() and not @may_count_one(lines[0]) { return false }
@@ -178,7 +174,7 @@ fn Layout.shows_page_one(self, lines: [[u8]], shift: Size) -> Bool {
   @counter.first_value(line[shift..], field => parse_page_one(field, @total_label)) is not none
 }
 
-fn Layout.shows_other_account(self, lines: [[u8]], shift: Size, own: Str) -> Bool {
+fn Layout.shows_other_account(self, lines: [[u8]], shift: Size, own: Str?) -> Bool {
   line = lines.get(@account.line - 1) else return false
   @account.first_value(line[shift..], field => parse_other_account(field, own)) is not none
 }
@@ -265,7 +261,7 @@ fn parse_account(text: [u8]) -> (AccountNumber, Int)? {
   (try AccountNumber.of(try text[..size].utf8()), size)
 }
 
-fn parse_other_account(text: [u8], own: Str) -> (AccountNumber, Int)? {
+fn parse_other_account(text: [u8], own: Str?) -> (AccountNumber, Int)? {
   parsed = try parse_account(text)
   if parsed.0 == own { none } else { parsed }
 }
