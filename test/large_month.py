@@ -7,11 +7,12 @@ import hashlib
 import http.client
 import json
 import os
+import socket
 import subprocess
 import sys
 import time
 from concurrent.futures import ThreadPoolExecutor
-from contextlib import closing, contextmanager
+from contextlib import ExitStack, closing, contextmanager
 
 AGENTS, PAGES_EACH, OUTLETS = map(int, sys.argv[1:] or (20_000, 2, 500))
 MIB = 1 << 20
@@ -36,8 +37,8 @@ def statement(account, pages, body=LINE * 60):
     )
 
 
-def start_server():
-    settings = {**os.environ, "ADMIN_NAME": "ops", "ADMIN_PASSWORD": PASSWORD}
+def start_server(**extra):
+    settings = {**os.environ, "ADMIN_NAME": "ops", "ADMIN_PASSWORD": PASSWORD, **extra}
     started = subprocess.Popen([os.environ["PROGRAM"]], env=settings, stdout=subprocess.PIPE)
     assert started.stdout.readline(), "the server didn't start"
     return started
@@ -167,6 +168,31 @@ def check_awkward_files(ops):
         check(f"a line full of {filler}", [wide], counts, served, COLUMNS)
 
 
+@contextmanager
+def stalled_download(token, path):
+    """Yields the status of a download whose body is never read."""
+    with socket.socket() as client:
+        client.settimeout(300)
+        client.setsockopt(socket.SOL_SOCKET, socket.SO_RCVBUF, 4096)
+        client.connect(("127.0.0.1", int(os.environ["PORT"])))
+        headers = f"host: localhost\r\nauthorization: Bearer {token}\r\n"
+        client.sendall(f"GET {path} HTTP/1.1\r\n{headers}\r\n".encode())
+        yield int(client.recv(12, socket.MSG_WAITALL)[9:])
+
+
+def check_greedy_agent(ops):
+    holder = call(ops, "POST", "/people", {"name": "kamau", "password": PASSWORD})["id"]
+    call(ops, "PUT", "/accounts/HEAD-2", {"holder": holder})
+    call(ops, "PUT", "/accounts/0000001", {"head": "HEAD-2"})
+    kamau, path = log_in("kamau"), "/accounts/0000001/statements/2026-12"
+    with timed("work beside 300 stalled downloads"), ExitStack() as held:
+        statuses = [held.enter_context(stalled_download(kamau, path)) for _ in range(300)]
+        assert statuses[0] == 200 and max(statuses) < 500, "one agent used up the server's memory"
+        rerun = statement(3, 2_000)
+        assert publish(ops, upload(ops, "2026-12", [rerun])) == (1, 0, 0)
+        expect_download(log_in("wanjiku"), "/accounts/0000003/statements/2026-12", [rerun])
+
+
 def main():
     server = start_server()
     try:
@@ -186,6 +212,9 @@ def main():
         check_awkward_files(ops)
         server.terminate()
         assert server.wait(60) == 0
+
+        server = start_server(STET_MEMORY="256M")
+        check_greedy_agent(ops)
     finally:
         server.kill()
 
