@@ -10,6 +10,7 @@ import server/http
 import server/members
 import server/saved_state
 import server/saved_state_disk
+import server/slots
 import ./access
 import ./directory
 import ./indexer
@@ -23,6 +24,11 @@ import ./statements
 claim never uses http.BodyWriter.add except [run_files.Delivery.send_page, run_files.send_raw]
 claim never uses http.BodyWriter.add_now
 claim never uses run_files.Delivery.send_page except [run_files.send_statement]
+
+// A download holds memory for as long as its client likes, so each takes one of its caller's slots.
+claim before run_files.send_statement(caller, _, _) inside slots.try_run {
+  slots.try_run(slot_key: caller.id) called
+}
 
 fn add_routes(edit router: http.Router<Text>) {
   people.add_routes(edit router)
