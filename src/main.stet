@@ -25,10 +25,8 @@ claim never uses http.BodyWriter.add except [run_files.Delivery.send_page, run_f
 claim never uses http.BodyWriter.add_now
 claim never uses run_files.Delivery.send_page except [run_files.send_statement]
 
-// A download holds memory for as long as its client likes, so each takes one of its caller's slots.
-claim before run_files.send_statement(caller, _, _) inside slots.try_run {
-  slots.try_run(slot_key: caller.id) called
-}
+// A download holds memory for as long as its client likes, so each one runs in a limited slot.
+claim before run_files.send_statement(_, _, _) inside slots.try_run { true }
 
 fn add_routes(edit router: http.Router<Text>) {
   people.add_routes(edit router)

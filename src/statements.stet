@@ -1,7 +1,9 @@
 // The routes with which agents find and download statements.
 import error
 import json { Json }
+import system
 import server/http { Request, SignedIn }
+import server/slots
 import server/verbs { Verbs }
 import ./access { may_see, may_see_outlets, tells_nothing }
 import ./layering { Layers, Statement, is_current }
@@ -9,6 +11,8 @@ import ./listing { Listing, Wanted }
 import ./names { AccountNumber, Month }
 import ./run_files
 import ./state { State, database }
+
+const max_downloads_per_agent = 16
 
 pub fn add_routes(edit router: http.Router<Text>) {
   router.read("GET /accounts/:account/statements", list_months)
@@ -56,10 +60,25 @@ fn download(
   month: Month,
   request: Request,
 ) {
-  statement = database.read(request, state => statement_for(state, caller, account, month))
-  out.send_with(http.user_file_download("text/plain", "{account}-{month}.txt", []), to => {
-    run_files.send_statement(caller, statement, edit to)
+  in_slot(caller, () => {
+    statement = database.read(request, state => statement_for(state, caller, account, month))
+    out.send_with(http.user_file_download("text/plain", "{account}-{month}.txt", []), to => {
+      run_files.send_statement(caller, statement, edit to)
+    })
   })
+}
+
+// Keeps one agent's downloads from using up the memory that everyone's need.
+fn in_slot(caller: SignedIn<Text>, send: fn() fails error.Error) {
+  max_per_key = if caller.role >= access.staff_role {
+    system.no_limit
+  } else {
+    max_downloads_per_agent
+  }
+
+  if slots.try_run(slots.Limit { name: "downloads", max_per_key }, caller.id, send) is none {
+    fail error.new(429, "wait for one of your downloads to finish", code: "too_many_downloads")
+  }
 }
 
 fn statement_for(state: State, caller: SignedIn<Text>, account: Str, month: Str) -> Statement {
@@ -123,15 +142,17 @@ fn download_joined(
   month: Month,
   request: Request,
 ) {
-  Joined { statements, missing } =
-    database.read(request, state => joined_for(state, caller, account, month))
-  if statements.is_empty() { fail error.not_found() }
-  response = http.user_file_download("text/plain", "{account}-outlets-{month}.txt", [])
-    .header("x-statements", "{statements.size}")
-    .header("x-missing-statements", "{missing}")
+  in_slot(caller, () => {
+    Joined { statements, missing } =
+      database.read(request, state => joined_for(state, caller, account, month))
+    if statements.is_empty() { fail error.not_found() }
+    response = http.user_file_download("text/plain", "{account}-outlets-{month}.txt", [])
+      .header("x-statements", "{statements.size}")
+      .header("x-missing-statements", "{missing}")
 
-  out.send_with(response, to => {
-    for statement in statements { run_files.send_statement(caller, statement, edit to) }
+    out.send_with(response, to => {
+      for statement in statements { run_files.send_statement(caller, statement, edit to) }
+    })
   })
 }
 

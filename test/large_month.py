@@ -184,13 +184,31 @@ def check_greedy_agent(ops):
     holder = call(ops, "POST", "/people", {"name": "kamau", "password": PASSWORD})["id"]
     call(ops, "PUT", "/accounts/HEAD-2", {"holder": holder})
     call(ops, "PUT", "/accounts/0000001", {"head": "HEAD-2"})
-    kamau, path = log_in("kamau"), "/accounts/0000001/statements/2026-12"
+    kamau = log_in("kamau")
+    paths = ["/accounts/0000001/statements/2026-12", "/accounts/HEAD-2/outlets/2026-12/joined"]
     with timed("work beside 300 stalled downloads"), ExitStack() as held:
-        statuses = [held.enter_context(stalled_download(kamau, path)) for _ in range(300)]
-        assert statuses[0] == 200 and max(statuses) < 500, "one agent used up the server's memory"
-        rerun = statement(3, 2_000)
+        statuses = [held.enter_context(stalled_download(kamau, path)) for path in paths * 150]
+        assert statuses == [200] * 16 + [429] * 284, "one agent could use up the server's memory"
+        assert {held.enter_context(stalled_download(ops, paths[0])) for _ in range(20)} == {200}
+        rerun, wanjiku = statement(3, 2_000), log_in("wanjiku")
         assert publish(ops, upload(ops, "2026-12", [rerun])) == (1, 0, 0)
-        expect_download(log_in("wanjiku"), "/accounts/0000003/statements/2026-12", [rerun])
+        expect_download(wanjiku, "/accounts/0000003/statements/2026-12", [rerun])
+
+    deadline = time.monotonic() + 30
+    while True:
+        with stalled_download(kamau, paths[0]) as status:
+            if status != 429:
+                break
+        assert time.monotonic() < deadline, "hanging up didn't free a slot"
+    assert status == 200
+
+    # A client that keeps to the limit is never refused.
+    def fetch(outlet):
+        path = f"/accounts/{outlet:07}/statements/2026-12"
+        expect_download(wanjiku, path, [statement(outlet, PAGES_EACH)])
+
+    with timed("download each outlet, 16 at a time"), ThreadPoolExecutor(16) as pool:
+        list(pool.map(fetch, range(4, OUTLETS)))
 
 
 def main():
