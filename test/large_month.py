@@ -211,6 +211,21 @@ def check_greedy_agent(ops):
         list(pool.map(fetch, range(4, OUTLETS)))
 
 
+def check_joins_with_longest_layout(ops):
+    outlets = range(1_000_000, 1_002_000)
+    with ThreadPoolExecutor(8) as pool:
+        paths = (f"/accounts/{outlet}" for outlet in outlets)
+        list(pool.map(lambda path: call(ops, "PUT", path, {"head": "HEAD-1"}), paths))
+
+    layout = {**LAYOUT, "banner_texts": [f"{n:*>200}" for n in range(20)]}
+    publish(ops, upload(ops, "2026-10", (statement(outlet, 2) for outlet in outlets), layout))
+    wanjiku, path = log_in("wanjiku"), "/accounts/HEAD-1/outlets/2026-10/joined"
+    with timed("join 2,000 outlets 16 times at once"), ExitStack() as held:
+        statuses = [held.enter_context(stalled_download(wanjiku, path)) for _ in range(15)]
+        assert statuses == [200] * 15, statuses
+        expect_download(wanjiku, path, (statement(outlet, 2) for outlet in outlets))
+
+
 def main():
     server = start_server()
     try:
@@ -233,6 +248,7 @@ def main():
 
         server = start_server(STET_MEMORY="256M")
         check_greedy_agent(ops)
+        check_joins_with_longest_layout(ops)
     finally:
         server.kill()
 
