@@ -5,16 +5,18 @@ import ./run { Run }
 import ./scanner { Stretch }
 import ./state { State }
 
-pub data Statement { run: Run, stretch: Stretch }
+// The run is shared, since a joined download holds one of these for each outlet.
+pub data Statement { run: Frozen<Run>, stretch: Stretch }
 
 // A month's runs, which a joined download fetches once for all of its outlets.
-pub type Layers { pub readonly month: Text, runs: List<Run> }
+pub type Layers { pub readonly month: Text, runs: List<Frozen<Run>> }
 
 // The latest comes first, which saves `current` from looking in runs that have been replaced.
 pub fn Layers.of(state: State, month: Str) -> Layers {
   claim result.month == month and result.are_those_of(state)
 
-  Layers { month, runs: state.runs.all_by(it => it.order).under(month).reversed().values() }
+  stored = state.runs.all_by(it => it.order).under(month).reversed().values()
+  Layers { month, runs: stored.map(run => Frozen.of(run)) }
 }
 
 // These are all of the month's stored runs, and no others.
@@ -56,7 +58,7 @@ pub spec fn is_current(state: State, month: Str, account: Str, answer: Statement
     }
 }
 
-fn statement_in(state: State, run: Run, account: Str) -> Statement? {
+fn statement_in(state: State, run: Frozen<Run>, account: Str) -> Statement? {
   claim result?.stretch == offered(state, run, account)
 
   if not run.is_published { return none }
