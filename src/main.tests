@@ -400,6 +400,19 @@ test "a page that has run into another agent's isn't served, in an upload or in 
   })
 }
 
+test "a zeroed block that takes a form feed and the next header leaks nothing" with scenarios {
+  with_server(() => {
+    ops = log_in("ops")
+    otieno = add_agent(ops, "otieno", "100")
+    own = statement("100", 1, "OTIENO\n".repeat(500))
+    file = own + statement("200", 2, "KAMAU\n".repeat(500))
+    _ = publish(ops, file)
+    _ = publish(ops, file[..2_048] + "\u{0}".repeat(4_096) + file[6_144..])
+    served = otieno.get("/accounts/100/statements/2026-12")
+    expect not served.contains("KAMAU") and served.body == own
+  })
+}
+
 const full_layout = `{"account":{"line":2,"column":11,"width":32},`
   + `"counter":{"line":1,"column":20,"label":"PAGE","width":20},`
   + `"total_label":"OF","end_text":"CLOSING","banner_texts":["*** JOB","*** END"]}`
