@@ -147,16 +147,24 @@ test "every style's statements are found in a sound file" {
   })
 }
 
-// Overwrites the span with `fill`, or with no fill drops it.
-fn expect_none_astray(month: Month, span: Span, fill: u8?) {
+const zeroed_sector: List<u8> = List.filled(512, u8(0))
+
+// What overwrites the span with `fill`, or with no fill drops it.
+fn filling(span: Span, fill: u8?) -> List<u8> {
+  if fill is some(byte) { List.filled(span.end - span.start, byte) } else { [] }
+}
+
+// Replaces the span with `filler`.
+fn expect_none_astray(month: Month, span: Span, filler: [u8]) {
   file = month.text.bytes
-  filler = if fill is some(byte) { List.filled(span.end - span.start, byte) } else { [] }
   Found { statements, separators } =
     index(month.style.layout(), concat([file[..span.start], filler, file[span.end..]]))
 
   // What's left can be just like a sound page, so NOTES.md lists this as a limit.
   spoils_header = month.headers.any(header => header.overlaps(span))
-  if spoils_header and file[span.start..span.end].has(form_feed) { return }
+  if spoils_header and file[span.start..span.end].has(form_feed) and filler != zeroed_sector {
+    return
+  }
 
   for (account, text) in statements {
     // A spoiled header may really name an account that's nobody's here.
@@ -183,7 +191,8 @@ test "no line goes to another agent or a separator, wherever a few bytes are los
   for fill in fills {
     for size in 1..=3 {
       for start in 0..=month.text.size - size {
-        expect_none_astray(month, Span { start, end: start + size }, fill)
+        span = Span { start, end: start + size }
+        expect_none_astray(month, span, filling(span, fill))
       }
     }
   }
@@ -196,7 +205,17 @@ test "no line goes to another agent or a separator, however much of a page's end
   for at in 1..month.headers.size {
     end = month.headers[at].start
     for start in month.headers[at - 1].end..end {
-      expect_none_astray(month, Span { start, end }, fill)
+      span = Span { start, end }
+      expect_none_astray(month, span, filling(span, fill))
     }
+  }
+}
+
+// These pages are far smaller than real ones, so a sector stands in for a span of any size.
+test "no line goes to another agent or a separator, whatever a zeroed sector covers" (size: u8) {
+  month = each(every_month())
+  for start in 0..month.text.size {
+    span = Span { start, end: min(start + 1 + size, month.text.size) }
+    expect_none_astray(month, span, zeroed_sector)
   }
 }
