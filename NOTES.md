@@ -5,6 +5,7 @@
 - **Should an outlet's new head agent, or an account's new holder, see its earlier months?** They do, and the former one loses them all: access follows the directory as it is today.
 - **If a file prints an account twice, is either copy right?** Both are quarantined, even if one is complete, and the account waits for a rerun.
 - **Is there a fixed page length, or a check total on each page?** Without one, damage that takes a form feed *and* spoils a header beside it can leave what looks like one sound page, so an agent could be sent the rest of the next agent's page. If the layout has no totals, a statement can lose its middle pages in the same way. Nothing notices either today.
+- **Does the spooler ever pad inside a page with 512 or more zero bytes?** Such a page is taken for a lost disk block and quarantined, since another agent's lines may follow the zeros. In a run that's already published, it fails the download.
 - **Does the real header have labels?** If a place on line 1 has none, text that merely looks like another account's page 1 quarantines its page, whether it's in the body, further along the header's own line or on a banner. That was chosen over the risk of a leak. It applies to runs that are already published too: such a page breaks off the download.
 
 ## Rules that always hold

@@ -9,6 +9,9 @@ const padding = ascii_set_where(c => c is 0x00 | 0x09 | 0x0a | 0x0c | 0x0d | 0x1
 const digits = ascii_set("0123456789")
 const byte_order_mark: [u8; 3] = [0xef, 0xbb, 0xbf]
 
+// The least that a disk loses at once, and far longer than a padded line.
+const zeroed_sector: [u8; 512] = [0; 512]
+
 pub type Position = Int where 1 <= it <= 10_000
 
 pub type Phrase = Text
@@ -40,12 +43,13 @@ pub data Layout {
 
 pub Layout is Json
 
-// Why a stretch is quarantined. The first four are about one page, and the rest about an account.
+// Why a stretch is quarantined. The first five are about one page, and the rest about an account.
 pub type Doubt =
   | no_header
   | two_headers
   | cut_off
   | oversized
+  | zeroed
   | out_of_sequence
   | unfinished
   | repeated_account
@@ -63,6 +67,7 @@ pub fn Layout.read_page(self, text: [u8]) -> Page {
 
   lines = printed_lines(text)
   if lines.is_empty() { return :separator }
+  if has_hole(text) { return :doubtful(:zeroed) }
 
   has_end_text = @end_text is some(phrase) and has_line_starting(lines, phrase)
   header = @header_at_top(lines, has_end_text) else {
@@ -100,6 +105,13 @@ fn printed_lines(text: [u8]) -> List<[u8]> {
   }
 
   lines
+}
+
+// Zeros may have replaced a form feed and a header, so what's printed after them could be anyone's.
+// At either end of a page they're taken for padding.
+fn has_hole(text: [u8]) -> Bool {
+  printed = after_padding(text)
+  printed.find_bytes(zeroed_sector) is some(at) and not after_padding(printed[at..]).is_empty()
 }
 
 fn has_line_starting(lines: [[u8]], phrase: Str) -> Bool {

@@ -34,6 +34,13 @@ test "a lost form feed hides no page under another agent's header, or under a ba
   expect read_usual(banner.trim_suffix("\u{c}") + page("200", 1, 1)) == :doubtful(:no_header)
 }
 
+test "a sector of zeros is padding at either end of a page, and damage inside one" {
+  zeros = "\u{0}".repeat(512)
+  expect read_usual(zeros + page("100", 1, 1, "DEPOSIT{zeros}")) == headed("100", 1, 1, true)
+  expect read_usual(page("100", 1, 1, "DEPOSIT{zeros[1..]}500")) == headed("100", 1, 1, true)
+  expect read_usual(page("100", 1, 1, "DEPOSIT{zeros}500")) == :doubtful(:zeroed)
+}
+
 fn read_columns(line: Str) -> Page {
   account = Place { line: 1, column: 3, width: 6 }
   counter = Place { line: 1, column: 14, width: 7 }

@@ -158,6 +158,8 @@ def check_awkward_files(ops):
     check("pages one byte larger", [statement(7, 9, b"\n" * (room + 1))], (0, 0, 1), largest)
     padded = statement(7, 2).replace(b"\f", b"\f" * (40 * MIB), 1)
     check("a long gap inside a statement", [padded], (1, 0, 0), statement(7, 2))
+    nearly_zeroed = statement(7, 9, (bytes(511) + b"x") * 2_000)
+    check("runs of zeros just short of a sector", [nearly_zeroed], (1, 0, 0), nearly_zeroed)
     labels = b"PAGE 1 OF 1\n" + b"AGENT NO:" * 100_000 + b"\f"
     check("a line full of labels", [labels, b"PAGE" * 250_000 + b"\f"], (0, 0, 1))
 
