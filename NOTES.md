@@ -12,6 +12,7 @@
 - **Should stored pages have checksums?** A figure that's altered on the disk is served as it is. Only staff can tell, by comparing the file with the run's `sha256`.
 - **Does the spooler ever pad inside a page with 512 or more zero bytes?** Such a page is taken for a lost disk block and quarantined, since another agent's lines may follow the zeros. In a run that's already published, it fails the download.
 - **Does the real header have labels?** If a place on line 1 has none, text that merely looks like another account's page 1 quarantines its page, whether it's in the body, further along the header's own line or on a banner. That was chosen over the risk of a leak. With no labels and no totals, any body line with numbers in both places does the same, which can quarantine a whole sound file. It applies to runs that are already published too: such a page breaks off the download.
+- **Does the account's label appear again further along its line,** as in `AGENT NO: 200  HEAD AGENT NO: 100`? Such a page is quarantined, but if its first number is blank or garbled, it's read as the second's. A place in columns avoids both.
 
 ## Rules that always hold
 1. No page is served to an agent unless its header names an account that they may see: one that they hold, or an outlet of one.
