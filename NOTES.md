@@ -1,17 +1,9 @@
 # Notes
 
 ## Open questions
-- **How does the accounting system end a page?** There's no sample file. The service takes a form feed as the end of a page, and expects ASCII or UTF-8 headers. A file without form feeds is quarantined. If form feeds only start pages, so is the file's last page, unless the layout has an `end_text`.
 - **Are columns padded by bytes or by characters?** They're counted in bytes. If it's characters, a name such as Ngũgĩ to the left of a place without a label moves that value, and the page is quarantined in every run.
-- **Should an outlet's new head agent, or an account's new holder, see its earlier months?** They do, and the former one loses them all: access follows the directory as it is today.
-- **If a file prints an account twice, is either copy right?** Both are quarantined, even if one is complete, and the account waits for a rerun.
-- **Is there a fixed page length, or a check total on each page?** Without one, damage that takes a form feed *and* spoils a header beside it can leave what looks like one sound page, unless it leaves a sector of zeros. An agent can then be sent the rest of the next agent's page. Of 1,000 blocks of 4 KiB dropped from a trial file, 205 leaked like that, or 21 with an `end_text`. If the layout has no totals, a statement can lose its middle pages in the same way.
 - **Should a statement be quarantined when the next page isn't a page 1?** That would have caught 184 of those 205, but would also hold back a sound statement whenever its neighbor has merely lost a first page. It's served today.
-- **Does each statement end with a fixed text?** Without an `end_text`, a last page that's cut short counts as complete if a form feed follows, whether a stray one or the next banner's. Such a rerun displaces a complete statement, against rule 4.
 - **Do banners name the next agent?** A banner that follows a lost form feed is served with the page before it. The alternative is to quarantine every page that has a line starting with a banner text.
-- **Should stored pages have checksums?** A figure that's altered on the disk is served as it is. Only staff can tell, by comparing the file with the run's `sha256`.
-- **Does the spooler ever pad inside a page with 512 or more zero bytes?** Such a page is taken for a lost disk block and quarantined, since another agent's lines may follow the zeros. In a run that's already published, it fails the download.
-- **Does the real header have labels?** If a place on line 1 has none, text that merely looks like another account's page 1 quarantines its page, whether it's in the body, further along the header's own line or on a banner. That was chosen over the risk of a leak. With no labels and no totals, any body line with numbers in both places does the same, which can quarantine a whole sound file. It applies to runs that are already published too: such a page breaks off the download.
 - **Does the account's label appear again further along its line,** as in `AGENT NO: 200  HEAD AGENT NO: 100`? Such a page is quarantined, but if its first number is blank or garbled, it's read as the second's. A place in columns avoids both.
 
 ## Rules that always hold
@@ -27,12 +19,16 @@
 - Agents see nothing of a run until staff publish it, so that a wrong layout or month can be caught first.
 - The later run is the one whose upload finished later, whichever is published first. Withdrawing a run brings back the statements that it replaced.
 - A complete rerun replaces a statement even if it has fewer pages. Pages from two runs are never combined into one statement.
-- Completeness is judged by headers, form feeds and the end text. Lines lost from inside a page aren't noticed.
+- A form feed ends a page, and headers are ASCII or UTF-8. A file without form feeds is quarantined. If form feeds only start pages, so is the file's last page, unless the layout has an `end_text`.
+- Completeness is judged by headers, form feeds and the end text. There's no fixed page length or check total, and stored pages have no checksums.
+- If a file prints an account twice, both copies are quarantined, even if one is complete, and the account waits for a rerun.
+- A page with 512 zero bytes inside it is quarantined even if they're a spooler's padding, since another agent's lines may follow them.
 - A page may repeat its own header further down, as on a tear-off slip, or have a line that starts with a banner text. So if a form feed is lost before a banner, or before a second copy of the same page, that's served as part of the page.
 - A page whose header is spoiled counts as a banner if one of its lines starts with a banner text, so choose texts that statements don't print.
 - Blank and banner pages between two pages of one account belong to that account's stretch, but aren't served.
 - Pages are served as they were printed, except that a file's last page is given a form feed if it has none.
 - A joined download is ordered by account number, compared as text. It leaves out the head agent's own statement, and is 404 if no outlet has one.
+- Access follows today's directory, for earlier months too. An account's new holder or head agent sees them all, and the former one loses them.
 - A head agent doesn't see their outlets' outlets, and an outlet doesn't see its head.
 - An account that the caller may not see gets the same 404 as a missing or quarantined statement.
 - A download fails, or breaks off if it has begun, when the caller loses the account or the stored file no longer has the whole statement. In a joined download, one such statement stops the rest.
