@@ -413,6 +413,49 @@ test "a zeroed block that takes a form feed and the next header leaks nothing" w
   })
 }
 
+// Returns each of a run's stretches, as its span, its reason or else its kind, and any account.
+fn stretches_of(ops: TestClient, id: Str) -> List<Text> {
+  listed = json.parse(ops.get("/runs/{id}/stretches").body)
+  listed.at("items").items().map(it => {
+    verdict = it.at("reason").opt_text() else it.at("kind").text()
+    account = it.at("account").opt_text() else ""
+    copy "{it.at("start").int()}..{it.at("end").int()} {verdict} {account}".trim()
+  })
+}
+
+// 100's page has lost its end, and goes on with what's left of 200's first page.
+const run_on = "PAGE 1 OF 1\nAGENT NO: 100\nDEPOSIT 500\nWITHDRAWAL 900\n\u{c}"
+const second_of_200 = "PAGE 2 OF 2\nAGENT NO: 200\nDEPOSIT 70\n\u{c}"
+const all_of_300 = "PAGE 1 OF 1\nAGENT NO: 300\nDEPOSIT 1\n\u{c}"
+
+test "a statement is held back if the next account's first page is missing" with scenarios {
+  with_server(() => {
+    ops = log_in("ops")
+    id = publish(ops, run_on + second_of_200 + all_of_300)
+    expect download(ops, "100") is none
+    expect stretches_of(ops, id)
+      == ["0..54 lost_boundary 100", "54..92 out_of_sequence 200", "92..129 statement 300"]
+
+    spaced = publish(ops, run_on + "\u{c}" + second_of_200 + all_of_300)
+    expect stretches_of(ops, spaced)[..2] == ["0..54 lost_boundary 100", "54..55 separator"]
+
+    before_totals = publish(ops, "PAGE 1 OF 1\nAGENT NO: 100\nDEPOSIT 500\n\u{c}TOTALS\n\u{c}")
+    expect stretches_of(ops, before_totals) == ["0..39 statement 100", "39..47 no_header"]
+  })
+}
+
+test "a rerun that has lost a boundary displaces neither of the statements beside it"
+    with scenarios {
+  with_server(() => {
+    ops = log_in("ops")
+    _ = publish(ops, statement("100", 1) + statement("200", 2) + statement("300", 1))
+    _ = publish(ops, run_on + second_of_200 + all_of_300)
+    expect download(ops, "100") == statement("100", 1)
+    expect download(ops, "200") == statement("200", 2)
+    expect download(ops, "300") == all_of_300
+  })
+}
+
 const full_layout = `{"account":{"line":2,"column":11,"width":32},`
   + `"counter":{"line":1,"column":20,"label":"PAGE","width":20},`
   + `"total_label":"OF","end_text":"CLOSING","banner_texts":["*** JOB","*** END"]}`
