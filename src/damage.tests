@@ -66,7 +66,14 @@ data Span { start: Int, end: Int }
 
 fn Span.overlaps(self, other: Span) -> Bool { @start < other.end and other.start < @end }
 
-data Month { style: Style, text: Text = "", headers: List<Span> = [], statements: List<Span> = [] }
+// `early_pages` are those that another page of their statement follows.
+data Month {
+  style: Style,
+  text: Text = "",
+  headers: List<Span> = [],
+  early_pages: List<Span> = [],
+  statements: List<Span> = [],
+}
 
 table Ending     | text: Str {
   line_feed      | "\n\u{c}"
@@ -109,11 +116,15 @@ fn print_month(style: Style, line_break: LineBreak, ending: Ending, has_banners:
     start = month.text.size
     for number in 1..=pages {
       header = style.header(account, number, pages).replace("\n", line_break.text)
-      month.headers.push(Span { start: month.text.size, end: month.text.size + header.size })
+      top = month.text.size
+      month.headers.push(Span { start: top, end: top + header.size })
       month.text.add("{header}{mark}{line_break.text}")
       month.text.add("{if number == pages { "CLOSING" } else { "MORE" }} {mark}50")
       if style is :label_in_footer { month.text.add("\nEND OF AGENT {account} ") }
       month.text.add(ending.text)
+      if number < pages {
+        month.early_pages.push(Span { start: top, end: month.text.size })
+      }
     }
 
     month.statements.push(Span { start, end: month.text.size })
@@ -160,11 +171,11 @@ fn expect_none_astray(month: Month, span: Span, filler: [u8]) {
   Found { statements, separators } =
     index(month.style.layout(), concat([file[..span.start], filler, file[span.end..]]))
 
-  // What's left can be just like a sound page, so NOTES.md lists this as a limit.
+  // What's left can be just like a sound file, so README.md lists this as a limit.
   spoils_header = month.headers.any(header => header.overlaps(span))
-  if spoils_header and file[span.start..span.end].has(form_feed) and filler != zeroed_sector {
-    return
-  }
+  leaves_trace =
+    filler == zeroed_sector or month.early_pages.any(page => page.start <= span.end < page.end)
+  if spoils_header and file[span.start..span.end].has(form_feed) and not leaves_trace { return }
 
   for (account, text) in statements {
     // A spoiled header may really name an account that's nobody's here.
@@ -207,6 +218,15 @@ test "no line goes to another agent or a separator, however much of a page's end
     for start in month.headers[at - 1].end..end {
       span = Span { start, end }
       expect_none_astray(month, span, filling(span, fill))
+    }
+  }
+}
+
+test "no line goes to another agent or a separator, whatever is lost up to an early page" {
+  month = each(every_month())
+  for page in month.early_pages {
+    for end in page.start..page.end {
+      for start in 0..end { expect_none_astray(month, Span { start, end }, []) }
     }
   }
 }

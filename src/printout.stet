@@ -44,6 +44,14 @@ pub spec fn Printout.follows_page_of(self, end: Int, account: Str) -> Bool {
   @pages(0, end).last() is some(:headed(header)) and header.account == account
 }
 
+// Whether the first page from `start` on, other than separators, is another account's and isn't its
+// page 1. The rest of that page 1 may then be in what comes before `start`.
+pub spec fn Printout.resumes_another(self, start: Int, account: Str) -> Bool {
+  @pages(start, @bytes.size).first() is some(:headed(header))
+    and header.account != account
+    and header.counter.number != 1
+}
+
 pub spec fn all_name(pages: [Page], account: Str) -> Bool {
   pages.size > 0 and every page in pages { page is :headed(header) and header.account == account }
 }

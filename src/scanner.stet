@@ -183,6 +183,7 @@ pub spec fn Stretch.is_true_to(self, file: Printout) -> Bool {
     :separator => held.is_empty()
     :statement(account) => all_name(held, account)
       and is_complete(counters_of(held))
+      and not file.resumes_another(@end, account)
       and not file.follows_page_of(@start, account)
     :quarantined(doubt, some(account)) => all_name(held, account)
       and doubt_about(counters_of(held)) == doubt
