@@ -2,7 +2,6 @@
 
 ## Open questions
 - **Are columns padded by bytes or by characters?** They're counted in bytes. If it's characters, a name such as Ngũgĩ to the left of a place without a label moves that value, and the page is quarantined in every run.
-- **Should a statement be quarantined when the next page isn't a page 1?** That would have caught 184 of those 205, but would also hold back a sound statement whenever its neighbor has merely lost a first page. It's served today.
 - **Do banners name the next agent?** A banner that follows a lost form feed is served with the page before it. The alternative is to quarantine every page that has a line starting with a banner text.
 - **Does the account's label appear again further along its line,** as in `AGENT NO: 200  HEAD AGENT NO: 100`? Such a page is quarantined, but if its first number is blank or garbled, it's read as the second's. A place in columns avoids both.
 
@@ -10,7 +9,7 @@
 1. No page is served to an agent unless its header names an account that they may see: one that they hold, or an outlet of one.
 2. Every uploaded byte belongs to exactly one statement, separator or quarantined stretch.
 3. An agent never gets a statement with a page missing, repeated, out of order or cut off.
-4. An incomplete rerun never displaces a complete statement.
+4. An incomplete rerun never displaces a complete statement, and nor does one that's held back for any other reason.
 5. A rerun replaces only the accounts that it contains.
 6. An uploaded file is kept whole, and is never changed.
 7. Only operations staff can upload, publish, or change who may see an account.
@@ -22,6 +21,7 @@
 - A form feed ends a page, and headers are ASCII or UTF-8. A file without form feeds is quarantined. If form feeds only start pages, so is the file's last page, unless the layout has an `end_text`.
 - Completeness is judged by headers, form feeds and the end text. There's no fixed page length or check total, and stored pages have no checksums.
 - If a file prints an account twice, both copies are quarantined, even if one is complete, and the account waits for a rerun.
+- A statement is held back as `lost_boundary` even if it's sound and its neighbor has merely lost a first page. It keeps that reason if its account is also repeated.
 - A page with 512 zero bytes inside it is quarantined even if they're a spooler's padding, since another agent's lines may follow them.
 - A page may repeat its own header further down, as on a tear-off slip, or have a line that starts with a banner text. So if a form feed is lost before a banner, or before a second copy of the same page, that's served as part of the page.
 - A page whose header is spoiled counts as a banner if one of its lines starts with a banner text, so choose texts that statements don't print.

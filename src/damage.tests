@@ -133,8 +133,12 @@ fn print_month(style: Style, line_break: LineBreak, ending: Ending, has_banners:
   month
 }
 
-// What isn't here has been quarantined.
-data Found { statements: List<(Text, List<u8>)> = [], separators: List<u8> = [] }
+// `doubted` has the accounts that quarantined stretches name.
+data Found {
+  statements: List<(Text, List<u8>)> = [],
+  separators: List<u8> = [],
+  doubted: List<Text> = [],
+}
 
 fn index(layout: Layout, file: [u8]) -> Found {
   var scanner = Scanner {}, found = Found {}
@@ -143,7 +147,7 @@ fn index(layout: Layout, file: [u8]) -> Found {
     match stretch.content {
       :statement(account) => found.statements.push((account, copy text))
       :separator => found.separators.extend(text)
-      :quarantined(_, _) => {}
+      :quarantined(_, named) => if named is some(account) { found.doubted.push(account) }
     }
   }
 
@@ -168,14 +172,16 @@ fn filling(span: Span, fill: u8?) -> List<u8> {
 // Replaces the span with `filler`.
 fn expect_none_astray(month: Month, span: Span, filler: [u8]) {
   file = month.text.bytes
-  Found { statements, separators } =
+  Found { statements, separators, doubted } =
     index(month.style.layout(), concat([file[..span.start], filler, file[span.end..]]))
 
-  // What's left can be just like a sound file, so README.md lists this as a limit.
   spoils_header = month.headers.any(header => header.overlaps(span))
-  leaves_trace =
-    filler == zeroed_sector or month.early_pages.any(page => page.start <= span.end < page.end)
-  if spoils_header and file[span.start..span.end].has(form_feed) and not leaves_trace { return }
+  looks_like_one_page =
+    spoils_header and file[span.start..span.end].has(form_feed) and filler != zeroed_sector
+
+  // With no later page to give it away, README.md lists this as a limit.
+  ends_early = month.early_pages.any(page => page.start <= span.end < page.end)
+  if looks_like_one_page and not ends_early { return }
 
   for (account, text) in statements {
     // A spoiled header may really name an account that's nobody's here.
@@ -185,12 +191,17 @@ fn expect_none_astray(month: Month, span: Span, filler: [u8]) {
   }
 
   // Nobody looks in a separator, so a line that ended up in one would be lost without warning.
-  expect not agents.any(agent => separators.contains(agent.mark))
+  // What looks like one page may be a banner, and then the warning is the statement's other pages.
+  for agent in agents {
+    if separators.contains(agent.mark) { expect looks_like_one_page and doubted.has(agent.account) }
+  }
 
-  // Damage reaches no further than the next statement, so quarantining everything won't do.
+  // Damage reaches no further than the next statement, or from a first header to the one before, so
+  // quarantining everything won't do.
   for at, agent in agents {
     near = Span { start: month.statements[max(at - 1, 0)].start, end: month.statements[at].end }
-    if not near.overlaps(span) {
+    next_header = month.headers.first_where(header => header.start >= near.end)
+    if not near.overlaps(span) and next_header?.overlaps(span) != true {
       expect statements.any(((account, _)) => account == agent.account)
     }
   }

@@ -52,6 +52,7 @@ pub type Doubt =
   | zeroed
   | out_of_sequence
   | unfinished
+  | lost_boundary
   | repeated_account
 
 pub Doubt is Json

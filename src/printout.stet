@@ -44,10 +44,12 @@ pub spec fn Printout.follows_page_of(self, end: Int, account: Str) -> Bool {
   @pages(0, end).last() is some(:headed(header)) and header.account == account
 }
 
-// Whether the first page from `start` on, other than separators, is another account's and isn't its
-// page 1. The rest of that page 1 may then be in what comes before `start`.
+// The first page from `start` on, other than separators.
+pub spec fn Printout.next_page(self, start: Int) -> Page? { @pages(start, @bytes.size).first() }
+
+// Whether that page is another account's, and isn't its page 1.
 pub spec fn Printout.resumes_another(self, start: Int, account: Str) -> Bool {
-  @pages(start, @bytes.size).first() is some(:headed(header))
+  @next_page(start) is some(:headed(header))
     and header.account != account
     and header.counter.number != 1
 }

@@ -53,9 +53,13 @@ fn Group.followed_by(self, page: Page) -> Group? {
   }
 }
 
-fn Group.content(self) -> Content {
+// `next` is the page that ended the group, if the file didn't. If it's from the middle of another
+// statement, that one's start may have been lost, and the rest of it run into this one's last page.
+fn Group.content(self, next: Page?) -> Content {
   match self {
     :of_account(account, sequence) => match sequence.doubt() {
+      none if next is some(:headed(header)) and header.counter.number != 1 =>
+        :quarantined(:lost_boundary, account)
       none => :statement(account)
       some(doubt) => :quarantined(doubt, account)
     }
@@ -126,7 +130,7 @@ pub fn Scanner.scan(
     @add(page, cursor, edit stretches)
   }
 
-  if is_final and @cursor.at == window_start + window.size { @settle(edit stretches) }
+  if is_final and @cursor.at == window_start + window.size { @settle(none, edit stretches) }
   stretches
 }
 
@@ -140,6 +144,7 @@ fn Scanner.add(edit self, page: Page, after: Cursor, edit stretches: List<Stretc
     }
   } by {
     passing_adds_page(file, old @cursor.at, old @cursor, page, after)
+    first_page_stays(file, old @group_end, after, file.bytes.size)
     if page is :headed(header) { prove counters_of([page]) == [header.counter] }
   }
 
@@ -149,15 +154,18 @@ fn Scanner.add(edit self, page: Page, after: Cursor, edit stretches: List<Stretc
   }
 
   longer = @group?.followed_by(page)
-  if longer is none { @settle(edit stretches) }
+  if longer is none { @settle(page, edit stretches) }
   self = Scanner { settled: @settled, group: longer else fresh, group_end: after.at, cursor: after }
 }
 
-// Gives out everything up to the cursor.
-fn Scanner.settle(edit self, edit stretches: List<Stretch>) {
+// Gives out everything up to the cursor, where the page `next` starts or else the file ends.
+fn Scanner.settle(edit self, next: Page?, edit stretches: List<Stretch>) {
   claim every file: Printout {
     if (old self).has_read(file)
         and not old @cursor.is_inside_page
+        and file.next_page(old @group_end) == next
+        and not (next is some(:headed(header))
+          and file.follows_page_of(old @cursor.at, header.account))
         and all_true_to(file, old stretches) {
       all_true_to(file, stretches)
     }
@@ -165,7 +173,7 @@ fn Scanner.settle(edit self, edit stretches: List<Stretch>) {
 
   end = @cursor.at
   if @group is some(group) {
-    stretches.push(Stretch { start: @settled, end: @group_end, content: group.content() })
+    stretches.push(Stretch { start: @settled, end: @group_end, content: group.content(next) })
   }
 
   if @group_end < end {
@@ -184,6 +192,10 @@ pub spec fn Stretch.is_true_to(self, file: Printout) -> Bool {
     :statement(account) => all_name(held, account)
       and is_complete(counters_of(held))
       and not file.resumes_another(@end, account)
+      and not file.follows_page_of(@start, account)
+    :quarantined(:lost_boundary, some(account)) => all_name(held, account)
+      and is_complete(counters_of(held))
+      and file.resumes_another(@end, account)
       and not file.follows_page_of(@start, account)
     :quarantined(doubt, some(account)) => all_name(held, account)
       and doubt_about(counters_of(held)) == doubt
@@ -234,6 +246,17 @@ proof fn passing_adds_page(file: Printout, start: Int, from: Cursor, page: Page,
   }
 
   claim if after.is_inside_page { page is :doubtful(:oversized) }
+}
+
+// Reading on from the cursor doesn't change which page came first.
+proof fn first_page_stays(file: Printout, start: Int, cursor: Cursor, end: Int) {
+  require cursor.is_in(file), cursor.at <= end <= file.bytes.size
+  decreases end
+  claim if file.pages(start, cursor.at).first() is some(page) {
+    file.pages(start, end).first() == page
+  }
+
+  if cursor.at < end { first_page_stays(file, start, cursor, end - 1) }
 }
 
 // The stretches run from `start` to `end`, each one beginning where the last one ended.

@@ -39,6 +39,19 @@ test "damage is quarantined, and the statements around it are kept" {
   ])
 }
 
+test "a statement is held back by another's later page, but not by a doubtful one" {
+  expect_division([
+    (statement("100", 2), :quarantined(:lost_boundary, "100")),
+    (blank + banner, :separator),
+    (page("200", each(0, 2, 3), 3), :quarantined(:out_of_sequence, "200")),
+    (statement("300", 1), :statement("300")),
+    (garbled, :quarantined(:no_header, none)),
+    (page("400", 2, 2), :quarantined(:out_of_sequence, "400")),
+    (statement("500", 1), :statement("500")),
+    (page("600", 2, 2).trim_suffix("\u{c}"), :quarantined(:cut_off, none)),
+  ])
+}
+
 test "another account's page never completes a statement" {
   expect_division([
     (page("100", 1, 2), :quarantined(:unfinished, "100")),
@@ -83,15 +96,21 @@ test "the stretches add up to the file, wherever the windows end" (
   expect parts == divide(file)
 }
 
-test "a stretch is a statement just when it reads as one that was printed whole" (
+test "a stretch is a statement just when it was printed whole, and no later page comes next" (
   pieces: List<Piece>,
 ) {
-  for (text, content) in divide(print(pieces)) {
+  parts = divide(print(pieces))
+  for at, (text, content) in parts {
+    next = parts[at + 1..].first_where(part => part.1 is not :separator)
+    is_run_on = next is some((after, _))
+      and ["2", "3"].any(number => after.starts_with("STATEMENT OF ACCOUNT  PAGE {number}"))
     printed = text.split('\u{c}').filter(it => not it.is_blank() and not it.starts_with("***"))
     expect (content is :separator) == printed.is_empty()
     for account in ["1", "2", "3"] {
       is_whole = printed.join("\u{c}") + "\u{c}" == statement(account, printed.size)
-      expect (content is :statement(named) and named == account) == is_whole
+      expect (content is :statement(named) and named == account) == (is_whole and not is_run_on)
+      expect (content is :quarantined(:lost_boundary, some(named)) and named == account)
+        == (is_whole and is_run_on)
     }
   }
 }
