@@ -456,6 +456,24 @@ test "a rerun that has lost a boundary displaces neither of the statements besid
   })
 }
 
+test "neither a banner nor a garbled page is served with the page that lost its form feed"
+    with scenarios {
+  with_server(() => {
+    ops = log_in("ops")
+    _ = publish(ops, statement("100", 1))
+    top = "PAGE 1 OF 1\nAGENT NO: 100\n"
+    with_banner = publish(ops, top + "DEPOSIT 500\n*** JOB 200 WANJIKU BALANCE 900\n\u{c}")
+    expect download(ops, "100") == statement("100", 1)
+    expect stretches_of(ops, with_banner) == ["0..71 two_headers"]
+
+    layout = layout_json.replace(`"OF"`, `"OF","end_text":"CLOSING"`)
+    garbled_page = "PA#E 1 OF 1\nAGENT NO: 200\nCLOSING 9\n\u{c}"
+    with_page = publish(ops, top + "CLOSING 5\n" + garbled_page, layout: layout)
+    expect download(ops, "100") == statement("100", 1)
+    expect stretches_of(ops, with_page) == ["0..73 two_headers"]
+  })
+}
+
 const full_layout = `{"account":{"line":2,"column":11,"width":32},`
   + `"counter":{"line":1,"column":20,"label":"PAGE","width":20},`
   + `"total_label":"OF","end_text":"CLOSING","banner_texts":["*** JOB","*** END"]}`
