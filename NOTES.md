@@ -2,7 +2,6 @@
 
 ## Open questions
 - **Are columns padded by bytes or by characters?** They're counted in bytes. If it's characters, a name such as Ngũgĩ to the left of a place without a label moves that value, and the page is quarantined in every run.
-- **Do banners name the next agent?** A banner that follows a lost form feed is served with the page before it. The alternative is to quarantine every page that has a line starting with a banner text.
 - **Does the account's label appear again further along its line,** as in `AGENT NO: 200  HEAD AGENT NO: 100`? Such a page is quarantined, but if its first number is blank or garbled, it's read as the second's. A place in columns avoids both.
 
 ## Rules that always hold
@@ -23,8 +22,8 @@
 - If a file prints an account twice, both copies are quarantined, even if one is complete, and the account waits for a rerun.
 - A statement is held back as `lost_boundary` even if it's sound and its neighbor has merely lost a first page. It keeps that reason if its account is also repeated.
 - A page with 512 zero bytes inside it is quarantined even if they're a spooler's padding, since another agent's lines may follow them.
-- A page may repeat its own header further down, as on a tear-off slip, or have a line that starts with a banner text. So if a form feed is lost before a banner, or before a second copy of the same page, that's served as part of the page.
-- A page whose header is spoiled counts as a banner if one of its lines starts with a banner text, so choose texts that statements don't print.
+- A page may repeat its own header further down, as on a tear-off slip, but not its end text.
+- A page whose header is spoiled counts as a banner if one of its lines starts with a banner text.
 - Blank and banner pages between two pages of one account belong to that account's stretch, but aren't served.
 - Pages are served as they were printed, except that a file's last page is given a form feed if it has none.
 - A joined download is ordered by account number, compared as text. It leaves out the head agent's own statement, and is 404 if no outlet has one.

@@ -252,7 +252,7 @@ test "no line goes to another agent or a separator, whatever a zeroed sector cov
 }
 
 // A page is given away by its first line if it's a banner, and by its end text if it's a last page.
-test "nothing is served with a statement that loses its form feed, however the next header reads" {
+test "a statement that loses its form feed is held back, however the next header reads" {
   month = each(every_month().filter(month => month.text.ends_with("\n\u{c}")))
   lost_feed = each("", " ", "\n", "\u{0}")
   layout = Layout { ..month.style.layout(), end_text: "CLOSING" }
@@ -262,9 +262,8 @@ test "nothing is served with a statement that loses its form feed, however the n
     for garbled in next.start..next.end {
       damaged =
         concat([file[..own.end - 1], lost_feed, file[own.end..garbled], "#", file[garbled + 1..]])
-      for (account, text) in index(layout, damaged).statements {
-        if account == agents[at - 1].account { expect text == file[own.start..own.end] }
-      }
+      served = index(layout, damaged).statements.map(statement => statement.0)
+      expect not served.has(agents[at - 1].account)
     }
   }
 }

@@ -70,14 +70,19 @@ pub fn Layout.read_page(self, text: [u8]) -> Page {
   if lines.is_empty() { return :separator }
   if has_hole(text) { return :doubtful(:zeroed) }
 
-  has_end_text = @end_text is some(phrase) and has_line_starting(lines, phrase)
+  end_texts = if @end_text is some(phrase) { count_lines_starting(lines, phrase) } else { 0 }
+  has_end_text = end_texts > 0
+  has_banner_text = @banner_texts.any(phrase => count_lines_starting(lines, phrase) > 0)
   header = @header_at_top(lines, has_end_text) else {
-    is_banner = @banner_texts.any(phrase => has_line_starting(lines, phrase))
-      and not @hides_page(lines, none, has_end_text)
+    is_banner = has_banner_text and not @hides_page(lines, none, has_end_text)
     return if is_banner { :separator } else { :doubtful(:no_header) }
   }
 
-  if @hides_page(lines, header, has_end_text) { return :doubtful(:two_headers) }
+  // A banner or a second end text shows a lost form feed, even if no header can be read after it.
+  if has_banner_text or end_texts > 1 or @hides_page(lines, header, has_end_text) {
+    return :doubtful(:two_headers)
+  }
+
   is_whole = text.last() == form_feed or (has_end_text and text.ends_with("\n"))
   if is_whole { :headed(header) } else { :doubtful(:cut_off) }
 }
@@ -115,8 +120,8 @@ fn has_hole(text: [u8]) -> Bool {
   printed.find_bytes(zeroed_sector) is some(at) and not after_padding(printed[at..]).is_empty()
 }
 
-fn has_line_starting(lines: [[u8]], phrase: Str) -> Bool {
-  lines.any(line => after_padding(line).starts_with(phrase))
+fn count_lines_starting(lines: [[u8]], phrase: Str) -> Int {
+  lines.count(line => after_padding(line).starts_with(phrase))
 }
 
 fn after_padding(text: [u8]) -> [u8] { text[text.skip(0, padding)..] }

@@ -12,7 +12,7 @@ test read_usual {
   "\r\n\r\nPAGE 001 OF 001\r\nAGENT NO:100\r\n\u{c}" => headed("100", 1, 1, true)
   "FRONT PAGE SHOP  PAGE 1 OF 1\nAGENT NO: 100\u{c}" => headed("100", 1, 1, true)
   page("100", 1, 1, "FLOAT TO\nAGENT NO: 200") => headed("100", 1, 1, true)
-  page("100", 1, 1, "*** JOB")                 => headed("100", 1, 1, true)
+  page("100", 1, 1, "SEE *** JOB")             => headed("100", 1, 1, true)
   page("100", 1, 1, "PAGE 1 OF 1\nAGENT NO: 100") => headed("100", 1, 1, true)
   "\u{feff}\u{c}"                              => :separator
   " \r\n\u{1a}"                                => :separator
@@ -24,6 +24,8 @@ test read_usual {
   page("100 AGENT NO: 200", 1, 1)              => :doubtful(:no_header)
   "PAGE 1 OF 1O\nAGENT NO: 100\n\u{c}"         => :doubtful(:no_header)
   "PAGE 1 OF 99999999999999999999\nAGENT NO: 100\n\u{c}" => :doubtful(:no_header)
+  page("100", 1, 1, "  *** JOB")               => :doubtful(:two_headers)
+  "*** JOB" + page("100", 1, 1)                => :doubtful(:two_headers)
   "PAGE 1 OF 1\nAGENT NO: 100\nDEPOS"          => :doubtful(:cut_off)
 }
 
@@ -98,14 +100,16 @@ fn read_with_end_text(total_label: Phrase?, counter: Str, rest: Str) -> Page {
 }
 
 test read_with_end_text {
-  none, "2", "SHOP CLOSING SALE\n\u{c}" => headed("100", 2, none, false)
-  none, "2", "  CLOSING\n\u{c}"         => headed("100", 2, none, true)
-  none, "2", "CLOSING BALANCE 5,000\n"  => headed("100", 2, none, true)
-  none, "2", "CLOSING BALANCE 5"        => :doubtful(:cut_off)
-  none, "2", "DEPOSIT\n"                => :doubtful(:cut_off)
-  "OF", "2 OF 2", "DEPOSIT\n\u{c}"      => headed("100", 2, 2, false)
-  "OF", "2 OF 2", "CLOSING\n\u{c}"      => headed("100", 2, 2, true)
-  "OF", "1 OF 2", "CLOSING\n\u{c}"      => headed("100", 1, 2, false)
+  none, "2", "SHOP CLOSING SALE\n\u{c}"      => headed("100", 2, none, false)
+  none, "2", "  CLOSING\n\u{c}"              => headed("100", 2, none, true)
+  none, "2", "CLOSING BALANCE 5,000\n"       => headed("100", 2, none, true)
+  none, "2", "CLOSING BALANCE 5"             => :doubtful(:cut_off)
+  none, "2", "DEPOSIT\n"                     => :doubtful(:cut_off)
+  "OF", "2 OF 2", "DEPOSIT\n\u{c}"           => headed("100", 2, 2, false)
+  "OF", "2 OF 2", "CLOSING\n\u{c}"           => headed("100", 2, 2, true)
+  "OF", "1 OF 2", "CLOSING\n\u{c}"           => headed("100", 1, 2, false)
+  "OF", "1 OF 2", "CLOSING\n CLOSING\n\u{c}" => :doubtful(:two_headers)
+  none, "2", "CLOSING CLOSING\n\u{c}"        => headed("100", 2, none, true)
 }
 
 test "a printed header reads back" (account: u32, number: u16, total: u16) {
