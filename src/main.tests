@@ -474,6 +474,17 @@ test "neither a banner nor a garbled page is served with the page that lost its 
   })
 }
 
+test "a page whose account is garbled doesn't go to the head agent that it names" with scenarios {
+  with_server(() => {
+    ops = log_in("ops")
+    own = "PAGE 1 OF 1\nAGENT NO: 100  HEAD AGENT NO: ###\nDEPOSIT 900\n\u{c}"
+    expect stretches_of(ops, publish(ops, own)) == ["0..59 statement 100"]
+    rerun = publish(ops, "PAGE 1 OF 1\nAGENT NO: ###  HEAD AGENT NO: 100\nDEPOSIT 900\n\u{c}")
+    expect download(ops, "100") == own
+    expect stretches_of(ops, rerun) == ["0..59 no_header"]
+  })
+}
+
 const full_layout = `{"account":{"line":2,"column":11,"width":32},`
   + `"counter":{"line":1,"column":20,"label":"PAGE","width":20},`
   + `"total_label":"OF","end_text":"CLOSING","banner_texts":["*** JOB","*** END"]}`
