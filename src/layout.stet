@@ -66,6 +66,12 @@ pub fn Layout.read_page(self, text: [u8]) -> Page {
   // The account is really printed on its line, and isn't just a part of the number that's there.
   claim if result is :headed(header) { @account.has_word(printed_lines(text), header.account) }
 
+  // If it has a label, it's what comes next after the first one, and not a number further along.
+  claim if result is :headed(header) and @account.label is some(label) {
+    line = printed_lines(text)[@account.line - 1]
+    follows_first(line[@account.column - 1..], label, header.account)
+  }
+
   lines = printed_lines(text)
   if lines.is_empty() { return :separator }
   if has_hole(text) { return :doubtful(:zeroed) }
@@ -101,6 +107,10 @@ spec fn Place.has_word_at(self, line: [u8], word: [u8], at: Int) -> Bool {
     and (at == 0
       or padding.has(line[at - 1])
       or (@label is some(label) and line[..at].ends_with(label)))
+}
+
+spec fn follows_first(text: [u8], label: Str, word: [u8]) -> Bool {
+  text.find_bytes(label) is some(at) and after_padding(text[at + label.size..]).starts_with(word)
 }
 
 // Returns the page's lines, from the first that isn't blank.
