@@ -2,7 +2,6 @@
 
 ## Open questions
 - **Are columns padded by bytes or by characters?** They're counted in bytes. If it's characters, a name such as Ngũgĩ to the left of a place without a label moves that value, and the page is quarantined in every run.
-- **Does the account's label appear again further along its line,** as in `AGENT NO: 200  HEAD AGENT NO: 100`? Such a page is quarantined, but if its first number is blank or garbled, it's read as the second's. A place in columns avoids both.
 
 ## Rules that always hold
 1. No page is served to an agent unless its header names an account that they may see: one that they hold, or an outlet of one.
@@ -22,6 +21,7 @@
 - If a file prints an account twice, both copies are quarantined, even if one is complete, and the account waits for a rerun.
 - A statement is held back as `lost_boundary` even if it's sound and its neighbor has merely lost a first page. It keeps that reason if its account is also repeated.
 - A page with 512 zero bytes inside it is quarantined even if they're a spooler's padding, since another agent's lines may follow them.
+- A line that has two readable accounts, each after the label, is no header. The counter's label, unlike the account's, may appear earlier on its line without a value.
 - A page may repeat its own header further down, as on a tear-off slip, but not its end text.
 - A page whose header is spoiled counts as a banner if one of its lines starts with a banner text.
 - Blank and banner pages between two pages of one account belong to that account's stretch, but aren't served.

@@ -79,7 +79,7 @@ pub fn Layout.read_page(self, text: [u8]) -> Page {
   end_texts = if @end_text is some(phrase) { count_lines_starting(lines, phrase) } else { 0 }
   has_end_text = end_texts > 0
   has_banner_text = @banner_texts.any(phrase => count_lines_starting(lines, phrase) > 0)
-  header = @header_at_top(lines, has_end_text) else {
+  header = @own_header(lines, has_end_text) else {
     is_banner = has_banner_text and not @hides_page(lines, none, has_end_text)
     return if is_banner { :separator } else { :doubtful(:no_header) }
   }
@@ -136,6 +136,18 @@ fn count_lines_starting(lines: [[u8]], phrase: Str) -> Int {
 
 fn after_padding(text: [u8]) -> [u8] { text[text.skip(0, padding)..] }
 
+// The header that a page is served by. Its account has to follow the first label, since a later one
+// may be a head agent's.
+fn Layout.own_header(self, lines: [[u8]], has_end_text: Bool) -> Header? {
+  header = try @header_at_top(lines, has_end_text)
+  label = @account.label else return header
+  searched = lines[@account.line - 1][@account.column - 1..]
+  field = searched[(try searched.find_bytes(label)) + label.size..]
+  if @account.read_field(field, parse_account) == header.account { header } else { none }
+}
+
+// This passes over a label that has no value, so that a garbled header still gives a hidden page
+// away.
 fn Layout.header_at_top(self, lines: [[u8]], has_end_text: Bool) -> Header? {
   claim if result is some(header) { @account.has_word(lines, header.account) }
 

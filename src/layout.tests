@@ -21,6 +21,7 @@ test read_usual {
   page("  TILL 200", 1, 1)                     => :doubtful(:no_header)
   page("1".repeat(33), 1, 1)                   => :doubtful(:no_header)
   page("10#0", 1, 1)                           => :doubtful(:no_header)
+  page("  HEAD AGENT NO: 100", 1, 1)           => :doubtful(:no_header)
   page("100 AGENT NO: 200", 1, 1)              => :doubtful(:no_header)
   "PAGE 1 OF 1O\nAGENT NO: 100\n\u{c}"         => :doubtful(:no_header)
   "PAGE 1 OF 99999999999999999999\nAGENT NO: 100\n\u{c}" => :doubtful(:no_header)
@@ -34,6 +35,20 @@ test "a lost form feed hides no page under another agent's header, or under a ba
   expect read_usual(page("100", 1, 1).trim_suffix(lost) + page("200", 1, 1))
     == :doubtful(:two_headers)
   expect read_usual(banner.trim_suffix("\u{c}") + page("200", 1, 1)) == :doubtful(:no_header)
+}
+
+test "a hidden page is noticed even if only its head agent's account can be read" {
+  outlet = page("###  HEAD AGENT NO: 200", each(1, 2), 2)
+  expect read_usual(page("100", 1, 1).trim_suffix("\u{c}") + outlet) == :doubtful(:two_headers)
+  expect read_usual(banner.trim_suffix("\u{c}") + outlet) == :doubtful(:no_header)
+
+  first = page("###  HEAD AGENT NO: 200", 1, 2)
+  expect read_usual(page("100", 1, 1).trim_suffix("\n\u{c}") + first) == :doubtful(:two_headers)
+}
+
+test "the account's label is looked for from its column on" {
+  layout = Layout { ..usual_layout(), account: Place { line: 2, column: 2, label: "AGENT NO:" } }
+  expect layout.read_page(page("###  AGENT NO: 100", 1, 1)) == headed("100", 1, 1, true)
 }
 
 test "a sector of zeros is padding at either end of a page, and damage inside one" {
