@@ -485,6 +485,58 @@ test "a page whose account is garbled doesn't go to the head agent that it names
   })
 }
 
+const padded_by_characters: List<Text> = [
+  "PAGE 1 OF 1\nNgũgĩ     100\n\u{c}",
+  "PAGE 1 OF 1\nOtieno    200\n\u{c}",
+  "PAGE 1 OF 1\nNg’ang’a  300\n\u{c}",
+]
+
+// `columns` is that field's JSON, if it's given.
+fn layout_counting(columns: Str?) -> Text {
+  field = if columns is some(value) { `,"columns":` + value } else { "" }
+  layout_json.replace(`"label":"AGENT NO:"}`, `"column":11,"width":3}` + field)
+}
+
+test "a name with an accent doesn't move the account, if columns count characters" with scenarios {
+  with_server(() => {
+    ops = log_in("ops")
+    id = publish(ops, padded_by_characters.join(""), layout: layout_counting(`"characters"`))
+    expect stretches_of(ops, id)
+      == ["0..29 statement 100", "29..56 statement 200", "56..87 statement 300"]
+
+    for _ in 0..2 {
+      expect ops.get("/runs/{id}").text_at("layout.columns") == "characters"
+      for at, account in ["100", "200", "300"] {
+        expect download(ops, account) == padded_by_characters[at]
+      }
+
+      kill()
+      start([])
+    }
+  })
+}
+
+test "columns count bytes unless a layout says characters, and it can say nothing else"
+    with scenarios {
+  with_server(() => {
+    ops = log_in("ops")
+    id = upload(ops, padded_by_characters.join(""))
+    in_bytes: List<Text> = ["0..29 no_header", "29..56 statement 200", "56..87 no_header"]
+    for layout in [layout_counting(none), layout_counting(`"bytes"`)] {
+      index(ops, id, layout)
+      expect stretches_of(ops, id) == in_bytes
+      expect ops.get("/runs/{id}").text_at("layout.columns") == "bytes"
+    }
+
+    shown = ops.get("/runs/{id}").body
+    for other in [`"letters"`, `"Characters"`, `""`, "null", "1", `{"characters":[]}`] {
+      expect ops.put("/runs/{id}/layout", layout_counting(other)).status() == 400
+    }
+
+    expect ops.get("/runs/{id}").body == shown and stretches_of(ops, id) == in_bytes
+  })
+}
+
 const full_layout = `{"account":{"line":2,"column":11,"width":32},`
   + `"counter":{"line":1,"column":20,"label":"PAGE","width":20},`
   + `"total_label":"OF","end_text":"CLOSING","banner_texts":["*** JOB","*** END"]}`
