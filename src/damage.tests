@@ -1,7 +1,7 @@
 // Prints a small month in several styles, damages it, and looks at what each agent would be sent.
 // The printer knows whose each line is, so these tests don't share `Layout.read_page`'s mistakes.
-import ./layout { Layout, Place, form_feed }
-import ./scanner { Scanner }
+import ./layout { Layout, Phrase, Place, form_feed }
+import ./scanner { Content, Scanner }
 
 type Style =
   | labels
@@ -265,5 +265,55 @@ test "a statement that loses its form feed is held back, however the next header
       served = index(layout, damaged).statements.map(statement => statement.0)
       expect not served.has(agents[at - 1].account)
     }
+  }
+}
+
+fn divide(layout: Layout, file: [u8]) -> List<(List<u8>, Content)> {
+  var scanner = Scanner {}
+  scanner.scan(layout, file, is_final: true).map(it => (copy file[it.start..it.end], it.content))
+}
+
+// Returns the month with each byte in turn dropped or overwritten, and once as it is.
+fn Month.damaged_copies(self) -> List<List<u8>> {
+  file = @text.bytes
+  var copies: List<List<u8>> = [copy file]
+  for at in 0..file.size {
+    for filler in ["", " ", "#", "# "] { copies.push(concat([file[..at], filler, file[at + 1..]])) }
+  }
+
+  copies
+}
+
+// Swaps each symbol for one character that isn't ASCII, or for a byte that isn't valid UTF-8.
+fn widen(text: [u8]) -> List<u8> {
+  text.flat_map(byte => match byte {
+    '#' => copy "’".bytes
+    '/' => copy "÷".bytes
+    '@' => copy "ũ".bytes
+    '!' => copy "💰".bytes
+    '$' => [0xff]
+    '%' => [0x80]
+    '&' => [0xe2]
+    '*' => [0x80]
+    else => [byte]
+  })
+}
+
+test "counted in characters, a file is divided the same however many bytes each one takes" {
+  month = each(every_month())
+  layout = month.style.layout()
+  total_label = layout.total_label.map(_ => Phrase("÷"))
+  wide_layout = Layout { ..layout, total_label, columns: :characters }
+  for file in month.damaged_copies() {
+    expected = divide(layout, file).map(((text, content)) => (widen(text), content))
+    expect divide(wide_layout, widen(file)) == expected
+  }
+}
+
+test "an ASCII file is divided the same, whether columns count bytes or characters" {
+  month = each(every_month())
+  layout = month.style.layout()
+  for file in month.damaged_copies() {
+    expect divide(Layout { ..layout, columns: :characters }, file) == divide(layout, file)
   }
 }

@@ -1,5 +1,6 @@
 // Staff's description of a printed page, and how a page is read with it.
 import json { Json }
+import ./columns { Columns }
 import ./names { AccountNumber }
 
 pub const form_feed: u8 = 0x0c
@@ -22,7 +23,7 @@ pub type Phrases = List<Phrase> where it.size <= 20
 
 // Where a value is printed. Line 1 is the page's first line that isn't blank. The value follows
 // `label`, which is looked for from `column` on. With no label, it starts at `column`. It fills a
-// field of `width` bytes, or with no width, it ends at a space.
+// field of `width` columns, or with no width, it ends at a space.
 pub data Place {
   line: Position,
   column: Position = 1,
@@ -33,12 +34,14 @@ pub data Place {
 // - `total_label`: what stands between a page's number and the total, as "OF" in "PAGE 2 OF 5".
 // - `end_text`: what one line of a statement's last page starts with.
 // - `banner_texts`: what one line of a banner page starts with.
+// - `columns`: what each place's `column` and `width` count.
 pub data Layout {
   account: Place,
   counter: Place,
   total_label: Phrase? = none,
   end_text: Phrase? = none,
   banner_texts: Phrases = [],
+  columns: Columns = :bytes,
 } where total_label is not none or end_text is not none, "needs a total_label or an end_text"
 
 pub Layout is Json
