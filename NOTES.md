@@ -1,7 +1,7 @@
 # Notes
 
 ## Open questions
-- **Are columns padded by bytes or by characters?** They're counted in bytes. If it's characters, a name such as Ngũgĩ to the left of a place without a label moves that value, and the page is quarantined in every run.
+None.
 
 ## Rules that always hold
 1. No page is served to an agent unless its header names an account that they may see: one that they hold, or an outlet of one.
@@ -11,6 +11,8 @@
 5. A rerun replaces only the accounts that it contains.
 6. An uploaded file is kept whole, and is never changed.
 7. Only operations staff can upload, publish, or change who may see an account.
+8. A page that was once doubtful in itself is never served under the same layout.
+9. A file that's all ASCII has the same stretches, whether its columns count bytes or characters.
 
 ## Other rules
 - Agents see nothing of a run until staff publish it, so that a wrong layout or month can be caught first.

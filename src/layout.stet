@@ -72,7 +72,7 @@ pub fn Layout.read_page(self, text: [u8]) -> Page {
   // If it has a label, it's what comes next after the first one, and not a number further along.
   claim if result is :headed(header) and @account.label is some(label) {
     line = printed_lines(text)[@account.line - 1]
-    follows_first(line[@account.column - 1..], label, header.account)
+    follows_first(line[@account.start(@columns, line)..], label, header.account)
   }
 
   lines = printed_lines(text)
@@ -144,9 +144,10 @@ fn after_padding(text: [u8]) -> [u8] { text[text.skip(0, padding)..] }
 fn Layout.own_header(self, lines: [[u8]], has_end_text: Bool) -> Header? {
   header = try @header_at_top(lines, has_end_text)
   label = @account.label else return header
-  searched = lines[@account.line - 1][@account.column - 1..]
+  line = lines[@account.line - 1]
+  searched = line[@account.start(@columns, line)..]
   field = searched[(try searched.find_bytes(label)) + label.size..]
-  if @account.read_field(field, parse_account) == header.account { header } else { none }
+  if @account.read_field(@columns, field, parse_account) == header.account { header } else { none }
 }
 
 // This passes over a label that has no value, so that a garbled header still gives a hidden page
@@ -154,8 +155,8 @@ fn Layout.own_header(self, lines: [[u8]], has_end_text: Bool) -> Header? {
 fn Layout.header_at_top(self, lines: [[u8]], has_end_text: Bool) -> Header? {
   claim if result is some(header) { @account.has_word(lines, header.account) }
 
-  (number, total) = try @counter.read(lines, field => parse_counter(field, @total_label))
-  account = try @account.read(lines, parse_account)
+  (number, total) = try @counter.read(@columns, lines, field => parse_counter(field, @total_label))
+  account = try @account.read(@columns, lines, parse_account)
   is_last = (total is none or total == number) and (@end_text is none or has_end_text)
   Header { account, counter: Counter { number, total, is_last } }
 }
@@ -182,15 +183,21 @@ fn Layout.hides_page(self, lines: [[u8]], header: Header?, has_end_text: Bool) -
 // are then out of place, and its labels may share the line with a footer's. Other page numbers
 // aren't looked for, since too many sound lines would match a layout that has no labels.
 fn Layout.hides_first_page(self, lines: [[u8]], own: Str?) -> Bool {
-  if not @counter.slides() and not @shows_page_one(lines, 0) { return false }
-  if not @account.slides() and not @shows_other_account(lines, 0, own) { return false }
+  if not @counter.slides() and not @shows_page_one(lines) { return false }
+  if not @account.slides() and not @shows_other_account(lines, own) { return false }
   if @counter.slides() and not @may_count_one(lines[0]) { return false }
 
-  for shift in 0..=lines[0].size {
-    if (not @counter.slides() or @shows_page_one(lines, shift))
-        and (not @account.slides() or @shows_other_account(lines, shift, own)) {
+  // Both places move along a column at a time, so that a long line's columns are counted just once.
+  line = lines[0]
+  var counter_at = @counter.start(@columns, line), account_at = @account.start(@columns, line)
+  for _ in 0..=line.size {
+    if (not @counter.slides() or @has_page_one_at(line, counter_at))
+        and (not @account.slides() or @has_other_account_at(line, account_at, own)) {
       return true
     }
+
+    counter_at = @columns.skip(line, counter_at, 1)
+    account_at = @columns.skip(line, account_at, 1)
   }
 
   false
@@ -204,22 +211,30 @@ fn Place.slides(self) -> Bool { @line == 1 and @label is none }
 fn Layout.after_unlabeled_header(self, line: [u8]) -> [u8]? {
   if not (@account.slides() and @counter.slides()) { return none }
   end = max(@account.column + (try @account.width), @counter.column + (try @counter.width)) - 1
-  line[line.first_items(end).trim_end().size..]
+  line[line[..@columns.skip(line, 0, end)].trim_end().size..]
 }
 
 fn Layout.shows_counter(self, lines: [[u8]]) -> Bool {
   line = lines.get(@counter.line - 1) else return false
-  @counter.first_value(line, field => parse_counter(field, @total_label)) is not none
+  @counter.first_value(@columns, line, field => parse_counter(field, @total_label)) is not none
 }
 
-fn Layout.shows_page_one(self, lines: [[u8]], shift: Size) -> Bool {
+fn Layout.shows_page_one(self, lines: [[u8]]) -> Bool {
   line = lines.get(@counter.line - 1) else return false
-  @counter.first_value(line[shift..], field => parse_page_one(field, @total_label)) is not none
+  @counter.first_value(@columns, line, field => parse_page_one(field, @total_label)) is not none
 }
 
-fn Layout.shows_other_account(self, lines: [[u8]], shift: Size, own: Str?) -> Bool {
+fn Layout.shows_other_account(self, lines: [[u8]], own: Str?) -> Bool {
   line = lines.get(@account.line - 1) else return false
-  @account.first_value(line[shift..], field => parse_other_account(field, own)) is not none
+  @account.first_value(@columns, line, field => parse_other_account(field, own)) is not none
+}
+
+fn Layout.has_page_one_at(self, line: [u8], at: Size) -> Bool {
+  @counter.value_at(@columns, line, at, field => parse_page_one(field, @total_label)) is not none
+}
+
+fn Layout.has_other_account_at(self, line: [u8], at: Size, own: Str?) -> Bool {
+  @account.value_at(@columns, line, at, field => parse_other_account(field, own)) is not none
 }
 
 // A quick test that spares most lines from being read at every shift.
@@ -238,25 +253,52 @@ fn Layout.may_count_one(self, line: [u8]) -> Bool {
   false
 }
 
+// The offset of this place's column, or the line's end if it's too short.
+fn Place.start(self, columns: Columns, line: [u8]) -> Size { columns.skip(line, 0, @column - 1) }
+
 // Returns none unless there's exactly one value here. `parse` returns the value that its text
 // starts with, and how many bytes that takes.
-fn Place.read<T: Copy + Owned>(self, lines: [[u8]], parse: fn([u8]) -> (T, Int)?) -> T? {
+fn Place.read<T: Copy + Owned>(
+  self,
+  columns: Columns,
+  lines: [[u8]],
+  parse: fn([u8]) -> (T, Int)?,
+) -> T? {
   line = try lines.get(@line - 1)
-  (value, at) = try @first_value(line, parse)
-  if @label is some(label) and @value_after(label, line, at, parse) is not none { return none }
+  (value, at) = try @first_value(columns, line, parse)
+  if @label is some(label) and @value_after(columns, label, line, at, parse) is not none {
+    return none
+  }
+
   value
 }
 
 // Returns the value, and where its field starts.
-fn Place.first_value<T: Copy + Owned>(self, line: [u8], parse: fn([u8]) -> (T, Int)?) -> (T, Int)? {
-  at = @column - 1
-  if at > line.size { return none }
-  if @label is some(label) { return @value_after(label, line, at, parse) }
-  if splits_word(line, at) { none } else { (try @read_field(line[at..], parse), at) }
+fn Place.first_value<T: Copy + Owned>(
+  self,
+  columns: Columns,
+  line: [u8],
+  parse: fn([u8]) -> (T, Int)?,
+) -> (T, Int)? {
+  at = @start(columns, line)
+  if @label is some(label) { return @value_after(columns, label, line, at, parse) }
+  (try @value_at(columns, line, at, parse), at)
+}
+
+// Reads a place that has no label. Whatever comes before its column 1 is another page's.
+fn Place.value_at<T: Copy + Owned>(
+  self,
+  columns: Columns,
+  line: [u8],
+  at: Size,
+  parse: fn([u8]) -> (T, Int)?,
+) -> T? {
+  if @column > 1 and splits_word(line, at) { none } else { @read_field(columns, line[at..], parse) }
 }
 
 fn Place.value_after<T: Copy + Owned>(
   self,
+  columns: Columns,
   label: Str,
   line: [u8],
   from: Int,
@@ -265,25 +307,35 @@ fn Place.value_after<T: Copy + Owned>(
   claim if result is some((value, at)) {
     from <= at <= line.size
       and line[..at].ends_with(label)
-      and identical(@read_field(line[at..], parse), some(value))
+      and identical(@read_field(columns, line[at..], parse), some(value))
   }
 
   var at = from
   while line[at..].find_bytes(label) is some(distance) {
     at += distance + label.size
-    if @read_field(line[at..], parse) is some(value) { return (value, at) }
+    if @read_field(columns, line[at..], parse) is some(value) { return (value, at) }
   }
 
   none
 }
 
-fn Place.read_field<T: Copy + Owned>(self, text: [u8], parse: fn([u8]) -> (T, Int)?) -> T? {
-  end = min(@width else text.size, text.size)  // A line's trailing spaces are often dropped.
-  start = text[..end].skip(0, padding)
-  (value, size) = try parse(text[start..end])
+fn Place.read_field<T: Copy + Owned>(
+  self,
+  columns: Columns,
+  text: [u8],
+  parse: fn([u8]) -> (T, Int)?,
+) -> T? {
+  width = @width else text.size
+  start = text.first_items(width).skip(0, padding)  // Padding takes one byte for each column.
+  (value, size) = try parse(text.first_items(width * columns.max_bytes())[start..])
   if splits_word(text, start + size) { return none }
-  if @width is not none and text.skip(start + size, padding) < end { return none }
-  value
+  if @width is none { return value }
+
+  // The field has to end in the padding after the value, so there's no need to count past that. A
+  // line's trailing spaces are often dropped.
+  padded = text.skip(start + size, padding)
+  end = columns.skip(text.first_items(padded + 1), start, width - start)
+  if start + size <= end <= padded { value } else { none }
 }
 
 // Part of one account's number may well be the whole of another's.

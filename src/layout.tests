@@ -127,6 +127,21 @@ test read_with_end_text {
   none, "2", "CLOSING CLOSING\n\u{c}"        => headed("100", 2, none, true)
 }
 
+fn read_in_characters(line: Str) -> Page {
+  account = Place { line: 1, column: 7, label: "Nº", width: 4 }
+  counter = Place { line: 1, column: 14, width: 5 }
+  Layout { account, counter, total_label: "à", columns: :characters }.read_page("{line}\n\u{c}")
+}
+
+test read_in_characters {
+  "Ngũgĩ Nº 100 1 à 2 ’" => headed("100", 1, 2, false)
+  "ũũũNº1Nº 100 1 à 2"   => headed("100", 1, 2, false)
+  "Ngũgĩ Nº 1 ũ 1 à 2"   => :doubtful(:no_header)
+  "Ngũgĩ Nº  10 1 à 22"  => :doubtful(:no_header)
+  "Ngũgĩ Nº 100 1à2 ’"   => :doubtful(:no_header)
+  "Ngũgĩ Nº 100 1à2  ’"  => headed("100", 1, 2, false)
+}
+
 test "a printed header reads back" (account: u32, number: u16, total: u16) {
   expect read_usual(page("{account}", number, total))
     == headed("{account}", number, Int(total), number == total)

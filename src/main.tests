@@ -539,7 +539,8 @@ test "columns count bytes unless a layout says characters, and it can say nothin
 
 const full_layout = `{"account":{"line":2,"column":11,"width":32},`
   + `"counter":{"line":1,"column":20,"label":"PAGE","width":20},`
-  + `"total_label":"OF","end_text":"CLOSING","banner_texts":["*** JOB","*** END"]}`
+  + `"total_label":"OF","end_text":"CLOSING","banner_texts":["*** JOB","*** END"],`
+  + `"columns":"characters"}`
 
 // One customer is a head agent and their outlet.
 fn set_up_customer(name: Str) -> Customer {

@@ -169,6 +169,15 @@ def check_awkward_files(ops):
         counts, served = ((0, 0, 1), None) if is_header else ((1, 0, 0), wide)
         check(f"a line full of {filler}", [wide], counts, served, COLUMNS)
 
+    # Characters have to be counted, which mustn't be done afresh at each step along such a line.
+    far = {"line": 1, "column": 10_000, "width": 10_000}
+    layout = {**LAYOUT, "counter": far, "columns": "characters"}
+    top = ("ũ" * 9_998 + " %d OF 9\nAGENT NO: 0000007\n").encode()
+    for filler in ["’".encode(), b"\xff", "1 OF 9 ũ ".encode()]:
+        body = filler * ((room - len(top)) // len(filler) - 9) + b" 1 OF 9 x\nAGENT NO: 0000008"
+        wide = b"".join(top % number + body + b"\f" for number in range(1, 10))
+        check(f"characters, and a line full of {filler}", [wide], (1, 0, 0), wide, layout)
+
 
 @contextmanager
 def stalled_download(token, path):
