@@ -81,7 +81,7 @@ pub fn Layout.read_page(self, text: [u8]) -> Page {
 
   end_texts = if @end_text is some(phrase) { count_lines_starting(lines, phrase) } else { 0 }
   has_end_text = end_texts > 0
-  has_banner_text = @banner_texts.any(phrase => count_lines_starting(lines, phrase) > 0)
+  has_banner_text = lines.any(line => @starts_banner(after_padding(line)))
   header = @own_header(lines, has_end_text) else {
     is_banner = has_banner_text and not @hides_page(lines, none, has_end_text)
     return if is_banner { :separator } else { :doubtful(:no_header) }
@@ -135,6 +135,12 @@ fn has_hole(text: [u8]) -> Bool {
 
 fn count_lines_starting(lines: [[u8]], phrase: Str) -> Int {
   lines.count(line => after_padding(line).starts_with(phrase))
+}
+
+fn Layout.starts_banner(self, text: [u8]) -> Bool {
+  // Every line of a file is tested, and its first byte nearly always settles it.
+  first = text.first() else return false
+  @banner_texts.any(phrase => phrase[0] == first and text.starts_with(phrase))
 }
 
 fn after_padding(text: [u8]) -> [u8] { text[text.skip(0, padding)..] }
