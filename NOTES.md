@@ -20,7 +20,7 @@ None.
 - A complete rerun replaces a statement even if it has fewer pages. Pages from two runs are never combined into one statement.
 - A form feed ends a page, and headers are ASCII or UTF-8. A file without form feeds is quarantined. If form feeds only start pages, so is the file's last page, unless the layout has an `end_text`.
 - Completeness is judged by headers, form feeds and the end text. There's no fixed page length or check total, and stored pages have no checksums.
-- If a file prints an account twice, both copies are quarantined, even if one is complete, and the account waits for a rerun.
+- If a file prints an account twice, both copies are quarantined, even if one is complete, and the account waits for a rerun. A page that's doubtful in itself counts as no account's.
 - A statement is held back as `lost_boundary` even if it's sound and its neighbor has merely lost a first page. It keeps that reason if its account is also repeated.
 - A page with 512 zero bytes inside it is quarantined even if they're a spooler's padding, since another agent's lines may follow them.
 - A line that has two readable accounts, each after the label, is no header. The counter's label, unlike the account's, may appear earlier on its line without a value.
