@@ -1,7 +1,7 @@
 # Notes
 
 ## Open questions
-None.
+- Should a header that's repeated further down a page have its period read too? Today only the layout's place is read, since a tear-off slip may have some other date there. So if December's page loses its form feed just before the same account's November page, with the same counter, and the layout has no `end_text`, the two are served as one December page.
 
 ## Rules that always hold
 1. No page is served to an agent unless its header names an account that they may see: one that they hold, or an outlet of one.
@@ -13,6 +13,9 @@ None.
 7. Only operations staff can upload, publish, or change who may see an account.
 8. A page that was once doubtful in itself is never served under the same layout.
 9. A file that's all ASCII has the same stretches, whether its columns count bytes or characters.
+10. If a run's layout gives a period, none of its pages is served as a statement for any month but the one that the page prints.
+11. Adding a period to a layout moves no stretch's start or end, and only ever turns statements into quarantined stretches.
+12. What staff are shown is what happens. If nothing else changes, publishing an unpublished run switches exactly its `added` and `replaced` accounts to its statements, and leaves missing exactly those that `with` showed.
 
 ## Other rules
 - Agents see nothing of a run until staff publish it, so that a wrong layout or month can be caught first.
@@ -39,3 +42,7 @@ None.
 - Staff see every statement, and set agents' first and forgotten passwords, so they could log in as an agent. Nobody signs up by themselves.
 - An empty upload is refused. Runs are kept until staff delete them, and the disk is the only quota: an upload gets 507 if it would leave under 512 MiB free.
 - Uploading the same bytes as a month's latest run answers 200 with that run, so an upload is safe to retry.
+- A period that's printed as a range is judged by the date at its place, and the other date isn't read.
+- A run's changes and a month's missing list go by what was indexed, and read no file. A statement whose stored pages have been damaged since still counts as one, though its download fails.
+- Each part of those lists is worked out when it's asked for, so a list's parts can disagree if staff change something in between.
+- An empty `effect` or `listed` gets 400, and an empty `with` gets 404. Another month's run as `with` gets 400 even if it isn't indexed.
