@@ -2,6 +2,7 @@
 import json { Json }
 import ./columns { Columns }
 import ./names { AccountNumber }
+import ./period { Period, PeriodFormat }
 
 pub const form_feed: u8 = 0x0c
 
@@ -35,6 +36,7 @@ pub data Place {
 // - `end_text`: what one line of a statement's last page starts with.
 // - `banner_texts`: what one line of a banner page starts with.
 // - `columns`: what each place's `column` and `width` count.
+// - `period`: where each page prints a date in the month that it's for.
 pub data Layout {
   account: Place,
   counter: Place,
@@ -42,7 +44,11 @@ pub data Layout {
   end_text: Phrase? = none,
   banner_texts: Phrases = [],
   columns: Columns = :bytes,
-} where total_label is not none or end_text is not none, "needs a total_label or an end_text"
+  period: Place? = none,
+  period_format: PeriodFormat? = none,
+}
+  where total_label is not none or end_text is not none, "needs a total_label or an end_text",
+    (period is none) == (period_format is none), "needs both period and period_format, or neither"
 
 pub Layout is Json
 
@@ -61,7 +67,7 @@ pub type Doubt =
 pub Doubt is Json
 
 pub data Counter { number: Int, total: Int?, is_last: Bool }
-pub data Header { account: AccountNumber, counter: Counter }
+pub data Header { account: AccountNumber, counter: Counter, period: Period = :unchecked }
 pub type Page = headed(Header) | separator | doubtful(Doubt)
 
 // `text` is one page, with the form feed that ends it. Only a file's last page can lack that.
@@ -93,7 +99,15 @@ pub fn Layout.read_page(self, text: [u8]) -> Page {
   }
 
   is_whole = text.last() == form_feed or (has_end_text and text.ends_with("\n"))
-  if is_whole { :headed(header) } else { :doubtful(:cut_off) }
+  if not is_whole { return :doubtful(:cut_off) }
+
+  // The period is read last, since it mustn't affect where a stretch starts or ends.
+  :headed(Header { ..header, period: @read_period(lines) })
+}
+
+fn Layout.read_period(self, lines: [[u8]]) -> Period {
+  (some(place), some(format)) = (@period, @period_format) else return :unchecked
+  :printed(place.read_first(@columns, lines, field => format.parse(field)) else return :unreadable)
 }
 
 spec fn Place.has_word(self, lines: [[u8]], word: [u8]) -> Bool {
@@ -149,11 +163,8 @@ fn after_padding(text: [u8]) -> [u8] { text[text.skip(0, padding)..] }
 // may be a head agent's.
 fn Layout.own_header(self, lines: [[u8]], has_end_text: Bool) -> Header? {
   header = try @header_at_top(lines, has_end_text)
-  label = @account.label else return header
-  line = lines[@account.line - 1]
-  searched = line[@account.start(@columns, line)..]
-  field = searched[(try searched.find_bytes(label)) + label.size..]
-  if @account.read_field(@columns, field, parse_account) == header.account { header } else { none }
+  if @account.label is none { return header }
+  if @account.read_first(@columns, lines, parse_account) == header.account { header } else { none }
 }
 
 // This passes over a label that has no value, so that a garbled header still gives a hidden page
@@ -277,6 +288,20 @@ fn Place.read<T: Copy + Owned>(
   }
 
   value
+}
+
+// Unlike `read`, this heeds only the label's first appearance, whatever follows the others.
+fn Place.read_first<T: Copy + Owned>(
+  self,
+  columns: Columns,
+  lines: [[u8]],
+  parse: fn([u8]) -> (T, Int)?,
+) -> T? {
+  line = try lines.get(@line - 1)
+  at = @start(columns, line)
+  label = @label else return @value_at(columns, line, at, parse)
+  searched = line[at..]
+  @read_field(columns, searched[(try searched.find_bytes(label)) + label.size..], parse)
 }
 
 // Returns the value, and where its field starts.

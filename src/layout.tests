@@ -165,3 +165,43 @@ test "an account that's read from any bytes is a whole word of them" (
     expect text.split_where(byte => byte <= ' ').any(word => word == header.account.bytes)
   }
 }
+
+fn period_at(place: Place, columns: Columns, line: Str) -> Period {
+  layout = Layout { ..usual_layout(), columns, period: place, period_format: :month_year }
+  :headed(header) = layout.read_page(page("100", 1, 1, line)) else panic("the header is sound")
+  header.period
+}
+
+fn labeled_period(column: Position, width: Position?, line: Str) -> Period {
+  period_at(Place { line: 3, column, label: "PERIOD:", width }, :bytes, line)
+}
+
+test labeled_period {
+  1, none, "PERIOD:12/2026\r"                     => :printed("2026-12")
+  1, none, "PERIOD: 12/2026 LAST PERIOD: 11/2026" => :printed("2026-12")
+  2, none, "PERIOD: 12/2026 LAST PERIOD: 11/2026" => :printed("2026-11")
+  1, none, "PERIOD: ### LAST PERIOD: 11/2026"     => :unreadable
+  1, none, "PERIOD: 12/20261"                     => :unreadable
+  1, none, "PERIOD:\n12/2026"                     => :unreadable
+  1, none, "12/2026"                              => :unreadable
+  99, none, "PERIOD: 12/2026"                     => :unreadable
+  1, 9, "PERIOD: 12/2026 KES"                     => :printed("2026-12")
+  1, 10, "PERIOD: 12/2026 KES"                    => :unreadable
+  1, 7, "PERIOD: 12/2026 KES"                     => :unreadable
+}
+
+fn unlabeled_period(columns: Columns, line: Str) -> Period {
+  period_at(Place { line: 3, column: 7, width: 7 }, columns, line)
+}
+
+test unlabeled_period {
+  :bytes, "Kamau 12/2026"      => :printed("2026-12")
+  :bytes, "Kamau112/2026"      => :unreadable
+  :bytes, "Ngũgĩ 12/2026"      => :unreadable
+  :characters, "Ngũgĩ 12/2026" => :printed("2026-12")
+}
+
+test "a tear-off slip needn't repeat its page's period" {
+  slip = "PAGE 1 OF 1\nAGENT NO: 100\n{each("", "PERIOD: 12/2026", "PERIOD: 01/2027")}"
+  expect labeled_period(1, none, "PERIOD: 12/2026\n{slip}") == :printed("2026-12")
+}

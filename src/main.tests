@@ -8,7 +8,7 @@ import server/scenarios {
   power_loss, set_disk_fault, start, wait,
 }
 import server/two_worlds
-import ./printer { banner, blank, garbled, layout_json, page, statement }
+import ./printer { banner, blank, dated_layout, garbled, layout_json, page, statement }
 import ./scenes {
   add_agent, add_person, assign, index, log_in, publish, try_login, upload, wait_until_indexed,
 }
@@ -537,10 +537,34 @@ test "columns count bytes unless a layout says characters, and it can say nothin
   })
 }
 
+test "a period needs a place and a known format, and a run shows both" with scenarios {
+  with_server(() => {
+    ops = log_in("ops")
+    id = upload(ops, statement("100", 1))
+    index(ops, id, dated_layout())
+    shown = ops.get("/runs/{id}")
+    expect shown.text_at("layout.period.label") == "PERIOD:"
+    expect shown.text_at("layout.period_format") == "DD/MM/YYYY"
+
+    refused = [
+      dated_layout().replace(`,"period_format":"DD/MM/YYYY"`, ""),
+      dated_layout().replace(`"period":{"line":3,"label":"PERIOD:"},`, ""),
+      dated_layout().replace(`,"label":"PERIOD:"`, ""),
+      dated_layout("MM/DD/YYYY"),
+      dated_layout("dd/mm/yyyy"),
+      dated_layout("day_month_year"),
+    ]
+
+    for layout in refused { expect ops.put("/runs/{id}/layout", layout).status() == 400 }
+    expect ops.get("/runs/{id}").body == shown.body
+  })
+}
+
 const full_layout = `{"account":{"line":2,"column":11,"width":32},`
   + `"counter":{"line":1,"column":20,"label":"PAGE","width":20},`
   + `"total_label":"OF","end_text":"CLOSING","banner_texts":["*** JOB","*** END"],`
-  + `"columns":"characters"}`
+  + `"columns":"characters","period":{"line":3,"column":2,"label":"PERIOD:","width":12},`
+  + `"period_format":"MM/YYYY"}`
 
 // One customer is a head agent and their outlet.
 fn set_up_customer(name: Str) -> Customer {
@@ -552,7 +576,10 @@ fn set_up_customer(name: Str) -> Customer {
   expect add_agent(ops, name, head).put("/me/password", change.finish()).status() == 200
   people = [log_in(name), add_agent(ops, "{name}-outlet", outlet, head)]
   _ = publish(ops, statement(head, 1) + statement(outlet, 2) + garbled)
-  index(ops, upload(ops, page(outlet, 1, 2)), full_layout)
+  rerun = upload(ops, page(outlet, 1, 2))
+  for format in ["YYYY-MM", "MM/YYYY", "DD/MM/YYYY", "DD-MON-YYYY"] {
+    index(ops, rerun, full_layout.replace("MM/YYYY", format))
+  }
 
   spare = log_in(name)
   Customer {

@@ -3,6 +3,9 @@ import json { Json }
 import time
 import ./names { Month }
 
+// It's `unchecked` if the layout gives no place for it.
+pub type Period = unchecked | unreadable | printed(Month)
+
 pub table PeriodFormat | size: Size {
   year_month           | 7
   month_year           | 7

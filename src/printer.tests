@@ -8,6 +8,11 @@ pub fn usual_layout() -> Layout {
   json.try_decode<Layout>(layout_json) else panic("the usual layout is valid")
 }
 
+pub fn dated_layout(format: Str = "DD/MM/YYYY") -> Text {
+  period = `"period":{"line":3,"label":"PERIOD:"},"period_format":` + json.quote(format)
+  layout_json.replace(`"OF"`, `"OF",` + period)
+}
+
 pub const banner = "*** JOB 4411 ***\n\u{c}"
 pub const blank = "\n\u{c}"
 pub const garbled = "#@!~ 77\n\u{c}"
