@@ -142,7 +142,7 @@ data Found {
 
 fn index(layout: Layout, file: [u8]) -> Found {
   var scanner = Scanner {}, found = Found {}
-  for stretch in scanner.scan(layout, file, is_final: true) {
+  for stretch in scanner.scan(layout, "2026-12", file, is_final: true) {
     text = file[stretch.start..stretch.end]
     match stretch.content {
       :statement(account) => found.statements.push((account, copy text))
@@ -270,7 +270,8 @@ test "a statement that loses its form feed is held back, however the next header
 
 fn divide(layout: Layout, file: [u8]) -> List<(List<u8>, Content)> {
   var scanner = Scanner {}
-  scanner.scan(layout, file, is_final: true).map(it => (copy file[it.start..it.end], it.content))
+  scanner.scan(layout, "2026-12", file, is_final: true)
+    .map(it => (copy file[it.start..it.end], it.content))
 }
 
 // Returns the month with each byte in turn dropped or overwritten, and once as it is.

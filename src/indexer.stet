@@ -41,12 +41,15 @@ pub fn drop_scan(edit state: State, edit tx: Tx, id: Str, run: Run) {
 data Progress { scanner: Scanner, stretches: List<Stretch> }
 
 fn scan_window(job: jobs.Job<Text>) -> Progress {
-  // The scanner is given the file from its cursor on, and enough of it to move.
-  claim before Scanner.scan(from, _, given, is_final, limits) {
+  // The scanner is given the run's month, its file from the cursor on, and enough of that to move.
+  claim before Scanner.scan(from, _, month, given, is_final, limits) {
     limits.stretches > 0
       and (is_final or given.size > limits.page_bytes)
       and any run_files.read(source, first, last) returned bytes {
-        bytes == given and first == from.cursor.at and is_final == (last == source.size())
+        bytes == given
+          and month == source.month
+          and first == from.cursor.at
+          and is_final == (last == source.size())
       }
   }
 
@@ -56,7 +59,7 @@ fn scan_window(job: jobs.Job<Text>) -> Progress {
   start = scanner.cursor.at
   end = min(start + window_bytes, run.size())
   window = run_files.read(run, start, end)
-  stretches = scanner.scan(scan.layout, window, is_final: end == run.size())
+  stretches = scanner.scan(scan.layout, run.month, window, is_final: end == run.size())
   Progress { scanner, stretches }
 }
 
@@ -109,7 +112,7 @@ fn add_stretch(edit state: State, edit scan: Scan, stretch: Stretch) {
 
 fn quarantine_repeat(edit state: State, edit scan: Scan, start: Int) {
   stretch = state.stretches.get((scan.id, start)) else panic("a live scan keeps its stretches")
-  :statement(account) = stretch.content else return
+  account = stretch.content.complete_account() else return
   doubted = Stretch { ..stretch, content: :quarantined(:repeated_account, account) }
   scan.summary.remove(stretch)
   scan.summary.add(doubted)

@@ -63,6 +63,8 @@ pub type Doubt =
   | unfinished
   | lost_boundary
   | repeated_account
+  | wrong_period
+  | no_period
 
 pub Doubt is Json
 

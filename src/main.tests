@@ -8,7 +8,10 @@ import server/scenarios {
   power_loss, set_disk_fault, start, wait,
 }
 import server/two_worlds
-import ./printer { banner, blank, dated_layout, garbled, layout_json, page, statement }
+import ./printer {
+  banner, blank, dated_layout, dated_page, december, garbled, layout_json, november, page,
+  statement,
+}
 import ./scenes {
   add_agent, add_person, assign, index, log_in, publish, try_login, upload, wait_until_indexed,
 }
@@ -557,6 +560,95 @@ test "a period needs a place and a known format, and a run shows both" with scen
 
     for layout in refused { expect ops.put("/runs/{id}/layout", layout).status() == 400 }
     expect ops.get("/runs/{id}").body == shown.body
+  })
+}
+
+test "a statement is held back unless each of its pages prints the run's month" with scenarios {
+  with_server(() => {
+    ops = log_in("ops")
+    pages = [
+      dated_page("100", 1, 1, december),
+      dated_page("200", 1, 1, november),
+      dated_page("300", 1, 2, december),
+      dated_page("300", 2, 2, "##/12/2026"),
+      dated_page("400", 1, 2, "32/12/2026"),
+      dated_page("400", 2, 2, "31/12/2025"),
+    ]
+
+    id = publish(ops, pages.join(""), layout: dated_layout())
+    for _ in 0..2 {
+      expect stretches_of(ops, id) == [
+        "0..46 statement 100",
+        "46..92 wrong_period 200",
+        "92..184 no_period 300",
+        "184..276 wrong_period 400",
+      ]
+      expect download(ops, "100") == pages[0]
+      for account in ["200", "300", "400"] { expect download(ops, account) is none }
+      kill()
+      start([])
+    }
+
+    expect ops.post("/runs/{id}/withdraw", "").status() == 200
+    index(ops, id)
+    expect stretches_of(ops, id) == [
+      "0..46 statement 100",
+      "46..92 statement 200",
+      "92..184 statement 300",
+      "184..276 statement 400",
+    ]
+  })
+}
+
+test "every other reason comes before the period" with scenarios {
+  with_server(() => {
+    ops = log_in("ops")
+    pages = [
+      dated_page("100", 1, 1, november),
+      dated_page("200", 1, 1, december),
+      dated_page("300", 2, 2, november),
+      dated_page("100", 1, 1, each(december, "##/12/2026")),
+    ]
+
+    id = upload(ops, pages.join(""))
+    for layout in [dated_layout(), "{layout_json}"] {
+      index(ops, id, layout)
+      expect stretches_of(ops, id) == [
+        "0..46 repeated_account 100",
+        "46..92 lost_boundary 200",
+        "92..138 out_of_sequence 300",
+        "138..184 repeated_account 100",
+      ]
+      expect ops.get("/runs/{id}").int_at("summary.quarantined.count") == 4
+    }
+  })
+}
+
+test "a period is read in the layout's format, and has to be a real date" with scenarios {
+  with_server(() => {
+    ops = log_in("ops")
+    cases = [
+      ("YYYY-MM", "2026-12", "statement"),
+      ("MM/YYYY", "12/2026", "statement"),
+      ("DD-MON-YYYY", "31-DEC-2026", "statement"),
+      ("DD-MON-YYYY", "01-Dec-2026", "statement"),
+      ("DD/MM/YYYY", "01/12/2026 TO 31/12/2026", "statement"),
+      ("DD/MM/YYYY", "12/01/2026", "wrong_period"),
+      ("DD/MM/YYYY", "29/02/2024", "wrong_period"),
+      ("DD/MM/YYYY", "1/12/2026", "no_period"),
+      ("DD/MM/YYYY", "29/02/2026", "no_period"),
+      ("DD/MM/YYYY", "31/12/20261", "no_period"),
+      ("DD/MM/YYYY", "### LAST PERIOD: 31/12/2026", "no_period"),
+    ]
+
+    for (format, period, verdict) in cases {
+      file = dated_page("100", 1, 1, period)
+      id = publish(ops, file, layout: dated_layout(format))
+      expect stretches_of(ops, id) == ["0..{file.size} {verdict} 100"]
+    }
+
+    short = publish(ops, "PAGE 1 OF 1\nAGENT NO: 100\u{c}", layout: dated_layout())
+    expect stretches_of(ops, short) == ["0..26 no_period 100"]
   })
 }
 

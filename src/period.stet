@@ -1,10 +1,20 @@
 // The month that a page says it's for.
 import json { Json }
 import time
+import ./layout { Doubt }
 import ./names { Month }
 
 // It's `unchecked` if the layout gives no place for it.
 pub type Period = unchecked | unreadable | printed(Month)
+
+// Returns none if a page with this period may be in a statement for `month`.
+pub fn Period.doubt(self, month: Str) -> Doubt? {
+  match self {
+    :unchecked => none
+    :unreadable => :no_period
+    :printed(named) => if named == month { none } else { :wrong_period }
+  }
+}
 
 pub table PeriodFormat | size: Size {
   year_month           | 7

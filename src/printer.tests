@@ -24,3 +24,10 @@ pub fn page(account: Str, number: Int, total: Int, body: Str = "DEPOSIT 500") ->
 pub fn statement(account: Str, total: Size, body: Str = "DEPOSIT 500") -> Text {
   List.filled_by(total, index => page(account, index + 1, total, body)).join("")
 }
+
+pub const december = "31/12/2026"
+pub const november = "30/11/2026"
+
+pub fn dated_page(account: Str, number: Int, total: Int, period: Str) -> Text {
+  "PAGE {number} OF {total}\nAGENT NO: {account}\nPERIOD: {period}\n\u{c}"
+}

@@ -1,7 +1,7 @@
 // What a whole file holds, for claims to compare the scanner with. It knows nothing of windows.
-import ./layout { Counter, Layout, Page, form_feed }
+import ./layout { Counter, Doubt, Layout, Page, form_feed }
 
-pub spec data Printout { bytes: List<u8>, layout: Layout, max_page_bytes: u32 }
+pub spec data Printout { bytes: List<u8>, layout: Layout, month: Text, max_page_bytes: u32 }
 
 // `window` is the part of the file that starts at `at`, and `is_final` says whether it's the last.
 pub spec fn Printout.has_window(self, at: Int, window: [u8], is_final: Bool) -> Bool {
@@ -62,4 +62,19 @@ pub spec fn counters_of(pages: [Page]) -> [Counter] {
   last = pages.last() else return []
   earlier = counters_of(pages[..pages.size - 1])
   if last is :headed(header) { earlier + [header.counter] } else { earlier }
+}
+
+// A page that names another month counts for more than one whose period can't be read.
+pub spec fn doubt_about_periods(pages: [Page], month: Str) -> Doubt? {
+  if any page in pages {
+    page is :headed(header) and header.period is :printed(named) and named != month
+  } {
+    return :wrong_period
+  }
+
+  if any page in pages { page is :headed(header) and header.period is :unreadable } {
+    return :no_period
+  }
+
+  none
 }

@@ -3,7 +3,7 @@ import json { Json }
 import ./layout { Doubt, Layout, Page }
 import ./names { AccountNumber }
 import ./pages { Cursor }
-import ./printout { Printout, all_name, counters_of }
+import ./printout { Printout, all_name, counters_of, doubt_about_periods }
 import ./sequence { Sequence, doubt_about, is_complete }
 
 pub type Content = statement(AccountNumber) | separator | quarantined(Doubt, AccountNumber?)
@@ -24,6 +24,15 @@ pub fn Content.account(self) -> AccountNumber? {
     :statement(account) => account
     :separator => none
     :quarantined(_, account) => account
+  }
+}
+
+// Returns the account of a statement, or of what would be one but for its period.
+pub fn Content.complete_account(self) -> AccountNumber? {
+  if self is :statement(_) | :quarantined(:wrong_period | :no_period, _) {
+    @account()
+  } else {
+    none
   }
 }
 
@@ -55,11 +64,12 @@ fn Group.followed_by(self, page: Page) -> Group? {
 
 // `next` is the page that ended the group, if the file didn't. If it's from the middle of another
 // statement, that one's start may have been lost, and the rest of it run into this one's last page.
-fn Group.content(self, next: Page?) -> Content {
+fn Group.content(self, period_doubt: Doubt?, next: Page?) -> Content {
   match self {
     :of_account(account, sequence) => match sequence.doubt() {
       none if next is some(:headed(header)) and header.counter.number != 1 =>
         :quarantined(:lost_boundary, account)
+      none if period_doubt is some(doubt) => :quarantined(doubt, account)
       none => :statement(account)
       some(doubt) => :quarantined(doubt, account)
     }
@@ -75,6 +85,7 @@ pub data Scanner {
   group: Group? = none,
   group_end: Size = 0,
   cursor: Cursor = Cursor {},
+  period_doubt: Doubt? = none,  // The worst among the open group's pages.
 } where settled <= group_end <= cursor.at and (group is none) == (settled == group_end)
 
 pub data Limits { page_bytes: Size = pages.max_page_bytes, stretches: Size = 2_000 }
@@ -84,6 +95,7 @@ pub data Limits { page_bytes: Size = pages.max_page_bytes, stretches: Size = 2_0
 pub fn Scanner.scan(
   edit self,
   layout: Layout,
+  month: Str,
   window: [u8],
   is_final: Bool,
   limits: Limits = Limits {},
@@ -103,6 +115,7 @@ pub fn Scanner.scan(
   // However a file is cut into windows, each stretch is what the whole file says that it is.
   claim every file: Printout {
     if file.layout == layout
+        and file.month == month
         and file.max_page_bytes == limits.page_bytes
         and (old self).has_read(file)
         and file.has_window(old @cursor.at, window, is_final) {
@@ -115,6 +128,7 @@ pub fn Scanner.scan(
   while stretches.size < limits.stretches {
     invariant every file: Printout {
       if file.layout == layout
+          and file.month == month
           and file.max_page_bytes == limits.page_bytes
           and (old self).has_read(file)
           and file.has_window(window_start, window, is_final) {
@@ -127,7 +141,7 @@ pub fn Scanner.scan(
     var cursor = copy @cursor
     page = cursor.next(layout, window[cursor.at - window_start..], is_final, limits.page_bytes)
       else break
-    @add(page, cursor, edit stretches)
+    @add(page, month, cursor, edit stretches)
   }
 
   if is_final and @cursor.at == window_start + window.size { @settle(none, edit stretches) }
@@ -135,9 +149,10 @@ pub fn Scanner.scan(
 }
 
 // Takes in the page that lies between the cursor and `after`.
-fn Scanner.add(edit self, page: Page, after: Cursor, edit stretches: List<Stretch>) {
+fn Scanner.add(edit self, page: Page, month: Str, after: Cursor, edit stretches: List<Stretch>) {
   claim every file: Printout {
-    if (old self).has_read(file)
+    if file.month == month
+        and (old self).has_read(file)
         and all_true_to(file, old stretches)
         and (old @cursor).passes(file, page, after) {
       @has_read(file) and all_true_to(file, stretches)
@@ -155,7 +170,11 @@ fn Scanner.add(edit self, page: Page, after: Cursor, edit stretches: List<Stretc
 
   longer = @group?.followed_by(page)
   if longer is none { @settle(page, edit stretches) }
-  self = Scanner { settled: @settled, group: longer else fresh, group_end: after.at, cursor: after }
+  if page is :headed(header) and @period_doubt is not some(:wrong_period) {
+    @period_doubt = header.period.doubt(month) else @period_doubt
+  }
+
+  self = Scanner { ..self, group: longer else fresh, group_end: after.at, cursor: after }
 }
 
 // Gives out everything up to the cursor, where the page `next` starts or else the file ends.
@@ -173,14 +192,15 @@ fn Scanner.settle(edit self, next: Page?, edit stretches: List<Stretch>) {
 
   end = @cursor.at
   if @group is some(group) {
-    stretches.push(Stretch { start: @settled, end: @group_end, content: group.content(next) })
+    content = group.content(@period_doubt, next)
+    stretches.push(Stretch { start: @settled, end: @group_end, content })
   }
 
   if @group_end < end {
     stretches.push(Stretch { start: @group_end, end, content: :separator })
   }
 
-  self = Scanner { settled: end, group: none, group_end: end, cursor: @cursor }
+  self = Scanner { settled: end, group: none, group_end: end, cursor: @cursor, period_doubt: none }
 }
 
 // The stretch holds what its content says. An account's stretch never carries on from a page of the
@@ -192,6 +212,14 @@ pub spec fn Stretch.is_true_to(self, file: Printout) -> Bool {
     :statement(account) => all_name(held, account)
       and is_complete(counters_of(held))
       and not file.resumes_another(@end, account)
+      and doubt_about_periods(held, file.month) is none
+      and not file.follows_page_of(@start, account)
+    :quarantined(doubt, some(account)) if doubt is :wrong_period | :no_period => all_name(
+      held, account,
+    )
+      and is_complete(counters_of(held))
+      and not file.resumes_another(@end, account)
+      and doubt_about_periods(held, file.month) == doubt
       and not file.follows_page_of(@start, account)
     :quarantined(:lost_boundary, some(account)) => all_name(held, account)
       and is_complete(counters_of(held))
@@ -220,6 +248,7 @@ pub spec fn Scanner.has_read(self, file: Printout) -> Bool {
     })
     and file.pages(@settled, @cursor.at) == held
     and file.pages(@group_end, @cursor.at).is_empty()
+    and @period_doubt == doubt_about_periods(held, file.month)
     and match @group {
       some(:of_account(account, counted)) => all_name(held, account)
         and counted.sums_up(counters_of(held))

@@ -1,14 +1,23 @@
+import ./layout { Place }
 import ./printer { banner, blank, garbled, page, statement, usual_layout }
 
 const page_bytes = 100
 
 // Returns each stretch's text and content.
-fn divide(file: Str, window_bytes: Size = 10_000, stretches: Size = 100) -> List<(Text, Content)> {
+fn divide(
+  file: Str,
+  window_bytes: Size = 10_000,
+  stretches: Size = 100,
+  layout: Layout = usual_layout(),
+) -> List<(Text, Content)> {
   var scanner = Scanner {}, found = List<Stretch>()
   while scanner.settled < file.size {
     window = file.bytes[scanner.cursor.at..].first_items(window_bytes)
     is_final = scanner.cursor.at + window.size == file.size
-    found.append(scanner.scan(usual_layout(), window, is_final, Limits { page_bytes, stretches }))
+    found.append(scanner.scan(layout, "2026-12", window, is_final, Limits {
+      page_bytes,
+      stretches,
+    }))
   }
 
   found.map(it => (copy file[it.start..it.end], it.content))
@@ -113,4 +122,40 @@ test "a stretch is a statement just when it was printed whole, and no later page
         == (is_whole and is_run_on)
     }
   }
+}
+
+table Dating | line: Str {
+  december   | "FOR 12/2026"
+  november   | "FOR 11/2026"
+  smudged    | "FOR 1#/2026"
+}
+
+test "a period moves no stretch, and holds back just the statements that don't print their month" (
+  pieces: List<Piece>,
+  datings: [Dating; 7],
+  extra: u8,
+  batch: Small,
+) {
+  var file = ""
+  for at, part in print(pieces).split_text("DEPOSIT 500").list() {
+    if at > 0 { file.add(datings[at % 7].line) }
+    file.add(part)
+  }
+
+  expected = divide(file).map(
+    ((text, content)) => (
+      copy text,
+      match content {
+        :statement(account) if text.contains(Dating.november.line) =>
+          Content.quarantined(:wrong_period, account)
+        :statement(account) if text.contains(Dating.smudged.line) =>
+          Content.quarantined(:no_period, account)
+        else => copy content
+      },
+    )
+  )
+
+  period = Place { line: 3, label: "FOR" }
+  layout = Layout { ..usual_layout(), period, period_format: :month_year }
+  expect divide(file, page_bytes + 1 + extra, batch, layout) == expected
 }

@@ -203,6 +203,6 @@ fn places_new_bytes(before: State, after: State, changed: Scan?) -> Bool {
 }
 
 fn is_repeat_of(earlier: Stretch, later: Stretch) -> Bool {
-  earlier.content is :statement(account)
+  earlier.content.complete_account() is some(account)
     and later.content == :quarantined(:repeated_account, account)
 }

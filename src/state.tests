@@ -131,6 +131,17 @@ test can_change_statement {
   2, :separator                             => false
 }
 
+test "a stretch that's held back for its period may become a repeat, but never a statement" {
+  var before = with_statement(2)
+  put_stretch(edit before, 0, 2, :quarantined(each(:wrong_period, :no_period), "100"))
+  expect is_allowed(before, agent_role, state => put_stretch(edit state, 0, 2, repeated))
+  expect not is_allowed(
+    before,
+    agent_role,
+    state => put_stretch(edit state, 0, 2, :statement("100")),
+  )
+}
+
 test "a stretch can't be removed or made a statement" {
   expect not is_allowed(scanned_to(2), agent_role, state => state.stretches.remove(("s", 0)))
   expect not is_allowed(scanned_to(2), agent_role, state => {
