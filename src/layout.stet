@@ -83,6 +83,8 @@ pub fn Layout.read_page(self, text: [u8]) -> Page {
     follows_first(line[@account.start(@columns, line)..], label, header.account)
   }
 
+  claim if result is :headed(header) { (header.period is :unchecked) == (@period is none) }
+
   lines = printed_lines(text)
   if lines.is_empty() { return :separator }
   if has_hole(text) { return :doubtful(:zeroed) }

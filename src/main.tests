@@ -652,6 +652,25 @@ test "a period is read in the layout's format, and has to be a real date" with s
   })
 }
 
+test "a download fails if a stored page no longer prints the run's month" with scenarios {
+  with_server(() => {
+    ops = log_in("ops")
+    wanjiku = add_agent(ops, "wanjiku", "1")
+    assign(ops, "100", head: "1")
+    pages = [dated_page("100", 1, 2, december), dated_page("100", 2, 2, december)]
+    _ = publish(ops, banner + pages.join(blank + banner), layout: dated_layout())
+    for sound in pages {
+      for period in [november, "##/12/2026"] {
+        expect download(wanjiku, "100") == pages.join("")
+        overwrite_stored(sound, sound.replace(december, period))
+        expect wanjiku.get("/accounts/100/statements/2026-12").status() == 500
+        expect wanjiku.get("/accounts/1/outlets/2026-12/joined").status() == 500
+        overwrite_stored(sound.replace(december, period), sound)
+      }
+    }
+  })
+}
+
 const full_layout = `{"account":{"line":2,"column":11,"width":32},`
   + `"counter":{"line":1,"column":20,"label":"PAGE","width":20},`
   + `"total_label":"OF","end_text":"CLOSING","banner_texts":["*** JOB","*** END"],`

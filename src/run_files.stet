@@ -92,7 +92,11 @@ pub fn send_statement(caller: SignedIn<Text>, statement: Statement, edit to: htt
     Delivery.finish returned _ and Delivery.send_page never failed
   }
 
-  claim before Delivery.send_page(_, _, _, _, _) { Delivery.finish never called }
+  claim before Delivery.send_page(_, _, layout, month, _, _) {
+    Delivery.finish never called
+      and statement.run.scan?.layout == layout
+      and statement.run.month == month
+  }
 
   Statement { run, stretch } = statement
   scan = run.scan else panic("a statement was found by a scan")
@@ -110,7 +114,8 @@ pub fn send_statement(caller: SignedIn<Text>, statement: Statement, edit to: htt
       page_start = cursor.at - start
       page = cursor.next(scan.layout, window[page_start..], is_final: end == stretch.end) else break
       if page is not :separator {
-        delivery.send_page(permit, scan.layout, window[page_start..cursor.at - start], edit to)
+        text = window[page_start..cursor.at - start]
+        delivery.send_page(permit, scan.layout, run.month, text, edit to)
       }
     }
   }
@@ -126,11 +131,12 @@ type Delivery {
   claim @sequence.sums_up(@counters) and are_in_order(@counters)
 
 // The header is read from the very bytes that go out, so a wrong index or a damaged file breaks off
-// the download before another account's page, or one that's out of turn.
+// the download before another account's or month's page, or one that's out of turn.
 fn Delivery.send_page(
   edit self,
   permit: Permit,
   layout: Layout,
+  month: Str,
   text: [u8],
   edit to: http.BodyWriter,
 ) {
@@ -138,6 +144,7 @@ fn Delivery.send_page(
     sent == [form_feed]
       or (layout.read_page(sent) is :headed(header)
         and header.account == permit.account
+        and (layout.period is none or (header.period is :printed(named) and named == month))
         and are_in_order(old @counters + [header.counter]))
   }
 
@@ -149,6 +156,7 @@ fn Delivery.send_page(
 
   :headed(header) = layout.read_page(text) else fail damaged("a page has no sound header")
   if header.account != permit.account { fail damaged("a page is another account's") }
+  if header.period.doubt(month) is not none { fail damaged("a page doesn't print its run's month") }
   longer = @sequence.followed_by(header.counter)
   if not longer.is_in_order { fail damaged("a page is out of sequence") }
 
