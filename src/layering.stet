@@ -19,6 +19,16 @@ pub fn Layers.of(state: State, month: Str) -> Layers {
   Layers { month, runs: stored.map(run => Frozen.of(run)) }
 }
 
+// The month's runs as they'd be after publishing or withdrawing the one with this id.
+pub fn Layers.supposing(state: State, month: Str, id: Str, is_published: Bool) -> Layers {
+  stored = state.runs.all_by(it => it.order).under(month).reversed().to_list()
+  runs = stored.map(((key, run)) => {
+    Frozen.of(if key == id { Run { ..run, is_published } } else { run })
+  })
+
+  Layers { month, runs }
+}
+
 // These are all of the month's stored runs, and no others.
 pub spec fn Layers.are_those_of(self, state: State) -> Bool {
   (every run in @runs { is_stored_for(state, @month, run) }) and every id: Text {
@@ -35,6 +45,11 @@ pub fn Layers.current(self, state: State, account: Str) -> Statement? {
   proved require @are_those_of(state)
   claim is_current(state, @month, account, result)
 
+  @choose(state, account)
+}
+
+// Staff's previews are chosen here as well as downloads, so the two can't differ.
+pub fn Layers.choose(self, state: State, account: Str) -> Statement? {
   var latest: Statement? = none
   for run in @runs {
     if latest is some(found) and found.run.number >= run.number { continue }
@@ -62,12 +77,16 @@ fn statement_in(state: State, run: Frozen<Run>, account: Str) -> Statement? {
   claim result?.stretch == offered(state, run, account)
 
   if not run.is_published { return none }
-  scan = try run.scan
-  start = try state.first_stretches.get((scan.id, account))
-  stretch = state.stretches.get((scan.id, start)) else panic("a live scan keeps its stretches")
+  stretch = try first_stretch(state, run, account)
   :statement(named) = stretch.content else return none
   if named != account { panic("a stretch is filed under the account that it names") }
   Statement { run, stretch }
+}
+
+pub fn first_stretch(state: State, run: Run, account: Str) -> Stretch? {
+  scan = try run.scan
+  start = try state.first_stretches.get((scan.id, account))
+  state.stretches.get((scan.id, start)) else panic("a live scan keeps its stretches")
 }
 
 // The stretch that a published run has indexed as a complete statement of this account.

@@ -12,6 +12,7 @@ import server/saved_state
 import server/saved_state_disk
 import server/slots
 import ./access
+import ./changes
 import ./directory
 import ./indexer
 import ./operations
@@ -32,6 +33,7 @@ fn add_routes(edit router: http.Router<Text>) {
   people.add_routes(edit router)
   directory.add_routes(edit router)
   operations.add_routes(edit router)
+  changes.add_routes(edit router)
   statements.add_routes(edit router)
   indexer.add_jobs(edit router)
   router.health("/healthz", () => true)

@@ -671,6 +671,99 @@ test "a download fails if a stored page no longer prints the run's month" with s
   })
 }
 
+// Returns each item of a list as the JSON of its values, having followed it to its last part.
+fn items_of(ops: TestClient, path: Str, limit: Int = 2) -> List<Text> {
+  var items = List<Text>(), from = ""
+  loop {
+    reply = ops.get("{path}{if path.has('?') { "&" } else { "?" }}limit={limit}&from={from}")
+    expect reply.status() == 200
+    part = json.parse(reply.body)
+    for item in part.at("items").items() {
+      items.push(item.entries().map(it => it.value.json().replace(`"`, "")).join(" "))
+    }
+
+    from = part.at("next").opt_text() else return items
+    expect reply.int_at("items.size") == limit
+  }
+}
+
+// Returns the ids of a published run, and of a later one that's only indexed.
+fn run_and_rerun(ops: TestClient) -> (Text, Text) {
+  for account in ["100", "200", "300", "400", "500"] { assign(ops, account) }
+  first = [
+    dated_page("100", 1, 1, december),
+    dated_page("200", 1, 1, december),
+    dated_page("300", 1, 2, december),
+    dated_page("400", 1, 2, december),
+  ]
+
+  second = [
+    dated_page("90", 1, 1, december),
+    dated_page("100", 1, 2, december),
+    dated_page("100", 2, 2, december),
+    dated_page("200", 1, 1, november),
+    dated_page("300", 1, 1, december),
+    dated_page("400", 1, 1, november),
+  ]
+
+  run = publish(ops, first.join(""), layout: dated_layout())
+  rerun = upload(ops, second.join(""))
+  index(ops, rerun, dated_layout())
+  (run, rerun)
+}
+
+test "staff see what a run changes, whether or not it's published" with scenarios {
+  with_server(() => {
+    ops = log_in("ops")
+    (run, rerun) = run_and_rerun(ops)
+    path = "/runs/{rerun}/changes"
+    for _ in 0..2 {
+      expect items_of(ops, path) == [
+        "100 true {run} replaced",
+        "200 true {run} kept",
+        "300 true null added",
+        "400 true null held_back",
+        "90 false null added",
+      ]
+
+      expect ops.get("{path}?listed=false").body
+        == `{"items":[{"account":"90","listed":false,"other_run":null,"effect":"added"}],"next":null}`
+      expect items_of(ops, "{path}?effect=added", limit: 1)
+        == ["300 true null added", "90 false null added"]
+      expect items_of(ops, "{path}?effect=added&listed=true") == ["300 true null added"]
+      expect ops.post("/runs/{rerun}/publish", "").status() == 200
+    }
+
+    expect download(ops, "100")
+      == dated_page("100", 1, 2, december) + dated_page("100", 2, 2, december)
+    expect download(ops, "200") == dated_page("200", 1, 1, december)
+    expect items_of(ops, "/runs/{run}/changes") == [
+      "100 true {rerun} superseded",
+      "200 true null added",
+      "300 true {rerun} kept",
+      "400 true null held_back",
+    ]
+
+    assign(ops, "90")
+    expect items_of(ops, "{path}?listed=false").is_empty()
+  })
+}
+
+test "a run's changes are narrowed by an effect, true or false, and by nothing else"
+    with scenarios {
+  with_server(() => {
+    ops = log_in("ops")
+    id = publish(ops, statement("100", 1))
+    for name in ["effect", "listed", "limit"] {
+      for value in ["", "0", "on", "yes", "TRUE", "Added", "null"] {
+        expect ops.get("/runs/{id}/changes?{name}={value}").status() == 400
+      }
+    }
+
+    expect ops.get("/runs/{id}/changes?listed=1").status() == 400
+  })
+}
+
 const full_layout = `{"account":{"line":2,"column":11,"width":32},`
   + `"counter":{"line":1,"column":20,"label":"PAGE","width":20},`
   + `"total_label":"OF","end_text":"CLOSING","banner_texts":["*** JOB","*** END"],`

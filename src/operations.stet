@@ -175,10 +175,7 @@ fn list_stretches(
 fn publish(staff: Staff<Text>, request: Request, id: Str) -> Response {
   database.write(request, staff, (state, _) => {
     var run = error.found(state.runs.get(id))
-    if run.stage() is :uploaded | :indexing {
-      fail error.conflict("the run isn't indexed yet", code: "not_indexed")
-    }
-
+    run.require_indexed()
     run.is_published = true
     state.runs.put(id, run)
     http.json_of(200, view_of(id, run))

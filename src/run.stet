@@ -1,4 +1,5 @@
 // A run is one uploaded file: a month's first printing, or a rerun of some of its accounts.
+import error
 import json { Json }
 import ./layout { Layout }
 import ./names { Month }
@@ -30,12 +31,20 @@ pub data Scan {
 pub type Stage = uploaded | indexing | indexed | published
 pub Stage is Json
 
+pub fn Run.id(self) -> Str { @file.name }
+
 pub fn Run.size(self) -> Size { @file.size }
 
 pub fn Run.stage(self) -> Stage {
   scan = @scan else return :uploaded
   if scan.scanner.settled < @size() { return :indexing }
   if @is_published { :published } else { :indexed }
+}
+
+pub fn Run.require_indexed(self) {
+  if @stage() is :uploaded | :indexing {
+    fail error.conflict("the run isn't indexed yet", code: "not_indexed")
+  }
 }
 
 pub data Tally { count: Int = 0, bytes: Int = 0 }

@@ -1,0 +1,75 @@
+// The routes that tell staff what publishing a run would change, or withdrawing it would undo.
+import error
+import json { Json }
+import server/http { Request, Staff }
+import server/verbs { Verbs }
+import ./layering { Layers }
+import ./listing { Listing }
+import ./run { Run }
+import ./state { State, database }
+
+pub fn add_routes(edit router: http.Router<Text>) { router.read("GET /runs/:id/changes", list) }
+
+type Effect = added | replaced | superseded | kept | held_back
+Effect is Json
+
+// `is_other_later` is none if no other run would serve the account.
+table effect_of(has_statement: Bool, is_other_later: Bool?) -> Effect {
+  true  | none        => :added
+  true  | some(false) => :replaced
+  true  | some(true)  => :superseded
+  false | some(_)     => :kept
+  false | none        => :held_back
+}
+
+data Change { account: Text, listed: Bool, other_run: Text?, effect: Effect }
+Change is Json { writes_null = true }
+
+// An indexed run, and its month as that would be without it.
+data Comparison { run: Run, scan_id: Text, others: Layers }
+
+fn Comparison.of(state: State, id: Str) -> Comparison {
+  run = error.found(state.runs.get(id))
+  run.require_indexed()
+  scan_id = run.scan?.id else panic("an indexed run has a scan")
+  Comparison { run, scan_id, others: Layers.supposing(state, run.month, id, is_published: false) }
+}
+
+fn Comparison.change(self, state: State, account: Str) -> Change {
+  has_statement = layering.first_stretch(state, @run, account)?.content is some(:statement(_))
+  other = @others.choose(state, account)
+  Change {
+    account,
+    listed: state.accounts.has(account),
+    other_run: other.map(it => copy it.run.id()),
+    effect: effect_of(has_statement, other.map(it => it.run.number > @run.number)),
+  }
+}
+
+// A Bool would also take other spellings, such as 0.
+type TrueOrFalse = Text where it == "true" or it == "false", "must be true or false"
+
+data WantedChanges {
+  effect: Effect? = none,
+  listed: TrueOrFalse? = none,
+  from: Text = "",
+  limit: listing.Limit = 100,
+}
+
+WantedChanges is http.Query { null_is_none = false }
+
+fn WantedChanges.matches(self, change: Change) -> Bool {
+  (@effect is none or @effect == change.effect)
+    and (@listed is none or @listed == "{change.listed}")
+}
+
+fn list(_: Staff<Text>, request: Request, id: Str, wanted: WantedChanges) -> Listing<Change> {
+  database.read(request, state => {
+    comparison = Comparison.of(state, id)
+    named = state.first_stretches.all().under(comparison.scan_id)
+    listing.of(named.page(wanted.from, wanted.limit, ((_, account), _) => {
+      change = comparison.change(state, account)
+      if wanted.matches(change) { some(change) } else { none }
+    }))
+  })
+}
