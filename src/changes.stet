@@ -8,7 +8,10 @@ import ./listing { Listing }
 import ./run { Run }
 import ./state { State, database }
 
-pub fn add_routes(edit router: http.Router<Text>) { router.read("GET /runs/:id/changes", list) }
+pub fn add_routes(edit router: http.Router<Text>) {
+  router.read("GET /runs/:id/changes", list)
+  router.read("GET /runs/:id/changes/counts", count)
+}
 
 type Effect = added | replaced | superseded | kept | held_back
 Effect is Json
@@ -71,5 +74,31 @@ fn list(_: Staff<Text>, request: Request, id: Str, wanted: WantedChanges) -> Lis
       change = comparison.change(state, account)
       if wanted.matches(change) { some(change) } else { none }
     }))
+  })
+}
+
+data Counts is Json {
+  added: Int = 0,
+  replaced: Int = 0,
+  superseded: Int = 0,
+  kept: Int = 0,
+  held_back: Int = 0,
+}
+
+fn count(_: Staff<Text>, request: Request, id: Str) -> Counts {
+  database.read(request, state => {
+    comparison = Comparison.of(state, id)
+    var counts = Counts {}
+    for row in state.first_stretches.all().under(comparison.scan_id) {
+      match comparison.change(state, row.key().1).effect {
+        :added => counts.added += 1
+        :replaced => counts.replaced += 1
+        :superseded => counts.superseded += 1
+        :kept => counts.kept += 1
+        :held_back => counts.held_back += 1
+      }
+    }
+
+    counts
   })
 }

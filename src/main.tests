@@ -726,6 +726,8 @@ test "staff see what a run changes, whether or not it's published" with scenario
         "90 false null added",
       ]
 
+      expect ops.get("{path}/counts").body
+        == `{"added":2,"replaced":1,"superseded":0,"kept":1,"held_back":1}`
       expect ops.get("{path}?listed=false").body
         == `{"items":[{"account":"90","listed":false,"other_run":null,"effect":"added"}],"next":null}`
       expect items_of(ops, "{path}?effect=added", limit: 1)
@@ -743,6 +745,9 @@ test "staff see what a run changes, whether or not it's published" with scenario
       "300 true {rerun} kept",
       "400 true null held_back",
     ]
+
+    expect ops.get("/runs/{run}/changes/counts").body
+      == `{"added":1,"replaced":0,"superseded":1,"kept":1,"held_back":1}`
 
     assign(ops, "90")
     expect items_of(ops, "{path}?listed=false").is_empty()
