@@ -8,10 +8,9 @@ import ./state { State }
 // The run is shared, since a joined download holds one of these for each outlet.
 pub data Statement { run: Frozen<Run>, stretch: Stretch }
 
-// A month's runs, which a joined download fetches once for all of its outlets.
+// A month's runs, latest first, which a joined download fetches once for all of its outlets.
 pub type Layers { pub readonly month: Text, runs: List<Frozen<Run>> }
 
-// The latest comes first, which saves `current` from looking in runs that have been replaced.
 pub fn Layers.of(state: State, month: Str) -> Layers {
   claim result.month == month and result.are_those_of(state)
 
@@ -57,6 +56,17 @@ pub fn Layers.choose(self, state: State, account: Str) -> Statement? {
   }
 
   latest
+}
+
+// Returns the id of the latest published run that names the account, and its first stretch there.
+pub fn Layers.latest_mention(self, state: State, account: Str) -> (Text, Stretch)? {
+  for run in @runs {
+    if run.is_published and first_stretch(state, run, account) is some(stretch) {
+      return (run.id(), stretch)
+    }
+  }
+
+  none
 }
 
 // The answer comes from one of the month's runs, and no later one offers a statement.

@@ -15,6 +15,7 @@ import ./access
 import ./changes
 import ./directory
 import ./indexer
+import ./missing
 import ./operations
 import ./people
 import ./run_files
@@ -34,6 +35,7 @@ fn add_routes(edit router: http.Router<Text>) {
   directory.add_routes(edit router)
   operations.add_routes(edit router)
   changes.add_routes(edit router)
+  missing.add_routes(edit router)
   statements.add_routes(edit router)
   indexer.add_jobs(edit router)
   router.health("/healthz", () => true)

@@ -769,6 +769,52 @@ test "a run's changes are narrowed by an effect, true or false, and by nothing e
   })
 }
 
+test "staff see who is missing, and who would be with another run" with scenarios {
+  with_server(() => {
+    ops = log_in("ops")
+    (run, rerun) = run_and_rerun(ops)
+    path = "/months/2026-12/missing"
+    expect items_of(ops, path)
+      == ["300 {run} unfinished", "400 {run} unfinished", "500 null absent"]
+    expect ops.get(path).json_at("items.2") == `{"account":"500","run":null,"reason":"absent"}`
+
+    left: List<Text> = ["400 {rerun} wrong_period", "500 null absent"]
+    expect items_of(ops, "{path}?with={rerun}") == left
+    expect download(ops, "300") is none
+    expect items_of(ops, "/months/2026-11/missing")
+      == List.filled_by(5, at => "{at + 1}00 null absent")
+
+    expect ops.post("/runs/{rerun}/publish", "").status() == 200
+    expect items_of(ops, path) == left and items_of(ops, "{path}?with={run}") == left
+
+    expect ops.post("/runs/{run}/withdraw", "").status() == 200
+    expect items_of(ops, path) == ["200 {rerun} wrong_period", left[0], left[1]]
+    expect items_of(ops, "{path}?with={run}") == left
+  })
+}
+
+test "only staff check a run, once it's indexed, and against its own month" with scenarios {
+  with_server(() => {
+    ops = log_in("ops")
+    otieno = add_agent(ops, "otieno", "100")
+    id = upload(ops, statement("100", 1))
+    for path in [
+      "/runs/{id}/changes",
+      "/runs/{id}/changes/counts",
+      "/months/2026-12/missing?with={id}",
+    ] {
+      expect otieno.get(path).status() == 403 and anonymous().get(path).status() == 401
+      expect ops.get(path).status() == 409 and ops.get(path).text_at("error") == "not_indexed"
+      expect ops.get(path.replace(id, "unknown")).status() == 404
+    }
+
+    expect ops.get("/months/2026-12/missing?with=").status() == 404
+    expect ops.get("/months/2026-11/missing?with={id}").status() == 400
+    index(ops, id)
+    expect ops.get("/months/2026-11/missing?with={id}").status() == 400
+  })
+}
+
 const full_layout = `{"account":{"line":2,"column":11,"width":32},`
   + `"counter":{"line":1,"column":20,"label":"PAGE","width":20},`
   + `"total_label":"OF","end_text":"CLOSING","banner_texts":["*** JOB","*** END"],`

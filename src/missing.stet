@@ -1,0 +1,50 @@
+// The route that tells staff which accounts still need a rerun.
+import error
+import json { Json }
+import server/http { Request, Staff }
+import server/verbs { Verbs }
+import ./layering { Layers }
+import ./listing { Listing }
+import ./names { Month }
+import ./state { State, database }
+
+pub fn add_routes(edit router: http.Router<Text>) {
+  router.read("GET /months/:month/missing", list)
+}
+
+data WantedMissing { with_run: Text? = none, from: Text = "", limit: listing.Limit = 100 }
+
+WantedMissing is http.Query {
+  with_run as "with"
+  null_is_none = false
+}
+
+data Missing { account: Text, run: Text?, reason: Text }
+Missing is Json { writes_null = true }
+
+fn list(_: Staff<Text>, request: Request, month: Month, wanted: WantedMissing) -> Listing<Missing> {
+  database.read(request, state => {
+    layers = layers_with(state, month, wanted.with_run)
+    listed = state.accounts.all()
+    listing.of(
+      listed.page(wanted.from, wanted.limit, (account, _) => explain(state, layers, account))
+    )
+  })
+}
+
+fn layers_with(state: State, month: Str, with_run: Str?) -> Layers {
+  id = with_run else return Layers.of(state, month)
+  run = error.found(state.runs.get(id))
+  error.check(run.month == month, "the run is another month's", code: "other_month")
+  run.require_indexed()
+  Layers.supposing(state, month, id, is_published: true)
+}
+
+// Returns none if the account has a statement.
+fn explain(state: State, layers: Layers, account: Str) -> Missing? {
+  if layers.choose(state, account) is not none { return none }
+  (id, stretch) = layers.latest_mention(state, account)
+    else return Missing { account, run: none, reason: "absent" }
+  :quarantined(doubt, _) = stretch.content else panic("a statement would have been chosen")
+  Missing { account, run: id, reason: doubt.name }
+}
