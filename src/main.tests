@@ -836,6 +836,8 @@ fn set_up_customer(name: Str) -> Customer {
     index(ops, rerun, full_layout.replace("MM/YYYY", format))
   }
 
+  expect ops.get("/months/2026-12/missing?with={rerun}").status() == 200
+
   spare = log_in(name)
   Customer {
     people,
@@ -988,6 +990,127 @@ test "the server agrees with a plain map of the latest complete statements" (rer
       id = publish(ops, file + tail)
       if rerun.is_withdrawn { expect ops.post("/runs/{id}/withdraw", "").status() == 200 }
       for account in 0..3 { expect download(ops, "{account}") == model.get(account) }
+    }
+  })
+}
+
+type Outcome = absent | statement | unfinished | repeated_account | wrong_period | no_period
+data Printed { outcomes: [Outcome; 4], is_published: Bool }
+type PrintedRuns = List<Printed> where it.size <= 4
+
+// Each page says which run it's from.
+fn print_for(account: Int, outcome: Outcome, run: Int) -> Text {
+  period = match outcome {
+    :absent => return ""
+    :wrong_period | :repeated_account => november
+    :no_period => "#"
+    :statement | :unfinished => december
+  }
+
+  text = dated_page("{account}", 1, if outcome is :unfinished { 2 } else { 1 }, "{period} {run}")
+  if outcome is :repeated_account { text + garbled + page("{account}", 1, 2) } else { text }
+}
+
+// The model goes by what was printed. Accounts 1 to 4 are listed, and 0 to 3 may be printed.
+data Model { runs: List<Printed>, ids: List<Text> }
+
+fn Model.latest(self, account: Int, is_wanted: fn(Outcome) -> Bool) -> Int? {
+  @runs.find_last_where(
+    run => run.is_published and is_wanted(run.outcomes.get(account) else :absent)
+  )
+}
+
+fn Model.serving(self, account: Int) -> Int? { @latest(account, it => it is :statement) }
+
+fn Model.missing(self) -> List<Text> {
+  [1, 2, 3, 4].filter(account => @serving(account) is none).map(account => {
+    at = @latest(account, it => it is not :absent) else return "{account} null absent"
+    "{account} {@ids[at]} {@runs[at].outcomes[account].name}"
+  })
+}
+
+fn Model.after(self, at: Int, is_published: Bool) -> Model {
+  var changed = copy self
+  changed.runs[at].is_published = is_published
+  changed
+}
+
+// An effect is told by whose statement is served with the run and without it.
+fn Model.changes(self, at: Int) -> List<Text> {
+  outcomes = @runs[at].outcomes
+  [0, 1, 2, 3].filter(account => outcomes[account] is not :absent).map(account => {
+    other = @after(at, false).serving(account)
+    effect = match (other, @after(at, true).serving(account) == at) {
+      (none, true) => "added"
+      (some(_), true) => "replaced"
+      (some(_), false) => if outcomes[account] is :statement { "superseded" } else { "kept" }
+      (none, false) => "held_back"
+    }
+
+    "{account} {account > 0} {other.map(it => copy @ids[it]) else "null"} {effect}"
+  })
+}
+
+test "what staff are shown is what happens, as each run is published or withdrawn" (
+  runs: PrintedRuns,
+) with scenarios {
+  with_server(() => {
+    ops = log_in("ops")
+    for account in 1..=4 { assign(ops, "{account}") }
+    _ = publish(ops, statement("1", 1) + page("2", 1, 2), "2027-01")
+
+    var model = Model { runs, ids: [] }
+    for at, run in runs {
+      file = List.filled_by(4, account => print_for(account, run.outcomes[account], at)).join("")
+      id = upload(ops, banner.replace("4411", "{at}") + file)
+      index(ops, id, dated_layout())
+      if run.is_published { expect ops.post("/runs/{id}/publish", "").status() == 200 }
+      model.ids.push(id)
+    }
+
+    for at, run in runs {
+      id = model.ids[at]
+      changes = model.changes(at)
+      expect items_of(ops, "/runs/{id}/changes") == changes
+      counts = ops.get("/runs/{id}/changes/counts")
+      for effect in ["added", "replaced", "superseded", "kept", "held_back"] {
+        expect counts.int_at(effect) == changes.count(it => it.ends_with(effect))
+      }
+
+      expect items_of(ops, "/months/2026-12/missing?with={id}") == model.after(at, true).missing()
+
+      action = if run.is_published { "withdraw" } else { "publish" }
+      expect ops.post("/runs/{id}/{action}", "").status() == 200
+      model = model.after(at, not run.is_published)
+      expect items_of(ops, "/runs/{id}/changes") == changes
+      expect items_of(ops, "/months/2026-12/missing") == model.missing()
+      for account in 0..=4 {
+        expect download(ops, "{account}")
+          == model.serving(account).map(it => print_for(account, :statement, it))
+      }
+    }
+  })
+}
+
+test "while a run is described again or deleted, staff see all of its changes or none"
+    with scenarios {
+  with_server(() => {
+    ops = log_in("ops")
+    (_, rerun) = run_and_rerun(ops)
+    paths = [
+      "/runs/{rerun}/changes",
+      "/runs/{rerun}/changes/counts",
+      "/months/2026-12/missing?with={rerun}",
+    ]
+    shown = paths.map(path => ops.get(path).body)
+    calls = paths.map(path => ops.new_request("GET", path, "")) + [
+      ops.new_request("PUT", "/runs/{rerun}/layout", dated_layout()),
+      ops.new_request("DELETE", "/runs/{rerun}", ""),
+    ]
+
+    replies = simulate(only: [], () => tasks.map_index(calls.size, at => calls[at].send()))
+    for at, whole in shown {
+      expect replies[at].body == whole or replies[at].status() is 404 | 409
     }
   })
 }
