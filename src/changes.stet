@@ -3,7 +3,7 @@ import error
 import json { Json }
 import server/http { Request, Staff }
 import server/verbs { Verbs }
-import ./layering { Layers }
+import ./layering { Layers, Survey }
 import ./listing { Listing }
 import ./run { Run }
 import ./state { State, database }
@@ -29,18 +29,19 @@ data Change { account: Text, listed: Bool, other_run: Text?, effect: Effect }
 Change is Json { writes_null = true }
 
 // An indexed run, and its month as that would be without it.
-data Comparison { run: Run, scan_id: Text, others: Layers }
+data Comparison { run: Run, scan_id: Text, others: Survey }
 
 fn Comparison.of(state: State, id: Str) -> Comparison {
   run = error.found(state.runs.get(id))
   run.require_indexed()
   scan_id = run.scan?.id else panic("an indexed run has a scan")
-  Comparison { run, scan_id, others: Layers.supposing(state, run.month, id, is_published: false) }
+  others = Layers.supposing(state, run.month, id, is_published: false).survey()
+  Comparison { run, scan_id, others }
 }
 
-fn Comparison.change(self, state: State, account: Str) -> Change {
+fn Comparison.change(edit self, state: State, account: Str) -> Change {
   has_statement = layering.first_stretch(state, @run, account)?.content is some(:statement(_))
-  other = @others.choose(state, account)
+  other = @others.layers_for(state, account).choose(state, account)
   Change {
     account,
     listed: state.accounts.has(account),
@@ -68,7 +69,7 @@ fn WantedChanges.matches(self, change: Change) -> Bool {
 
 fn list(_: Staff<Text>, request: Request, id: Str, wanted: WantedChanges) -> Listing<Change> {
   database.read(request, state => {
-    comparison = Comparison.of(state, id)
+    var comparison = Comparison.of(state, id)
     named = state.first_stretches.all().under(comparison.scan_id)
     listing.of(named.page(wanted.from, wanted.limit, ((_, account), _) => {
       change = comparison.change(state, account)
@@ -87,7 +88,7 @@ data Counts is Json {
 
 fn count(_: Staff<Text>, request: Request, id: Str) -> Counts {
   database.read(request, state => {
-    comparison = Comparison.of(state, id)
+    var comparison = Comparison.of(state, id)
     var counts = Counts {}
     for row in state.first_stretches.all().under(comparison.scan_id) {
       match comparison.change(state, row.key().1).effect {

@@ -1,6 +1,7 @@
 // Decides which run an account's statement comes from. Nothing is overwritten by a rerun: the
 // answer is worked out from the month's published runs each time that it's needed.
 import ./filing
+import ./roster { Roster }
 import ./run { Run }
 import ./scanner { Stretch }
 import ./state { State }
@@ -67,6 +68,28 @@ pub fn Layers.latest_mention(self, state: State, account: Str) -> (Text, Stretch
   }
 
   none
+}
+
+// Goes through a month's accounts. Most reruns name few of them, and to look in every run for every
+// account would take about a second for each run.
+pub type Survey { month: Text, published: List<(Frozen<Run>, Roster)> }
+
+pub fn Layers.survey(self) -> Survey {
+  published = @runs.filter(run => run.is_published).map(run => {
+    (copy run, Roster.of(run.scan?.id else panic("a published run has a scan")))
+  })
+
+  Survey { month: @month, published }
+}
+
+// Returns the layers that bear on this account: the published runs that name it.
+pub fn Survey.layers_for(edit self, state: State, account: Str) -> Layers {
+  var runs = List<Frozen<Run>>()
+  for edit (run, roster) in @published {
+    if roster.has(state, account) { runs.push(run) }
+  }
+
+  Layers { month: @month, runs }
 }
 
 // The answer comes from one of the month's runs, and no later one offers a statement.

@@ -34,11 +34,15 @@ fn add_routes(edit router: http.Router<Text>) {
   people.add_routes(edit router)
   directory.add_routes(edit router)
   operations.add_routes(edit router)
-  changes.add_routes(edit router)
-  missing.add_routes(edit router)
   statements.add_routes(edit router)
   indexer.add_jobs(edit router)
   router.health("/healthz", () => true)
+
+  // One reply may go through all of a month's accounts, which takes seconds.
+  router.with(http.Options { time_limit: 5m }, group => {
+    changes.add_routes(edit group)
+    missing.add_routes(edit group)
+  })
 }
 
 fn sign_in(request: http.SignInRequest) -> auth.SignIn<Text> {

@@ -24,11 +24,11 @@ Missing is Json { writes_null = true }
 
 fn list(_: Staff<Text>, request: Request, month: Month, wanted: WantedMissing) -> Listing<Missing> {
   database.read(request, state => {
-    layers = layers_with(state, month, wanted.with_run)
+    var survey = layers_with(state, month, wanted.with_run).survey()
     listed = state.accounts.all()
-    listing.of(
-      listed.page(wanted.from, wanted.limit, (account, _) => explain(state, layers, account))
-    )
+    listing.of(listed.page(wanted.from, wanted.limit, (account, _) => {
+      explain(state, survey.layers_for(state, account), account)
+    }))
   })
 }
 
