@@ -1,12 +1,12 @@
 // The routes that tell staff what publishing a run would change, or withdrawing it would undo.
 import error
 import json { Json }
-import server/http { Request, Staff }
+import server/http { Staff }
 import server/verbs { Verbs }
 import ./layering { Layers, Survey }
 import ./listing { Listing }
 import ./run { Run }
-import ./state { State, database }
+import ./state { State, long_read }
 
 pub fn add_routes(edit router: http.Router<Text>) {
   router.read("GET /runs/:id/changes", list)
@@ -67,8 +67,8 @@ fn WantedChanges.matches(self, change: Change) -> Bool {
     and (@listed is none or @listed == "{change.listed}")
 }
 
-fn list(_: Staff<Text>, request: Request, id: Str, wanted: WantedChanges) -> Listing<Change> {
-  database.read(request, state => {
+fn list(_: Staff<Text>, id: Str, wanted: WantedChanges) -> Listing<Change> {
+  long_read(state => {
     var comparison = Comparison.of(state, id)
     named = state.first_stretches.all().under(comparison.scan_id)
     listing.of(named.page(wanted.from, wanted.limit, ((_, account), _) => {
@@ -86,8 +86,8 @@ data Counts is Json {
   held_back: Int = 0,
 }
 
-fn count(_: Staff<Text>, request: Request, id: Str) -> Counts {
-  database.read(request, state => {
+fn count(_: Staff<Text>, id: Str) -> Counts {
+  long_read(state => {
     var comparison = Comparison.of(state, id)
     var counts = Counts {}
     for row in state.first_stretches.all().under(comparison.scan_id) {

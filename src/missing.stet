@@ -1,12 +1,12 @@
 // The route that tells staff which accounts still need a rerun.
 import error
 import json { Json }
-import server/http { Request, Staff }
+import server/http { Staff }
 import server/verbs { Verbs }
 import ./layering { Layers }
 import ./listing { Listing }
 import ./names { Month }
-import ./state { State, database }
+import ./state { State, long_read }
 
 pub fn add_routes(edit router: http.Router<Text>) {
   router.read("GET /months/:month/missing", list)
@@ -22,8 +22,8 @@ WantedMissing is http.Query {
 data Missing { account: Text, run: Text?, reason: Text }
 Missing is Json { writes_null = true }
 
-fn list(_: Staff<Text>, request: Request, month: Month, wanted: WantedMissing) -> Listing<Missing> {
-  database.read(request, state => {
+fn list(_: Staff<Text>, month: Month, wanted: WantedMissing) -> Listing<Missing> {
+  long_read(state => {
     var survey = layers_with(state, month, wanted.with_run).survey()
     listed = state.accounts.all()
     listing.of(listed.page(wanted.from, wanted.limit, (account, _) => {

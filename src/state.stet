@@ -1,4 +1,6 @@
 // The stored data, and the rules that every change to it follows.
+import error
+import server/marks
 import server/saved_state { Tx }
 import server/store
 import ./access
@@ -62,6 +64,17 @@ pub type State {
 pub State is store.Tables
 
 pub const database = saved_state.Database<State>.new()
+
+// The store ends a read that's still going 10 s after a compaction, and one of those tends to
+// follow the indexing of a large run. So the read gets a second try, on the newest state.
+// `database.read` would end the whole request instead.
+pub fn long_read<T: Copy + Owned>(
+  read: pure fn(State) -> T fails error.Error allowing marks.Rows,
+) -> T {
+  store.read_state(database.state(), read) catch error.Error { status: 503, .. } {
+    store.read_state(database.state(), read)
+  }
+}
 
 pub State is saved_state.Stored {
   keeps_members = true
