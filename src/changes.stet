@@ -3,7 +3,7 @@ import error
 import json { Json }
 import server/http { Staff }
 import server/verbs { Verbs }
-import ./layering { Layers, Survey }
+import ./layering { Layers, Statement, Survey, has_own_number, is_current }
 import ./listing { Listing }
 import ./run { Run }
 import ./state { State, long_read }
@@ -32,6 +32,12 @@ Change is Json { writes_null = true }
 data Comparison { run: Run, scan_id: Text, others: Survey }
 
 fn Comparison.of(state: State, id: Str) -> Comparison {
+  claim if succeeds {
+    every without: State {
+      if state.leads_to(without, id, false) { result.is_of(state, id, without) }
+    }
+  }
+
   run = error.found(state.runs.get(id))
   run.require_indexed()
   scan_id = run.scan?.id else panic("an indexed run has a scan")
@@ -39,9 +45,36 @@ fn Comparison.of(state: State, id: Str) -> Comparison {
   Comparison { run, scan_id, others }
 }
 
+spec fn Comparison.is_of(self, state: State, id: Str, without: State) -> Bool {
+  state.runs.row(id) == @run
+    and state.leads_to(without, id, false)
+    and @others.month == @run.month
+    and @others.is_of(without)
+}
+
 fn Comparison.change(edit self, state: State, account: Str) -> Change {
+  // There's another run just when the account would have a statement without this one.
+  claim every id: Text, without: State {
+    if (old self).is_of(state, id, without) {
+      @is_of(state, id, without)
+        and (result.other_run is none) == is_current(without, @run.month, account, none)
+    }
+  }
+
+  // Once it's published, the run serves exactly its added and replaced accounts.
+  claim every id: Text, without: State, after: State, served: Statement? {
+    if (old self).is_of(state, id, without)
+        and has_own_number(state, id, @run)
+        and state.leads_to(after, id, true)
+        and is_current(after, @run.month, account, served) {
+      (result.effect is :added | :replaced)
+        == (served is some(found) and found.run.number == @run.number)
+    }
+  }
+
   has_statement = layering.first_stretch(state, @run, account)?.content is some(:statement(_))
   other = @others.layers_for(state, account).choose(state, account)
+  proof layering.publishing_switches(state, @run, account, other)
   Change {
     account,
     listed: state.accounts.has(account),

@@ -1,7 +1,7 @@
 // Decides which run an account's statement comes from. Nothing is overwritten by a rerun: the
 // answer is worked out from the month's published runs each time that it's needed.
 import ./filing
-import ./roster { Roster }
+import ./roster { Roster, is_named }
 import ./run { Run }
 import ./scanner { Stretch }
 import ./state { State }
@@ -21,6 +21,11 @@ pub fn Layers.of(state: State, month: Str) -> Layers {
 
 // The month's runs as they'd be after publishing or withdrawing the one with this id.
 pub fn Layers.supposing(state: State, month: Str, id: Str, is_published: Bool) -> Layers {
+  claim result.month == month
+  claim every after: State {
+    if state.leads_to(after, id, is_published) { result.are_those_of(after) }
+  }
+
   stored = state.runs.all_by(it => it.order).under(month).reversed().to_list()
   runs = stored.map(((key, run)) => {
     Frozen.of(if key == id { Run { ..run, is_published } } else { run })
@@ -34,6 +39,19 @@ pub spec fn Layers.are_those_of(self, state: State) -> Bool {
   (every run in @runs { is_stored_for(state, @month, run) }) and every id: Text {
     if state.runs.row(id) is some(run) and run.month == @month { @runs.has(run) }
   }
+}
+
+// The same, except that only the published runs that name this account have to be there.
+pub spec fn Layers.suffice_for(self, state: State, account: Str) -> Bool {
+  (every run in @runs { is_stored_for(state, @month, run) }) and every id: Text {
+    if state.runs.row(id) is some(run) and run.month == @month and mentions(state, run, account) {
+      @runs.has(run)
+    }
+  }
+}
+
+spec fn mentions(state: State, run: Run, account: Str) -> Bool {
+  run.is_published and run.scan is some(scan) and is_named(state, scan.id, account)
 }
 
 spec fn is_stored_for(state: State, month: Str, run: Run) -> Bool {
@@ -50,8 +68,24 @@ pub fn Layers.current(self, state: State, account: Str) -> Statement? {
 
 // Staff's previews are chosen here as well as downloads, so the two can't differ.
 pub fn Layers.choose(self, state: State, account: Str) -> Statement? {
+  claim every other: State {
+    if state.has_index_of(other) and @suffice_for(other, account) {
+      is_current(other, @month, account, result)
+    }
+  }
+
   var latest: Statement? = none
-  for run in @runs {
+  for done, run in @runs {
+    invariant if latest is some(found) {
+      @runs.has(found.run) and offered(state, found.run, account) == found.stretch
+    }
+
+    invariant every at in 0..done {
+      if offered(state, @runs[at], account) is not none {
+        latest is some(found) and found.run.number >= @runs[at].number
+      }
+    }
+
     if latest is some(found) and found.run.number >= run.number { continue }
     if statement_in(state, run, account) is some(later) { latest = later }
   }
@@ -72,9 +106,14 @@ pub fn Layers.latest_mention(self, state: State, account: Str) -> (Text, Stretch
 
 // Goes through a month's accounts. Most reruns name few of them, and to look in every run for every
 // account would take about a second for each run.
-pub type Survey { month: Text, published: List<(Frozen<Run>, Roster)> }
+pub type Survey { pub readonly month: Text, published: List<(Frozen<Run>, Roster)> }
 
 pub fn Layers.survey(self) -> Survey {
+  claim result.month == @month
+  claim every state: State {
+    if @are_those_of(state) { result.is_of(state) }
+  }
+
   published = @runs.filter(run => run.is_published).map(run => {
     (copy run, Roster.of(run.scan?.id else panic("a published run has a scan")))
   })
@@ -82,10 +121,38 @@ pub fn Layers.survey(self) -> Survey {
   Survey { month: @month, published }
 }
 
+pub spec fn Survey.is_of(self, state: State) -> Bool {
+  (every entry in @published {
+    is_stored_for(state, @month, entry.0)
+      and entry.0.scan?.id == entry.1.scan_id
+      and entry.1.is_true_to(state)
+  })
+    and every id: Text {
+      if state.runs.row(id) is some(run) and run.month == @month and run.is_published {
+        any entry in @published { entry.0 == run }
+      }
+    }
+}
+
 // Returns the layers that bear on this account: the published runs that name it.
 pub fn Survey.layers_for(edit self, state: State, account: Str) -> Layers {
+  claim result.month == @month == old @month
+  claim every other: State {
+    if state.has_index_of(other) and (old self).is_of(other) {
+      @is_of(other) and result.suffice_for(other, account)
+    }
+  }
+
   var runs = List<Frozen<Run>>()
-  for edit (run, roster) in @published {
+  for done, edit (run, roster) in @published {
+    invariant every other: State {
+      if state.has_index_of(other) and (old self).is_of(other) {
+        every at in 0..done {
+          if mentions(other, @published[at].0, account) { runs.has(@published[at].0) }
+        }
+      }
+    }
+
     if roster.has(state, account) { runs.push(run) }
   }
 
@@ -111,15 +178,18 @@ fn statement_in(state: State, run: Frozen<Run>, account: Str) -> Statement? {
 
   if not run.is_published { return none }
   stretch = try first_stretch(state, run, account)
-  :statement(named) = stretch.content else return none
-  if named != account { panic("a stretch is filed under the account that it names") }
-  Statement { run, stretch }
+  if stretch.content is :statement(_) { Statement { run, stretch } } else { none }
 }
 
 pub fn first_stretch(state: State, run: Run, account: Str) -> Stretch? {
   scan = try run.scan
   start = try state.first_stretches.get((scan.id, account))
-  state.stretches.get((scan.id, start)) else panic("a live scan keeps its stretches")
+  stretch = state.stretches.get((scan.id, start)) else panic("a live scan keeps its stretches")
+  if stretch.content.account() != account {
+    panic("a stretch is filed under the account that it names")
+  }
+
+  stretch
 }
 
 // The stretch that a published run has indexed as a complete statement of this account.
@@ -155,5 +225,38 @@ pub proof fn only_a_statement_displaces_one(
       and found.run.month == run.month
       and found.run.number >= run.number
       and found.stretch.content == :statement(printed)
+  }
+}
+
+// The store's unique index sees to this.
+pub spec fn has_own_number(state: State, id: Str, run: Run) -> Bool {
+  every key: Text {
+    if state.runs.row(key) is some(other)
+        and other.month == run.month
+        and other.number == run.number {
+      key == id
+    }
+  }
+}
+
+// Publishing a run switches an account to it just when it has a statement, and no later run does.
+pub proof fn publishing_switches(state: State, run: Run, account: Str, other: Statement?) {
+  claim every id: Text, without: State, after: State, served: Statement? {
+    if state.runs.row(id) == run
+        and has_own_number(state, id, run)
+        and state.leads_to(without, id, false)
+        and is_current(without, run.month, account, other)
+        and state.leads_to(after, id, true)
+        and is_current(after, run.month, account, served) {
+      (served is some(found) and found.run.number == run.number)
+        == (offered(state, Run { ..run, is_published: true }, account) is not none
+          and not (other is some(later) and later.run.number > run.number))
+    }
+  } by {
+    prove after.runs.row(id) == Run { ..run, is_published: true }
+    prove without.runs.row(id) == Run { ..run, is_published: false }
+    prove every key: Text {
+      if key != id { after.runs.row(key) == without.runs.row(key) }
+    }
   }
 }

@@ -3,7 +3,7 @@ import error
 import json { Json }
 import server/http { Staff }
 import server/verbs { Verbs }
-import ./layering { Layers }
+import ./layering { Layers, Survey, is_current }
 import ./listing { Listing }
 import ./names { Month }
 import ./state { State, long_read }
@@ -24,24 +24,40 @@ Missing is Json { writes_null = true }
 
 fn list(_: Staff<Text>, month: Month, wanted: WantedMissing) -> Listing<Missing> {
   long_read(state => {
-    var survey = layers_with(state, month, wanted.with_run).survey()
+    var survey = survey_with(state, month, wanted.with_run)
     listed = state.accounts.all()
     listing.of(listed.page(wanted.from, wanted.limit, (account, _) => {
-      explain(state, survey.layers_for(state, account), account)
+      explain(state, edit survey, account)
     }))
   })
 }
 
-fn layers_with(state: State, month: Str, with_run: Str?) -> Layers {
-  id = with_run else return Layers.of(state, month)
+fn survey_with(state: State, month: Str, with_run: Str?) -> Survey {
+  claim if succeeds {
+    result.month == month and match with_run {
+      none => result.is_of(state)
+      some(id) => every after: State {
+        if state.leads_to(after, id, true) { result.is_of(after) }
+      }
+    }
+  }
+
+  id = with_run else return Layers.of(state, month).survey()
   run = error.found(state.runs.get(id))
   error.check(run.month == month, "the run is another month's", code: "other_month")
   run.require_indexed()
-  Layers.supposing(state, month, id, is_published: true)
+  Layers.supposing(state, month, id, is_published: true).survey()
 }
 
 // Returns none if the account has a statement.
-fn explain(state: State, layers: Layers, account: Str) -> Missing? {
+fn explain(state: State, edit survey: Survey, account: Str) -> Missing? {
+  claim every after: State {
+    if state.has_index_of(after) and (old survey).is_of(after) {
+      survey.is_of(after) and (result is not none) == is_current(after, survey.month, account, none)
+    }
+  }
+
+  layers = survey.layers_for(state, account)
   if layers.choose(state, account) is not none { return none }
   (id, stretch) = layers.latest_mention(state, account)
     else return Missing { account, run: none, reason: "absent" }

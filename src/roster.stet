@@ -5,12 +5,18 @@ const batch_size = 100
 
 pub type Roster { pub readonly scan_id: Text, batch: Batch? = none }
 
-pub fn Roster.of(scan_id: Str) -> Roster { Roster { scan_id } }
+pub fn Roster.of(scan_id: Str) -> Roster {
+  claim every state: State { result.is_true_to(state) }
+
+  Roster { scan_id }
+}
 
 pub fn Roster.has(edit self, state: State, account: Str) -> Bool {
   claim @scan_id == old @scan_id
-  claim if (old self).is_true_to(state) {
-    @is_true_to(state) and result == is_named(state, @scan_id, account)
+  claim every other: State {
+    if state.has_index_of(other) and (old self).is_true_to(other) {
+      @is_true_to(other) and result == is_named(other, @scan_id, account)
+    }
   }
 
   if @batch is some(batch) and batch.covers(account) { return batch.accounts.has(account) }

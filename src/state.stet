@@ -179,6 +179,20 @@ pub fn State.scan(self, id: Str) -> Scan? {
   run.scan
 }
 
+pub spec fn State.has_index_of(self, other: State) -> Bool {
+  identical(@stretches, other.stretches) and identical(@first_stretches, other.first_stretches)
+}
+
+// Publishing or withdrawing this run, and changing no other, leaves `after`.
+pub spec fn State.leads_to(self, after: State, id: Str, is_published: Bool) -> Bool {
+  @has_index_of(after) and every key: Text {
+    after.runs.row(key) == match @runs.row(key) {
+      some(run) if key == id => some(Run { ..run, is_published })
+      else => @runs.row(key)
+    }
+  }
+}
+
 fn State.is_indexing(self, scan_id: Str) -> Bool {
   @runs.find(it => it.scan, scan_id) is some((_, run)) and run.stage() is :indexing
 }
