@@ -252,11 +252,5 @@ pub proof fn publishing_switches(state: State, run: Run, account: Str, other: St
         == (offered(state, Run { ..run, is_published: true }, account) is not none
           and not (other is some(later) and later.run.number > run.number))
     }
-  } by {
-    prove after.runs.row(id) == Run { ..run, is_published: true }
-    prove without.runs.row(id) == Run { ..run, is_published: false }
-    prove every key: Text {
-      if key != id { after.runs.row(key) == without.runs.row(key) }
-    }
   }
 }
