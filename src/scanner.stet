@@ -214,13 +214,13 @@ pub spec fn Stretch.is_true_to(self, file: Printout) -> Bool {
       and not file.resumes_another(@end, account)
       and doubt_about_periods(held, file.month) is none
       and not file.follows_page_of(@start, account)
-    :quarantined(doubt, some(account)) if doubt is :wrong_period | :no_period => all_name(
-      held, account,
-    )
-      and is_complete(counters_of(held))
-      and not file.resumes_another(@end, account)
-      and doubt_about_periods(held, file.month) == doubt
-      and not file.follows_page_of(@start, account)
+    :quarantined(doubt, some(account)) if doubt is :wrong_period | :no_period => {
+      all_name(held, account)
+        and is_complete(counters_of(held))
+        and not file.resumes_another(@end, account)
+        and doubt_about_periods(held, file.month) == doubt
+        and not file.follows_page_of(@start, account)
+    }
     :quarantined(:lost_boundary, some(account)) => all_name(held, account)
       and is_complete(counters_of(held))
       and file.resumes_another(@end, account)
