@@ -1,8 +1,5 @@
 # Notes
 
-## Open questions
-- Should a header that's repeated further down a page have its period read too? Today only the layout's place is read, since a tear-off slip may have some other date there. So if December's page loses its form feed just before the same account's November page, with the same counter, and the layout has no `end_text`, the two are served as one December page.
-
 ## Rules that always hold
 1. No page is served to an agent unless its header names an account that they may see: one that they hold, or an outlet of one.
 2. Every uploaded byte belongs to exactly one statement, separator or quarantined stretch.
@@ -10,16 +7,18 @@
 4. An incomplete rerun never displaces a complete statement, and nor does one that's held back for any other reason.
 5. A rerun replaces only the accounts that it contains.
 6. An uploaded file is kept whole, and is never changed.
-7. Only operations staff can upload, publish, or change who may see an account.
+7. Only operations staff can upload, move or publish a run, or change who may see an account.
 8. A page that was once doubtful in itself is never served under the same layout.
 9. A file that's all ASCII has the same stretches, whether its columns count bytes or characters.
 10. If a run's layout gives a period, none of its pages is served as a statement for any month but the one that the page prints.
 11. Adding a period to a layout moves no stretch's start or end, and only ever turns statements into quarantined stretches.
 12. What staff are shown is what happens. If nothing else changes, publishing an unpublished run switches exactly its `added` and `replaced` accounts to its statements, and leaves missing exactly those that `with` showed.
+13. A move changes nothing that an agent can see or download, until the run is published.
+14. A move changes no byte of the run's file, and no other run.
 
 ## Other rules
 - Agents see nothing of a run until staff publish it, so that a wrong layout or month can be caught first.
-- The later run is the one whose upload finished later, whichever is published first. Withdrawing a run brings back the statements that it replaced.
+- The later run is the one that joined its month later, by a finished upload or a move, whichever is published first. So a moved run may replace a statement that has a later `uploaded_at`, and a run that's moved away and back doesn't regain its place. Withdrawing a run brings back the statements that it replaced.
 - A complete rerun replaces a statement even if it has fewer pages. Pages from two runs are never combined into one statement.
 - A form feed ends a page, and headers are ASCII or UTF-8. A file without form feeds is quarantined. If form feeds only start pages, so is the file's last page, unless the layout has an `end_text`.
 - Completeness is judged by headers, form feeds and the end text. There's no fixed page length or check total, and stored pages have no checksums.
@@ -42,6 +41,9 @@
 - Staff see every statement, and set agents' first and forgotten passwords, so they could log in as an agent. Nobody signs up by themselves.
 - An empty upload is refused. Runs are kept until staff delete them, and the disk is the only quota: an upload gets 507 if it would leave under 512 MiB free.
 - Uploading the same bytes as a month's latest run answers 200 with that run, so an upload is safe to retry.
+- If a month's latest run is moved away or deleted, its number may be given out again.
+- Moving a run whose layout gives a period indexes it afresh, to judge its pages by the new month. Any other run keeps its stage and its stretches.
+- A move with a missing or malformed month gets 400 even if the run is published or unknown.
 - A period that's printed as a range is judged by the date at its place, and the other date isn't read.
 - A run's changes and a month's missing list go by what was indexed, and read no file. A statement whose stored pages have been damaged since still counts as one, though its download fails.
 - Each part of those lists is worked out when it's asked for, so a list's parts can disagree if staff change something in between.
