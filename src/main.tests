@@ -13,7 +13,8 @@ import ./printer {
   statement,
 }
 import ./scenes {
-  add_agent, add_person, assign, index, log_in, publish, try_login, upload, wait_until_indexed,
+  add_agent, add_person, assign, index, log_in, move, publish, try_login, upload,
+  wait_until_indexed,
 }
 
 fn with_server(scene: fn()) {
@@ -815,6 +816,139 @@ test "only staff check a run, once it's indexed, and against its own month" with
   })
 }
 
+const plain_layout = `{"account":{"line":2,"label":"AGENT NO:"},`
+  + `"counter":{"line":1,"label":"PAGE"},"total_label":"OF"}`
+
+fn deposit(account: Str, amount: Int, total: Int = 1) -> Text {
+  "PAGE 1 OF {total}\nAGENT NO: {account}\nDEPOSIT {amount}\n\u{c}"
+}
+
+const misfiled = deposit("100", 600) + deposit("200", 600, total: 2) + deposit("300", 600)
+
+// Returns the ids of four runs. The second is November's file under December, and is only indexed.
+fn misfile(ops: TestClient) -> (Text, Text, Text, Text) {
+  for account in ["100", "200", "300"] { assign(ops, account) }
+  a = publish(ops, deposit("100", 500) + deposit("200", 500), "2026-11", plain_layout)
+  b = upload(ops, misfiled)
+  index(ops, b, plain_layout)
+  c = publish(ops, deposit("100", 700), "2026-12", plain_layout)
+  d = publish(ops, deposit("100", 800), "2026-11", plain_layout)
+  (a, b, c, d)
+}
+
+// Returns the month, number and stage of the run in a reply.
+fn standing(run: scenarios.Reply) -> Text {
+  expect run.status() == 200
+  "{run.text_at("month")} {run.int_at("number")} {run.text_at("stage")}"
+}
+
+test "a moved run is its new month's latest, and nothing else changes" with scenarios {
+  with_server(() => {
+    ops = log_in("ops")
+    (a, b, c, d) = misfile(ops)
+    (otieno, kamau) = (add_agent(ops, "otieno", "100"), add_agent(ops, "kamau", "300"))
+    var shown = [c, b, d, a].map(id => ops.get("/runs/{id}").body)
+    shown[1] = shown[1].replace(`"month":"2026-12","number":1`, `"month":"2026-11","number":3`)
+
+    moved = move(ops, b, "2026-11")
+    expect standing(moved) == "2026-11 3 indexed" and moved.body == shown[1]
+    expect stretches_of(ops, b)
+      == ["0..39 statement 100", "39..78 unfinished 200", "78..117 statement 300"]
+    expect ops.get("/runs").json_at("items") == "[{shown.join(",")}]"
+    expect download(otieno, "100", "2026-11") == deposit("100", 800)
+    expect download(otieno, "100") == deposit("100", 700)
+    expect download(kamau, "300", "2026-11") is none and download(kamau, "300") is none
+  })
+}
+
+test "a moved run is checked against its new month" with scenarios {
+  with_server(() => {
+    ops = log_in("ops")
+    (a, b, _, d) = misfile(ops)
+    expect move(ops, b, "2026-11").status() == 200
+    expect items_of(ops, "/runs/{b}/changes")
+      == ["100 true {d} replaced", "200 true {a} kept", "300 true null added"]
+    expect items_of(ops, "/months/2026-11/missing") == ["300 null absent"]
+    expect items_of(ops, "/months/2026-11/missing?with={b}").is_empty()
+    expect ops.get("/months/2026-12/missing?with={b}").status() == 400
+  })
+}
+
+test "a run is moved even beside its own copy, and a repeated move changes nothing" with scenarios {
+  with_server(() => {
+    ops = log_in("ops")
+    (_, b, _, _) = misfile(ops)
+    moved = move(ops, b, "2026-11")
+    repeated = ops.post("/months/2026-11/runs", misfiled, :text)
+    expect repeated.status() == 200 and repeated.text_at("id") == b
+
+    e = upload(ops, misfiled)
+    expect standing(ops.get("/runs/{e}")) == "2026-12 3 uploaded"
+    expect standing(move(ops, e, "2026-11")) == "2026-11 4 uploaded"
+    again = move(ops, b, "2026-11")
+    expect standing(again) == "2026-11 3 indexed" and again.body == moved.body
+
+    // December is as if its latest run had been deleted.
+    expect standing(ops.get("/runs/{upload(ops, misfiled)}")) == "2026-12 3 uploaded"
+  })
+}
+
+test "a moved run is served for its new month, and moves again only once it's withdrawn"
+    with scenarios {
+  with_server(() => {
+    ops = log_in("ops")
+    (_, b, _, _) = misfile(ops)
+    expect move(ops, b, "2026-11").status() == 200
+    expect move(ops, upload(ops, misfiled), "2026-11").status() == 200
+    published = ops.post("/runs/{b}/publish", "")
+    kill()
+    start([])
+    expect download(ops, "100", "2026-11") == deposit("100", 600)
+    expect download(ops, "200", "2026-11") == deposit("200", 500)
+    expect download(ops, "300", "2026-11") == deposit("300", 600)
+    expect download(ops, "100") == deposit("100", 700)
+    for month in ["2026-12", "2026-11"] {
+      refused = move(ops, b, month)
+      expect refused.status() == 409 and refused.text_at("error") == "published"
+      expect ops.get("/runs/{b}").body == published.body
+    }
+
+    expect move(ops, b, "2026-13").status() == 400
+    expect ops.post("/runs/{b}/withdraw", "").status() == 200
+    expect standing(move(ops, b, "2026-10")) == "2026-10 1 indexed"
+    expect download(ops, "100", "2026-11") == deposit("100", 800)
+    expect download(ops, "100", "2026-10") is none
+    expect ops.get("/runs/{b}/bytes").body == misfiled
+  })
+}
+
+test "a move needs staff, a known run and a month, or it changes nothing" with scenarios {
+  with_server(() => {
+    ops = log_in("ops")
+    id = upload(ops, misfiled)
+    index(ops, id, plain_layout)
+    shown = ops.get("/runs/{id}").body
+    sound = `{"month":"2026-11"}`
+    refusals = [
+      (add_agent(ops, "otieno", "100"), id, sound, 403),
+      (anonymous(), id, sound, 401),
+      (ops, "unknown", sound, 404),
+      (ops, "unknown", `{}`, 400),
+      (ops, id, `{}`, 400),
+      (ops, id, `{"month":"2026-13"}`, 400),
+      (ops, id, `{"month":"11/2026"}`, 400),
+      (ops, id, `{"month":null}`, 400),
+      (ops, id, `{"month":202611}`, 400),
+      (ops, id, "", 400),
+    ]
+
+    for (client, run, body, status) in refusals {
+      expect client.put("/runs/{run}/month", body).status() == status
+      expect ops.get("/runs/{id}").body == shown
+    }
+  })
+}
+
 const full_layout = `{"account":{"line":2,"column":11,"width":32},`
   + `"counter":{"line":1,"column":20,"label":"PAGE","width":20},`
   + `"total_label":"OF","end_text":"CLOSING","banner_texts":["*** JOB","*** END"],`
@@ -831,7 +965,8 @@ fn set_up_customer(name: Str) -> Customer {
   expect add_agent(ops, name, head).put("/me/password", change.finish()).status() == 200
   people = [log_in(name), add_agent(ops, "{name}-outlet", outlet, head)]
   _ = publish(ops, statement(head, 1) + statement(outlet, 2) + garbled)
-  rerun = upload(ops, page(outlet, 1, 2))
+  rerun = upload(ops, page(outlet, 1, 2), "2027-01")
+  expect move(ops, rerun, "2026-12").status() == 200
   for format in ["YYYY-MM", "MM/YYYY", "DD/MM/YYYY", "DD-MON-YYYY"] {
     index(ops, rerun, full_layout.replace("MM/YYYY", format))
   }

@@ -26,6 +26,7 @@ pub fn add_routes(edit router: http.Router<Text>) {
   router.read("GET /runs/:id", show)
   router.stream("GET /runs/:id/bytes", send_bytes)
   router.write("PUT /runs/:id/layout", describe)
+  router.write("PUT /runs/:id/month", move)
   router.read("GET /runs/:id/stretches", list_stretches)
   router.write("POST /runs/:id/publish", publish)
   router.write("POST /runs/:id/withdraw", withdraw)
@@ -88,18 +89,23 @@ fn add_run(staff: Staff<Text>, request: Request, month: Month, file: StoredFile)
   database.write(request, rules.staff(staff).ignore_idempotency_key(), (state, tx) => {
     access.require_staff(tx)
     error.check(file.size > 0, "the file is empty", code: "empty_file")
-    latest = state.runs.all_by(it => it.order).under(month).reversed().limit(1).values()
-    if latest.first() is some(same) and same.file.sha256 == file.sha256 {
+    if latest_run(state, month) is some(same) and same.file.sha256 == file.sha256 {
       return http.json_of(200, view_of(same.file.name, same))
     }
 
-    number = (latest.first()?.number else 0) + 1
+    number = next_number(state, month)
     run = Run { month, number, file, uploaded_by: tx.user_id, uploaded_at: tx.now }
     state.runs.insert(file.name, run)
     state.loose_files.remove(file.name)
     Created(view_of(file.name, run)).respond()
   })
 }
+
+fn latest_run(state: State, month: Str) -> Run? {
+  state.runs.all_by(it => it.order).under(month).reversed().limit(1).values().first()
+}
+
+fn next_number(state: State, month: Str) -> Int { (latest_run(state, month)?.number else 0) + 1 }
 
 fn list(_: Staff<Text>, request: Request, wanted: Wanted) -> Listing<RunView> {
   database.read(request, state => {
@@ -131,6 +137,25 @@ fn describe(staff: Staff<Text>, request: Request, id: Str, layout: Layout) -> Re
     state.runs.put(id, run)
     http.json_of(202, view_of(id, run))
   })
+}
+
+data Destination is Json { month: Month }
+
+// For a run that was uploaded under the wrong month.
+fn move(staff: Staff<Text>, request: Request, id: Str, to: Destination) -> Response {
+  database.write(request, staff, (state, _) => {
+    http.json_of(200, view_of(id, move_run(edit state, id, to.month)))
+  })
+}
+
+fn move_run(edit state: State, id: Str, month: Month) -> Run {
+  var run = unpublished(state, id)
+  if run.month == month { return run }
+
+  run.month = month
+  run.number = next_number(state, month)
+  state.runs.put(id, run)
+  run
 }
 
 data WantedStretches is http.Query {

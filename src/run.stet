@@ -8,7 +8,7 @@ import ./scanner { Kind, Scanner, Stretch }
 // Its name is its run's id.
 pub data StoredFile { name: Text, size: Size, sha256: Text }
 
-// `number` orders a month's runs by when their uploads finished.
+// `number` orders a month's runs by when they joined it, by a finished upload or a move.
 pub data Run {
   month: Month,
   number: Int,

@@ -35,6 +35,10 @@ pub fn upload(ops: TestClient, file: [u8], month: Str = "2026-12") -> Text {
   reply.text_at("id")
 }
 
+pub fn move(client: TestClient, id: Str, month: Str) -> Reply {
+  client.put("/runs/{id}/month", json.object().put("month", month).finish())
+}
+
 pub fn wait_until_indexed(ops: TestClient, id: Str) {
   expect becomes_true(20m, () => ops.get("/runs/{id}").text_at("stage") == "indexed")
 }

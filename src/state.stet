@@ -109,8 +109,20 @@ pub State is saved_state.Stored {
     proved require kept_published
 
     files_stay = runs.all_changes(before.runs, (_, was, now) => keeps_upload(was, now))
-    kept_files = tx.keeps_rule("a run keeps its file, its month and its number", files_stay)
+    kept_files = tx.keeps_rule("a run keeps its file, and who uploaded it and when", files_stay)
     proved require kept_files
+
+    places_stay = runs.all_changes(before.runs, (_, was, now) => {
+      (some(earlier), some(later)) = (was, now) else return true
+      if earlier.month == later.month {
+        earlier.number == later.number
+      } else {
+        is_sound_move(earlier, later)
+      }
+    })
+
+    kept_places = tx.keeps_rule("only a sound move changes a run's month or number", places_stay)
+    proved require kept_places
 
     none_loose = runs.all_changes(
       before.runs,
@@ -207,13 +219,20 @@ fn is_progress(was: Run?, now: Run?) -> Bool {
   (some(earlier), some(later)) = (was, now) else return false
   earlier.stage() is :indexing
     and not later.is_published
+    and earlier.month == later.month
     and earlier.scan?.id == later.scan?.id
     and earlier.scan?.layout == later.scan?.layout
 }
 
 fn keeps_upload(was: Run?, now: Run?) -> Bool {
   (some(earlier), some(later)) = (was, now) else return true
-  earlier.month == later.month and earlier.number == later.number and earlier.file == later.file
+  earlier.file == later.file
+    and earlier.uploaded_by == later.uploaded_by
+    and earlier.uploaded_at == later.uploaded_at
+}
+
+fn is_sound_move(earlier: Run, later: Run) -> Bool {
+  not earlier.is_published and not later.is_published and earlier.scan?.layout == later.scan?.layout
 }
 
 // The stretches that a change adds to a scan cover just the bytes that it settles, end to end.

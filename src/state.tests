@@ -35,11 +35,16 @@ test "only staff upload a run" {
   expect not is_allowed(State {}, agent_role, state => state.runs.put("r", run_of("abcd")))
 }
 
-test "a run keeps its file, its month and its number" {
+test "a run keeps its file, who uploaded it and when, and its number within a month" {
   run = run_of("abcd")
   var before = State {}
   before.runs.put("r", run)
-  changed = each(run_of("abce"), Run { ..run, month: "2026-11" }, Run { ..run, number: 2 })
+  changed = each(
+    run_of("abce"),
+    Run { ..run, uploaded_by: "bo" },
+    Run { ..run, uploaded_at: Moment.epoch() + 1s },
+    Run { ..run, number: 2 },
+  )
   expect not is_allowed(before, access.staff_role, state => state.runs.put("r", changed))
 }
 
@@ -220,4 +225,36 @@ test "a published run isn't deleted or indexed again" {
   expect is_allowed(before, access.staff_role, state => state.runs.remove("r")) != is_published
   expect is_allowed(before, access.staff_role, state => state.runs.put("r", run_of("abcd")))
     != is_published
+}
+
+// Moves a run that has settled this many bytes, and makes another edit to it in the same change.
+fn can_move(role: Int, settled: Size, also: fn(edit Run)) -> Bool {
+  is_allowed(scanned_to(settled), role, state => {
+    _ = state.runs.update("r", run => {
+      run.month = "2026-11"
+      run.number = 3
+      also(edit run)
+    })
+  })
+}
+
+test "only staff move a run, even while it's being indexed" {
+  settled: Size = each(2, 4)
+  expect can_move(access.staff_role, settled, _ => {})
+  expect not can_move(agent_role, settled, _ => {})
+}
+
+test "a move doesn't publish a run, or change its file or its layout" {
+  expect not can_move(access.staff_role, 4, run => { run.is_published = true })
+  expect not can_move(access.staff_role, 4, run => { run.file = run_of("abce").file })
+  expect not can_move(access.staff_role, 4, run => { run.scan = none })
+}
+
+test "a published run isn't moved, even as it's withdrawn" {
+  var before = scanned_to(4)
+  _ = before.runs.update("r", run => { run.is_published = true })
+  is_published = each(true, false)
+  expect not is_allowed(before, access.staff_role, state => {
+    _ = state.runs.update("r", run => { run = Run { ..run, month: "2026-11", is_published } })
+  })
 }
