@@ -949,6 +949,43 @@ test "a move needs staff, a known run and a month, or it changes nothing" with s
   })
 }
 
+test "a moved run's periods are judged by its new month, without its being described again"
+    with scenarios {
+  with_server(() => {
+    ops = log_in("ops")
+    pages = [
+      dated_page("100", 1, 1, november),
+      dated_page("200", 1, 1, december),
+      dated_page("300", 1, 2, november),
+      dated_page("300", 2, 2, "##/11/2026"),
+      dated_page("400", 1, 1, "31/10/2026"),
+    ]
+
+    id = upload(ops, pages.join(""))
+    index(ops, id, dated_layout())
+    shown = ops.get("/runs/{id}")
+    expect move(ops, id, "2026-12").body == shown.body
+
+    since = checkpoint()
+    moved = move(ops, id, "2026-11")
+    expect standing(moved) == "2026-11 1 indexing"
+    expect moved.json_at("layout") == shown.json_at("layout")
+    wait_until_indexed(ops, id)
+    expect stretches_of(ops, id) == [
+      "0..46 statement 100",
+      "46..92 wrong_period 200",
+      "92..184 no_period 300",
+      "184..230 wrong_period 400",
+    ]
+
+    expect becomes_true(1m, () => since.was_logged("swept scan"))
+    expect items_of(ops, "/runs/{id}/changes?effect=added") == ["100 false null added"]
+    expect ops.post("/runs/{id}/publish", "").status() == 200
+    expect download(ops, "100", "2026-11") == pages[0]
+    expect download(ops, "200", "2026-11") is none and download(ops, "200") is none
+  })
+}
+
 const full_layout = `{"account":{"line":2,"column":11,"width":32},`
   + `"counter":{"line":1,"column":20,"label":"PAGE","width":20},`
   + `"total_label":"OF","end_text":"CLOSING","banner_texts":["*** JOB","*** END"],`

@@ -3,6 +3,7 @@ import error
 import json { Json }
 import server/http { Created, Reply, Request, Response, Staff }
 import server/rules
+import server/saved_state { Tx }
 import server/verbs { Verbs }
 import ./access
 import ./indexer
@@ -143,17 +144,23 @@ data Destination is Json { month: Month }
 
 // For a run that was uploaded under the wrong month.
 fn move(staff: Staff<Text>, request: Request, id: Str, to: Destination) -> Response {
-  database.write(request, staff, (state, _) => {
-    http.json_of(200, view_of(id, move_run(edit state, id, to.month)))
+  database.write(request, staff, (state, tx) => {
+    http.json_of(200, view_of(id, move_run(edit state, edit tx, id, to.month)))
   })
 }
 
-fn move_run(edit state: State, id: Str, month: Month) -> Run {
+fn move_run(edit state: State, edit tx: Tx, id: Str, month: Month) -> Run {
   var run = unpublished(state, id)
   if run.month == month { return run }
 
   run.month = month
   run.number = next_number(state, month)
+
+  // Its pages' periods were judged by the old month. Nothing else in a scan depends on that.
+  if run.scan is some(scan) and scan.layout.period is not none {
+    indexer.start(edit state, edit tx, id, edit run, scan.layout)
+  }
+
   state.runs.put(id, run)
   run
 }

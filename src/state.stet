@@ -7,7 +7,7 @@ import ./access
 import ./filing
 import ./names { AccountNumber }
 import ./run { Run, Scan }
-import ./scanner { Stretch }
+import ./scanner { Scanner, Stretch }
 
 // `holder` is the id of the person whose account this is. An outlet has its head agent's account
 // as its `head`.
@@ -231,8 +231,12 @@ fn keeps_upload(was: Run?, now: Run?) -> Bool {
     and earlier.uploaded_at == later.uploaded_at
 }
 
+// No verdict on a page's period is carried into another month.
 fn is_sound_move(earlier: Run, later: Run) -> Bool {
-  not earlier.is_published and not later.is_published and earlier.scan?.layout == later.scan?.layout
+  not earlier.is_published
+    and not later.is_published
+    and earlier.scan?.layout == later.scan?.layout
+    and (later.scan?.layout.period is none or later.scan?.scanner == Scanner {})
 }
 
 // The stretches that a change adds to a scan cover just the bytes that it settles, end to end.

@@ -1,10 +1,12 @@
 // These tests break each rule in `State.rules` on purpose. The routes never do, so nothing else
 // would notice if a rule were weakened or removed.
 
+import json
+import ./layout { Layout }
 import ./pages { Cursor }
 import ./printer
 import ./run { StoredFile, Summary, Tally }
-import ./scanner { Content, Scanner }
+import ./scanner { Content }
 
 const agent_role = 0
 
@@ -257,4 +259,16 @@ test "a published run isn't moved, even as it's withdrawn" {
   expect not is_allowed(before, access.staff_role, state => {
     _ = state.runs.update("r", run => { run = Run { ..run, month: "2026-11", is_published } })
   })
+}
+
+test "a run whose layout gives a period is moved only with a fresh scan" {
+  layout = json.decode<Layout>(printer.dated_layout())
+  var before = scanned_to(each(2, 4))
+  _ = before.runs.update("r", run => { run.scan = run.scan.map(scan => Scan { ..scan, layout }) })
+  scans = [before.scan("s"), some(Scan { id: "s", layout }), some(Scan { id: "fresh", layout })]
+  allowed = scans.map(scan => is_allowed(before, access.staff_role, state => {
+    _ = state.runs.update("r", run => { run = Run { ..run, month: "2026-11", scan } })
+  }))
+
+  expect allowed == [false, false, true]
 }
