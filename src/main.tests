@@ -1286,3 +1286,80 @@ test "while a run is described again or deleted, staff see all of its changes or
     }
   })
 }
+
+test "a run that's moved partway through its indexing is still indexed, by its new month"
+    with scenarios {
+  with_server(() => {
+    ops = log_in("ops")
+    accounts = 4_100  // They take three windows.
+    id = upload(ops, List.filled_by(accounts, at => dated_page("{at}", 1, 1, november)).join(""))
+
+    // The move arrives while the second window is being read, by the old month.
+    layout = each(dated_layout(), "{layout_json}")
+    simulate(replay: "slow(Fs.prefetch, 2, 10s)", () => {
+      expect ops.put("/runs/{id}/layout", layout).status() == 202
+      wait(5s)
+      expect ops.get("/runs/{id}").text_at("stage") == "indexing"
+      expect not stretches_of(ops, id).is_empty()
+      expect standing(move(ops, id, "2026-11")) == "2026-11 1 indexing"
+      wait(10s)
+    })
+
+    wait_until_indexed(ops, id)
+    run = ops.get("/runs/{id}")
+    expect standing(run) == "2026-11 1 indexed"
+    expect run.int_at("summary.statements.count") == accounts
+  })
+}
+
+test "whatever fails, a run is moved once and its indexing finishes" with scenarios {
+  with_server(() => {
+    ops = log_in("ops")
+    _ = upload(ops, banner, "2026-11")
+    id = upload(ops, dated_page("100", 1, 1, november) + dated_page("200", 1, 1, december))
+    index(ops, id, dated_layout())
+    first = simulate(() => {
+      reply = move(ops, id, "2026-11")
+      wait(1s)
+      reply
+    })
+
+    if first.end is not :status(200) { expect move(ops, id, "2026-11").status() == 200 }
+    wait_until_indexed(ops, id)
+    expect standing(ops.get("/runs/{id}")) == "2026-11 2 indexed"
+    expect stretches_of(ops, id) == ["0..46 statement 100", "46..92 wrong_period 200"]
+  })
+}
+
+test "while staff move, publish and upload at once, each run gets a number of its own"
+    with scenarios {
+  with_server(() => {
+    ops = log_in("ops")
+    own = dated_page("100", 1, 1, december)
+    (id, other) = (upload(ops, own), upload(ops, banner))
+    index(ops, id, dated_layout())
+    to_november = `{"month":"2026-11"}`
+    calls = [
+      ops.new_request("POST", "/runs/{id}/publish", ""),
+      ops.new_request("PUT", "/runs/{id}/month", to_november),
+      ops.new_request("PUT", "/runs/{other}/month", to_november),
+      ops.new_request("PUT", "/runs/{other}/month", to_november),
+      ops.new_request("POST", "/months/2026-11/runs", `{}`),
+    ]
+
+    replies = simulate(only: [], () => tasks.map_index(calls.size, at => calls[at].send()))
+    is_moved = replies[1].status() == 200
+    if not is_moved {
+      expect replies[0].status() == 200 and replies[1].status() == 409
+    }
+
+    expect replies[2].body == replies[3].body
+    arrivals = [1, 2, 4].filter(at => at != 1 or is_moved)
+    expect arrivals.map(at => replies[at].int_at("number")).sorted()
+      == List.filled_by(arrivals.size, at => at + 1)
+
+    wait(1m)
+    expect download(ops, "100", "2026-11") is none
+    expect download(ops, "100") == if is_moved { none } else { some(own) }
+  })
+}
