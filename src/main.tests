@@ -1363,3 +1363,84 @@ test "while staff move, publish and upload at once, each run gets a number of it
     expect download(ops, "100") == if is_moved { none } else { some(own) }
   })
 }
+
+table Calendar | month: Str | last_day: Str {
+  oct          | "2026-10"  | "31/10/2026"
+  nov          | "2026-11"  | "30/11/2026"
+  dec          | "2026-12"  | "31/12/2026"
+}
+
+// A file has a page for account 0 and one for its outlet 1, each with a period of its own.
+data Filed { under: Calendar, periods: [Calendar; 2], is_dated: Bool, is_published: Bool }
+type RunAt = Int where 0 <= it < 3
+type Step = move(RunAt, Calendar) | publish_or_withdraw(RunAt)
+type Steps = List<Step> where it.size <= 8
+
+fn Filed.page(self, account: Int, run: Int) -> Text {
+  dated_page("{account}", 1, 1, "{@periods[account].last_day} {run}")
+}
+
+fn Filed.serves(self, account: Int, when: Calendar) -> Bool {
+  @is_published and @under == when and (not @is_dated or @periods[account] == when)
+}
+
+// Returns all that account 0's holder can get of any month.
+fn seen_by(head: TestClient) -> List<Text> {
+  var paths: List<Text> = ["statements"]
+  for when in Calendar.all {
+    paths += ["statements/{when.month}", "outlets/{when.month}", "outlets/{when.month}/joined"]
+  }
+
+  paths.map(path => head.get("/accounts/0/{path}").body)
+}
+
+test "no move changes what an agent sees, and a moved run is served as a fresh upload would be" (
+  files: [Filed; 3],
+  steps: Steps,
+) with scenarios {
+  with_server(() => {
+    ops = log_in("ops")
+    wanjiku = add_agent(ops, "wanjiku", "0")
+    assign(ops, "1", head: "0")
+    var ids = List<Text>(), runs = files, arrivals: List<Int> = [0, 1, 2]
+    for at, run in runs {
+      id = upload(ops, run.page(0, at) + run.page(1, at), run.under.month)
+      index(ops, id, if run.is_dated { dated_layout() } else { layout_json })
+      if run.is_published { expect ops.post("/runs/{id}/publish", "").status() == 200 }
+      ids.push(id)
+    }
+
+    for step in steps {
+      match step {
+        :move(at, to) => {
+          is_moved = not runs[at].is_published and runs[at].under != to
+          untouched = ids.filter(id => id != ids[at] or not is_moved)
+          (seen, shown) = (seen_by(wanjiku), untouched.map(id => ops.get("/runs/{id}").body))
+          expect move(ops, ids[at], to.month).status()
+            == if runs[at].is_published { 409 } else { 200 }
+          if is_moved {
+            wait_until_indexed(ops, ids[at])
+            runs[at].under = to
+            arrivals = arrivals.filter(it => it != at) + [at]
+          }
+
+          expect seen_by(wanjiku) == seen
+          expect untouched.map(id => ops.get("/runs/{id}").body) == shown
+        }
+        :publish_or_withdraw(at) => {
+          action = if runs[at].is_published { "withdraw" } else { "publish" }
+          expect ops.post("/runs/{ids[at]}/{action}", "").status() == 200
+          runs[at].is_published = not runs[at].is_published
+        }
+      }
+
+      for when in Calendar.all {
+        for account in 0..2 {
+          latest = arrivals.last_where(at => runs[at].serves(account, when))
+          expect download(wanjiku, "{account}", when.month)
+            == latest.map(at => runs[at].page(account, at))
+        }
+      }
+    }
+  })
+}
