@@ -23,6 +23,7 @@ LAYOUT = {
     "counter": {"line": 1, "label": "PAGE"},
     "total_label": "OF",
 }
+DATED = {**LAYOUT, "period": {"line": 3, "label": "PERIOD:"}, "period_format": "DD/MM/YYYY"}
 COLUMNS = {
     "account": {"line": 2, "column": 11, "width": 7},
     "counter": {"line": 1, "column": 6, "width": 12},

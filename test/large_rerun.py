@@ -12,7 +12,7 @@ from concurrent.futures import ThreadPoolExecutor
 from contextlib import contextmanager
 
 from large_month import (
-    LAYOUT, PASSWORD, call, expect_download, log_in, start_server, statement, timed, upload,
+    DATED, PASSWORD, call, expect_download, log_in, start_server, statement, timed, upload,
     wait_for,
 )
 
@@ -20,7 +20,6 @@ ACCOUNTS = 300_000
 CORRECTIONS = 30
 LAST = f"{ACCOUNTS - 1:07}"
 MISSING = "/months/2026-12/missing"
-DATED = {**LAYOUT, "period": {"line": 3, "label": "PERIOD:"}, "period_format": "DD/MM/YYYY"}
 
 
 def page(account):
