@@ -7,6 +7,7 @@ import server/saved_state { Tx }
 import server/verbs { Verbs }
 import ./access
 import ./indexer
+import ./layering { Statement, is_current }
 import ./layout { Doubt, Layout }
 import ./listing { Listing, Wanted }
 import ./names { AccountNumber, Month }
@@ -103,10 +104,22 @@ fn add_run(staff: Staff<Text>, request: Request, month: Month, file: StoredFile)
 }
 
 fn latest_run(state: State, month: Str) -> Run? {
+  claim every id: Text {
+    if state.runs.row(id) is some(run) and run.month == month {
+      result is some(latest) and run.number <= latest.number
+    }
+  }
+
   state.runs.all_by(it => it.order).under(month).reversed().limit(1).values().first()
 }
 
 fn next_number(state: State, month: Str) -> Int { (latest_run(state, month)?.number else 0) + 1 }
+
+spec fn is_after_all(state: State, month: Str, number: Int) -> Bool {
+  every id: Text {
+    if state.runs.row(id) is some(run) and run.month == month { run.number < number }
+  }
+}
 
 fn list(_: Staff<Text>, request: Request, wanted: Wanted) -> Listing<RunView> {
   database.read(request, state => {
@@ -150,6 +163,24 @@ fn move(staff: Staff<Text>, request: Request, id: Str, to: Destination) -> Respo
 }
 
 fn move_run(edit state: State, edit tx: Tx, id: Str, month: Month) -> Run {
+  claim succeeds == ((old state).runs.row(id)?.is_published == false)
+  claim if succeeds { state.runs.row(id) == result and result.month == month }
+
+  // A refused or repeated move changes nothing. Any other makes the run its month's latest.
+  claim if fails or (old state).runs.row(id)?.month == month {
+    identical(state, old state)
+  } else {
+    is_after_all(old state, month, result.number)
+  }
+
+  claim state.runs.differs_only_at((old state).runs, id)
+
+  // Each agent may see the same accounts, and is served the same statements for every month.
+  claim identical(state.accounts, (old state).accounts)
+  claim every asked: Text, account: Text, answer: Statement? {
+    is_current(state, asked, account, answer) == is_current(old state, asked, account, answer)
+  }
+
   var run = unpublished(state, id)
   if run.month == month { return run }
 
