@@ -427,6 +427,60 @@ fn stretches_of(ops: TestClient, id: Str) -> List<Text> {
   })
 }
 
+fn zeros(count: Size) -> Text { "\u{0}".repeat(count) }
+
+test "a rerun whose page has been zeroed up to its trailing blanks displaces nothing"
+    with scenarios {
+  with_server(() => {
+    ops = log_in("ops")
+    first = publish(ops, deposit("100", 500))
+    rerun = upload(
+      ops,
+      "PAGE 1 OF 2\nAGENT NO: 100\nDEPOSIT 5{zeros(4_096)}  \n\u{c}"
+        + "PAGE 2 OF 2\nAGENT NO: 100\nCLOSING 5\n\u{c}",
+    )
+
+    for layout in [plain_layout, plain_layout.replace(`"OF"`, `"OF","end_text":"CLOSING"`)] {
+      index(ops, rerun, layout)
+      expect stretches_of(ops, rerun) == ["0..4135 zeroed", "4135..4172 out_of_sequence 100"]
+      expect items_of(ops, "/runs/{rerun}/changes") == ["100 false {first} kept"]
+    }
+
+    expect ops.post("/runs/{rerun}/publish", "").status() == 200
+    expect download(ops, "100") == deposit("100", 500)
+  })
+}
+
+test "zeros are padding before a page or after it, but 512 before its form feed aren't"
+    with scenarios {
+  with_server(() => {
+    ops = log_in("ops")
+    own = deposit("100", 500)
+    cases: List<(Text, List<Text>)> = [
+      (own.replace("\u{c}", zeros(511) + "\u{c}"), ["0..550 statement 100"]),
+      (own.replace("\u{c}", zeros(512) + "\u{c}"), ["0..551 zeroed"]),
+      (zeros(4_096) + own, ["0..4135 statement 100"]),
+      (own + zeros(4_096), ["0..39 statement 100", "39..4135 separator"]),
+    ]
+
+    for (file, stretches) in cases {
+      expect stretches_of(ops, publish(ops, file, layout: plain_layout)) == stretches
+    }
+  })
+}
+
+test "a download fails on a zeroed page that was indexed as a statement" with scenarios {
+  with_server(() => {
+    ops = log_in("ops")
+    lines = "DEPOSIT 500\n".repeat(50)
+    id = publish(ops, statement("100", 1, lines))
+    indexed = stretches_of(ops, id)
+    overwrite_stored(statement("100", 1, lines), statement("100", 1, zeros(lines.size)))
+    expect ops.get("/accounts/100/statements/2026-12").status() == 500
+    expect stretches_of(ops, id) == indexed
+  })
+}
+
 // 100's page has lost its end, and goes on with what's left of 200's first page.
 const run_on = "PAGE 1 OF 1\nAGENT NO: 100\nDEPOSIT 500\nWITHDRAWAL 900\n\u{c}"
 const second_of_200 = "PAGE 2 OF 2\nAGENT NO: 200\nDEPOSIT 70\n\u{c}"
