@@ -251,6 +251,22 @@ test "no line goes to another agent or a separator, whatever a zeroed sector cov
   }
 }
 
+test "a statement that's served has all of its lines, whatever a zeroed sector covers" {
+  month = each(every_month())
+  file = month.text.bytes
+  for start in 0..file.size {
+    for end in start + 1..=file.size {
+      damaged = concat([file[..start], zeroed_sector, file[end..]])
+      for (account, text) in index(month.style.layout(), damaged).statements {
+        at = agents.find_where(agent => agent.account == account) else continue
+        printed = file[month.statements[at].start..month.statements[at].end]
+        body = printed.find_bytes(agents[at].mark) else panic("each page has its agent's mark")
+        expect text.ends_with(printed[body..])
+      }
+    }
+  }
+}
+
 // A page is given away by its first line if it's a banner, and by its end text if it's a last page.
 test "a statement that loses its form feed is held back, however the next header reads" {
   month = each(every_month().filter(month => month.text.ends_with("\n\u{c}")))

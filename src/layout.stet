@@ -85,6 +85,9 @@ pub fn Layout.read_page(self, text: [u8]) -> Page {
 
   claim if result is :headed(header) { (header.period is :unchecked) == (@period is none) }
 
+  // Unless it's blank, it's zeroed just when a sector of zeros comes after something printed.
+  claim (result is :doubtful(:zeroed)) == (is_zeroed(text) and not printed_lines(text).is_empty())
+
   lines = printed_lines(text)
   if lines.is_empty() { return :separator }
   if has_hole(text) { return :doubtful(:zeroed) }
@@ -112,6 +115,13 @@ pub fn Layout.read_page(self, text: [u8]) -> Page {
 fn Layout.read_period(self, lines: [[u8]]) -> Period {
   (some(place), some(format)) = (@period, @period_format) else return :unchecked
   :printed(place.read_first(@columns, lines, field => format.parse(field)) else return :unreadable)
+}
+
+spec fn is_zeroed(text: [u8]) -> Bool {
+  any start in 0..=text.size - 512 {
+    text[start..start + 512].all(byte => byte == 0)
+      and text[..start].any(byte => not padding.has(byte))
+  }
 }
 
 spec fn Place.has_word(self, lines: [[u8]], word: [u8]) -> Bool {
