@@ -1,5 +1,8 @@
 # Notes
 
+## Open questions
+- Should staff be told which runs an earlier release indexed? Those keep their stretches, so one that took a zeroed page for a statement is still chosen over an earlier run, despite rule 15, and the download fails. Withdrawing the run and describing it again cures that.
+
 ## Rules that always hold
 1. No page is served to an agent unless its header names an account that they may see: one that they hold, or an outlet of one.
 2. Every uploaded byte belongs to exactly one statement, separator or quarantined stretch.
@@ -15,6 +18,7 @@
 12. What staff are shown is what happens. If nothing else changes, publishing an unpublished run switches exactly its `added` and `replaced` accounts to its statements, and leaves missing exactly those that `with` showed.
 13. A move changes nothing that an agent can see or download, until the run is published.
 14. A move changes no byte of the run's file, and no other run.
+15. A page with 512 zero bytes in a row after its first printed character is never served, and never displaces a statement.
 
 ## Other rules
 - Agents see nothing of a run until staff publish it, so that a wrong layout or month can be caught first.
@@ -24,7 +28,7 @@
 - Completeness is judged by headers, form feeds and the end text. There's no fixed page length or check total, and stored pages have no checksums.
 - If a file prints an account twice, both copies are quarantined, even if one is complete, and the account waits for a rerun. A page that's doubtful in itself counts as no account's.
 - A statement is held back as `lost_boundary` even if it's sound and its neighbor has merely lost a first page. It keeps that reason if its account is also repeated.
-- A page with 512 zero bytes inside it is quarantined even if they're a spooler's padding, since another agent's lines may follow them.
+- A banner page is `zeroed` like any other. A byte order mark counts as a printed character for that, unless nothing else is printed on its page.
 - A line that has two readable accounts, each after the label, is no header. The counter's label, unlike the account's, may appear earlier on its line without a value.
 - A page may repeat its own header further down, as on a tear-off slip, but not its end text.
 - A page whose header is spoiled counts as a banner if one of its lines starts with a banner text.

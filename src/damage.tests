@@ -251,6 +251,7 @@ test "no line goes to another agent or a separator, whatever a zeroed sector cov
   }
 }
 
+// The start of a header may be lost, since zeros before a page's first character are padding.
 test "a statement that's served has all of its lines, whatever a zeroed sector covers" {
   month = each(every_month())
   file = month.text.bytes
@@ -259,9 +260,11 @@ test "a statement that's served has all of its lines, whatever a zeroed sector c
       damaged = concat([file[..start], zeroed_sector, file[end..]])
       for (account, text) in index(month.style.layout(), damaged).statements {
         at = agents.find_where(agent => agent.account == account) else continue
-        printed = file[month.statements[at].start..month.statements[at].end]
-        body = printed.find_bytes(agents[at].mark) else panic("each page has its agent's mark")
-        expect text.ends_with(printed[body..])
+        printed = file[month.statements[at].start..month.statements[at].end - 1]
+        for page in printed.split(form_feed) {
+          body = page.find_bytes(agents[at].mark) else panic("each page has its agent's mark")
+          expect text.contains(page[body..])
+        }
       }
     }
   }

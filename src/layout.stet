@@ -118,9 +118,8 @@ fn Layout.read_period(self, lines: [[u8]]) -> Period {
 }
 
 spec fn is_zeroed(text: [u8]) -> Bool {
-  any start in 0..=text.size - 512 {
-    text[start..start + 512].all(byte => byte == 0)
-      and text[..start].any(byte => not padding.has(byte))
+  any printed in 0..text.size, start in printed..text.size {
+    not padding.has(text[printed]) and appears_at(text, [0; 512], start)
   }
 }
 
@@ -154,12 +153,9 @@ fn printed_lines(text: [u8]) -> List<[u8]> {
   lines
 }
 
-// Zeros may have replaced a form feed and a header, so what's printed after them could be anyone's.
-// At either end of a page they're taken for padding.
-fn has_hole(text: [u8]) -> Bool {
-  printed = after_padding(text)
-  printed.find_bytes(zeroed_sector) is some(at) and not after_padding(printed[at..]).is_empty()
-}
+// Zeros may have replaced some of the page's lines, or its form feed and another agent's header.
+// Before anything is printed, they're taken for padding.
+fn has_hole(text: [u8]) -> Bool { after_padding(text).contains(zeroed_sector) }
 
 fn count_lines_starting(lines: [[u8]], phrase: Str) -> Int {
   lines.count(line => after_padding(line).starts_with(phrase))

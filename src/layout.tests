@@ -51,9 +51,13 @@ test "the account's label is looked for from its column on" {
   expect layout.read_page(page("###  AGENT NO: 100", 1, 1)) == headed("100", 1, 1, true)
 }
 
-test "a sector of zeros is padding at either end of a page, and damage inside one" {
+test "a sector of zeros is padding before a page's first printed character, and damage after it" {
   zeros = "\u{0}".repeat(512)
-  expect read_usual(zeros + page("100", 1, 1, "DEPOSIT{zeros}")) == headed("100", 1, 1, true)
+  expect read_usual(zeros + page("100", 1, 1)) == headed("100", 1, 1, true)
+  expect read_usual(each("", "\u{feff}") + zeros + "\n\u{c}") == :separator
+  expect read_usual(zeros + page("100", 1, 1, "DEPOSIT{zeros}")) == :doubtful(:zeroed)
+  expect read_usual(banner.replace("\n", zeros)) == :doubtful(:zeroed)
+  expect read_usual("\u{feff}" + zeros + page("100", 1, 1)) == :doubtful(:zeroed)
   expect read_usual(page("100", 1, 1, "DEPOSIT{zeros[1..]}500")) == headed("100", 1, 1, true)
   expect read_usual(page("100", 1, 1, "DEPOSIT{zeros}500")) == :doubtful(:zeroed)
 }
