@@ -56,6 +56,43 @@ test "an agent sees their account and its outlets, but not their head or an outl
   })
 }
 
+test "an account can't be put under its own outlet, however far down that is" with scenarios {
+  with_server(() => {
+    ops = log_in("ops")
+    wanjiku = add_agent(ops, "wanjiku", "100")
+    otieno = add_agent(ops, "otieno", "101", head: "100")
+    kamau = add_agent(ops, "kamau", "102", head: "101")
+    _ = publish(ops, statement("100", 1) + statement("101", 1) + statement("102", 1))
+    listed = ops.get("/accounts").body
+    for (head, code) in [("101", "head_loop"), ("102", "head_loop"), ("100", "own_head")] {
+      refused = ops.put("/accounts/100", json.object().put("head", head).finish())
+      expect refused.status() == 400 and refused.text_at("error") == code
+      expect ops.get("/accounts").body == listed
+      expect download(wanjiku, "100") == statement("100", 1)
+      expect download(otieno, "100") is none and download(kamau, "100") is none
+    }
+
+    assign(ops, "102", head: "100")
+    assign(ops, "101")
+    assign(ops, "100", head: "101")
+  })
+}
+
+test "of two calls at once that would close a loop of heads, one is refused" with scenarios {
+  with_server(() => {
+    ops = log_in("ops")
+    for account in ["200", "201"] { assign(ops, account) }
+    calls = [
+      ops.new_request("PUT", "/accounts/200", `{"head":"201"}`),
+      ops.new_request("PUT", "/accounts/201", `{"head":"200"}`),
+    ]
+
+    replies = simulate(only: [], () => tasks.map_index(calls.size, at => calls[at].send()))
+    expect replies.map(reply => reply.status()).sorted() == [200, 400]
+    expect replies.any(reply => reply.contains("head_loop"))
+  })
+}
+
 test "only the admin adds staff, and staff can't take over the admin's login" with scenarios {
   with_server(() => {
     expect add_person(log_in("ops"), "clerk", is_staff: true).int_at("role") == 1
