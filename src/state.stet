@@ -5,6 +5,7 @@ import server/saved_state { Tx }
 import server/store
 import ./access
 import ./filing
+import ./heads
 import ./names { AccountNumber }
 import ./run { Run, Scan }
 import ./scanner { Scanner, Stretch }
@@ -182,6 +183,7 @@ pub State is saved_state.Stored {
 
     if not tx.skips_proof {
       proved require if filing.is_sound(before) { filing.is_sound(after) }
+      proved require heads.makes_no_loop(before.accounts, accounts)
     }
   }
 }
