@@ -19,6 +19,7 @@
 13. A move changes nothing that an agent can see or download, until the run is published.
 14. A move changes no byte of the run's file, and no other run.
 15. A page with 512 zero bytes in a row after its first printed character is never served, and never displaces a statement.
+16. No call makes an account its own head, directly or through others.
 
 ## Other rules
 - Agents see nothing of a run until staff publish it, so that a wrong layout or month can be caught first.
@@ -37,6 +38,7 @@
 - A joined download is ordered by account number, compared as text. It leaves out the head agent's own statement, and is 404 if no outlet has one.
 - Access follows today's directory, for earlier months too. An account's new holder or head agent sees them all, and the former one loses them.
 - A head agent doesn't see their outlets' outlets, and an outlet doesn't see its head.
+- A loop of heads that an earlier release stored stays until staff change one of those heads. Sending the same head again gets `head_loop`, so the holder of an account in a loop can't be changed without ending it.
 - An account that the caller may not see gets the same 404 as a missing or quarantined statement.
 - A download fails, or breaks off if it has begun, when the caller loses the account or the stored file no longer has the whole statement. In a joined download, one such statement stops the rest.
 - Disabling a login ends its open downloads within 30 seconds, and refuses new requests at once.

@@ -4,9 +4,10 @@ import json { Json }
 import server/http { Request, Response, SignedIn, Staff }
 import server/verbs { Verbs }
 import ./access
+import ./heads
 import ./listing { Listing, Wanted }
 import ./names { AccountNumber }
-import ./state { Account, database }
+import ./state { Account, State, database }
 
 pub fn add_routes(edit router: http.Router<Text>) {
   router.write("PUT /accounts/:account", assign)
@@ -36,14 +37,30 @@ fn assign(
       error.check(tx.members.get(id) is not none, "nobody has that id", code: "unknown_holder")
     }
 
-    if head is some(number) {
-      error.check(number != account, "an account can't be its own outlet", code: "own_head")
-      error.check(state.accounts.has(number), "the head isn't listed", code: "unknown_head")
-    }
-
-    state.accounts.put(account, Account { holder, head })
+    put_account(edit state, account, Account { holder, head })
     http.json_of(200, AccountView { account, holder, head })
   })
+}
+
+fn put_account(edit state: State, account: Text, listed: Account) {
+  claim heads.makes_no_loop((old state).accounts, state.accounts)
+  claim if fails { identical(state, old state) }
+  claim succeeds
+    == if listed.head is some(head) {
+      (old state).accounts.has(head) and not heads.leads_to((old state).accounts, head, account)
+    } else {
+      true
+    }
+
+  if listed.head is some(head) {
+    error.check(head != account, "an account can't be its own outlet", code: "own_head")
+    error.check(state.accounts.has(head), "the head isn't listed", code: "unknown_head")
+    is_below = heads.is_within(state.accounts, head, account)
+    error.check(not is_below, "the head is below this account", code: "head_loop")
+  }
+
+  state.accounts.put(account, listed)
+  proof heads.outside_head_makes_no_loop((old state).accounts, state.accounts, account)
 }
 
 fn show(caller: SignedIn<Text>, request: Request, account: AccountNumber) -> AccountView {
