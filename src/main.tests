@@ -1077,6 +1077,67 @@ test "a moved run's periods are judged by its new month, without its being descr
   })
 }
 
+const two_deposits = deposit("100", 500) + deposit("101", 500)
+
+// Replaces a run's file behind the server's back, or with no `contents` removes it.
+fn set_stored(id: Str, contents: Str?) {
+  main_host().edit_disk(disk => {
+    path = "data/runs/{id}"
+    if contents is some(text) {
+      disk.files[path] = copy text.bytes
+    } else {
+      expect disk.files.swap_remove(path) is not none
+    }
+  })
+}
+
+fn upload_again(ops: TestClient, file: Str) -> scenarios.Reply {
+  ops.post("/months/2026-12/runs", file, :text)
+}
+
+test "uploading the original again mends a file that was cut short, removed or altered"
+    with scenarios {
+  with_server(() => {
+    ops = log_in("ops")
+    otieno = add_agent(ops, "otieno", "101")
+    id = publish(ops, two_deposits, layout: plain_layout)
+    shown = ops.get("/runs/{id}").body
+    damages: List<Text?> = [copy two_deposits[..50], none, two_deposits.replace("500", "900")]
+    set_stored(id, each(damages))
+
+    again = upload_again(ops, two_deposits)
+    expect again.status() == 200 and again.body == shown
+    for _ in 0..2 {
+      expect download(otieno, "101") == deposit("101", 500)
+      expect count_files_containing("AGENT NO") == 1
+      power_loss()
+      start([])
+    }
+  })
+}
+
+test "indexing that was stuck on a lost file goes on once it's uploaded again, however much later"
+    with scenarios {
+  with_server(() => {
+    ops = log_in("ops")
+    id = upload(ops, two_deposits)
+    set_stored(id, none)
+    expect ops.put("/runs/{id}/layout", plain_layout).status() == 202
+
+    // By these times its job is tried seldom, has been given up, and has been thrown away.
+    wait(each(1s, 2h, 100h, 1_000h))
+    later = log_in("ops")
+    stuck = later.get("/runs/{id}")
+    expect stuck.text_at("stage") == "indexing"
+
+    again = upload_again(later, two_deposits)
+    expect again.status() == 200 and again.body == stuck.body
+    wait(1m)
+    run = later.get("/runs/{id}")
+    expect run.text_at("stage") == "indexed" and run.int_at("summary.statements.count") == 2
+  })
+}
+
 const full_layout = `{"account":{"line":2,"column":11,"width":32},`
   + `"counter":{"line":1,"column":20,"label":"PAGE","width":20},`
   + `"total_label":"OF","end_text":"CLOSING","banner_texts":["*** JOB","*** END"],`
