@@ -5,7 +5,7 @@ import server/access_test { Customer }
 import server/request_search
 import server/scenarios {
   TestClient, anonymous, becomes_true, checkpoint, count_files_containing, kill, main_host,
-  power_loss, set_disk_fault, start, wait,
+  power_loss, remove_file, set_disk_fault, start, wait, write_file,
 }
 import server/two_worlds
 import ./printer {
@@ -1081,14 +1081,20 @@ const two_deposits = deposit("100", 500) + deposit("101", 500)
 
 // Replaces a run's file behind the server's back, or with no `contents` removes it.
 fn set_stored(id: Str, contents: Str?) {
+  path = "data/runs/{id}"
+  if contents is some(text) { write_file(path, text) } else { remove_file(path) }
+}
+
+// Returns all that's in the runs' folder, by name.
+fn stored_files() -> Map<Text, Text> {
+  var found = Map<Text, Text>()
   main_host().edit_disk(disk => {
-    path = "data/runs/{id}"
-    if contents is some(text) {
-      disk.files[path] = copy text.bytes
-    } else {
-      expect disk.files.swap_remove(path) is not none
+    for path, contents in disk.files {
+      if path.strip_prefix("data/runs/") is some(name) { found[name] = contents.utf8_lossy() }
     }
   })
+
+  found
 }
 
 fn upload_again(ops: TestClient, file: Str) -> scenarios.Reply {
@@ -1135,6 +1141,95 @@ test "indexing that was stuck on a lost file goes on once it's uploaded again, h
     wait(1m)
     run = later.get("/runs/{id}")
     expect run.text_at("stage") == "indexed" and run.int_at("summary.statements.count") == 2
+  })
+}
+
+type Harm = cut_short | lengthened | altered | removed
+type Action = upload_same | upload_other | publish | delete
+type FileSteps = List<(Harm?, Action)> where it.size <= 8
+
+fn Harm.done_to(self, file: Str) -> Text? {
+  match self {
+    :cut_short => copy file.first_bytes(50)
+    :lengthened => file + garbled
+    :altered => file.replace("DEPOSIT", "PAYMENT")
+    :removed => none
+  }
+}
+
+data Kept { id: Text, sent: Text, stored: Text? }
+
+// Each step may harm the month's latest run, and then acts on it.
+test "an upload's answer means that its run has those bytes, and no other file is touched" (
+  steps: FileSteps,
+) with scenarios {
+  with_server(() => {
+    ops = log_in("ops")
+    var runs: List<Kept> = [Kept { id: upload(ops, misfiled), sent: misfiled, stored: misfiled }]
+    for at, (harm, action) in steps {
+      var run = runs.pop() else break
+      if harm is some(done) {
+        run.stored = done.done_to(run.sent)
+        set_stored(run.id, run.stored)
+      }
+
+      match action {
+        :upload_same => {
+          reply = upload_again(ops, run.sent)
+          expect reply.status() == 200 and reply.text_at("id") == run.id
+          runs.push(Kept { ..run, stored: run.sent })
+        }
+        :upload_other => {
+          sent = two_deposits + deposit("102", at)
+          runs += [run, Kept { id: upload(ops, sent), sent, stored: sent }]
+        }
+        :publish => {
+          _ = ops.put("/runs/{run.id}/layout", plain_layout)
+          wait(1s)
+          _ = ops.post("/runs/{run.id}/publish", "")
+          runs.push(run)
+        }
+        :delete => if ops.delete("/runs/{run.id}").status() != 204 { runs.push(run) }
+      }
+
+      expect stored_files() == Map.of_pairs(runs.filter_map(it => (copy it.id, try it.stored)))
+    }
+  })
+}
+
+test "whatever fails, a damaged file is left as it was or else is wholly mended" with scenarios {
+  with_server(() => {
+    ops = log_in("ops")
+    id = publish(ops, two_deposits, layout: plain_layout)
+    shown = ops.get("/runs/{id}").body
+    altered = two_deposits.replace("500", "900")
+    set_stored(id, altered)
+    reply = simulate(() => upload_again(ops, two_deposits))
+    power_loss()
+    start([])
+
+    stored = stored_files()
+    expect stored.size == 1 and ops.get("/runs").json_at("items") == "[{shown}]"
+    if stored.get(id) != two_deposits {
+      expect reply.end is not :status(200) and stored.get(id) == altered
+    }
+  })
+}
+
+test "a run that's deleted while it's uploaded again leaves no file behind" with scenarios {
+  with_server(() => {
+    ops = log_in("ops")
+    id = upload(ops, `{}`)
+    calls = [
+      ops.new_request("POST", "/months/2026-12/runs", `{}`),
+      ops.new_request("POST", "/months/2026-12/runs", `{}`),
+      ops.new_request("DELETE", "/runs/{id}", ""),
+    ]
+
+    replies = simulate(only: [], () => tasks.map_index(calls.size, at => calls[at].send()))
+    expect replies[2].status() == 204 and replies[..2].all(reply => reply.status() is 200 | 201)
+    added = replies.filter(reply => reply.status() == 201)
+    expect stored_files() == Map.of(added, reply => (reply.text_at("id"), copy `{}`))
   })
 }
 
