@@ -9,7 +9,7 @@
 3. An agent never gets a statement with a page missing, repeated, out of order or cut off.
 4. An incomplete rerun never displaces a complete statement, and nor does one that's held back for any other reason.
 5. A rerun replaces only the accounts that it contains.
-6. An uploaded file is kept whole, and is never changed.
+6. An uploaded file is kept whole, and is only ever replaced by the bytes that were first uploaded.
 7. Only operations staff can upload, move or publish a run, or change who may see an account.
 8. A page that was once doubtful in itself is never served under the same layout.
 9. A file that's all ASCII has the same stretches, whether its columns count bytes or characters.
@@ -20,6 +20,7 @@
 14. A move changes no byte of the run's file, and no other run.
 15. A page with 512 zero bytes in a row after its first printed character is never served, and never displaces a statement.
 16. No call makes an account its own head, directly or through others.
+17. An upload that's answered 200 or 201 leaves that run's stored file exactly as it was sent.
 
 ## Other rules
 - Agents see nothing of a run until staff publish it, so that a wrong layout or month can be caught first.
@@ -46,7 +47,7 @@
 - An account has one holder at most, and a person may hold several. It needn't be listed before its statements are uploaded.
 - Staff see every statement, and set agents' first and forgotten passwords, so they could log in as an agent. Nobody signs up by themselves.
 - An empty upload is refused. Runs are kept until staff delete them, and the disk is the only quota: an upload gets 507 if it would leave under 512 MiB free.
-- Uploading the same bytes as a month's latest run answers 200 with that run, so an upload is safe to retry.
+- Uploading the same bytes as a month's latest run answers 200 with that run, so an upload is safe to retry. If the server or its disk fails just as the new copy is put in place, the file may be restored though the upload got no 200.
 - If a month's latest run is moved away or deleted, its number may be given out again.
 - Moving a run whose layout gives a period indexes it afresh, to judge its pages by the new month. Any other run keeps its stage and its stretches.
 - A move with a missing or malformed month gets 400 even if the run is published or unknown.

@@ -32,6 +32,14 @@ pub fn start(edit state: State, edit tx: Tx, id: Str, edit run: Run, layout: Lay
   Windows {}.add(edit tx, id, id)
 }
 
+// Has unfinished indexing tried again now, and soon after if that fails. A job that was stuck on a
+// damaged file may be minutes from its next try, or have been given up and thrown away.
+pub fn retry(edit tx: Tx, run: Run) {
+  if run.stage() is not :indexing { return }
+  Windows {}.remove_for(edit tx, run.id())
+  Windows {}.add(edit tx, run.id(), run.id())
+}
+
 // A job that has been removed saves nothing, even if it's already reading its window.
 pub fn drop_scan(edit state: State, edit tx: Tx, id: Str, run: Run) {
   Windows {}.remove_for(edit tx, id)

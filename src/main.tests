@@ -1115,7 +1115,7 @@ test "uploading the original again mends a file that was cut short, removed or a
     expect again.status() == 200 and again.body == shown
     for _ in 0..2 {
       expect download(otieno, "101") == deposit("101", 500)
-      expect count_files_containing("AGENT NO") == 1
+      expect stored_files().size == 1 and count_files_containing("DEPOSIT") == 1
       power_loss()
       start([])
     }
@@ -1141,6 +1141,21 @@ test "indexing that was stuck on a lost file goes on once it's uploaded again, h
     wait(1m)
     run = later.get("/runs/{id}")
     expect run.text_at("stage") == "indexed" and run.int_at("summary.statements.count") == 2
+  })
+}
+
+test "an earlier run's bytes make a new run, and its file is restored by hand" with scenarios {
+  with_server(() => {
+    ops = log_in("ops")
+    earlier = publish(ops, two_deposits, layout: plain_layout)
+    _ = publish(ops, deposit("100", 600), layout: plain_layout)
+    set_stored(earlier, none)
+    expect upload(ops, two_deposits) != earlier
+    expect ops.get("/accounts/101/statements/2026-12").status() == 500
+
+    set_stored(earlier, two_deposits)
+    expect download(ops, "101") == deposit("101", 500)
+    expect download(ops, "100") == deposit("100", 600)
   })
 }
 
@@ -1230,6 +1245,22 @@ test "a run that's deleted while it's uploaded again leaves no file behind" with
     expect replies[2].status() == 204 and replies[..2].all(reply => reply.status() is 200 | 201)
     added = replies.filter(reply => reply.status() == 201)
     expect stored_files() == Map.of(added, reply => (reply.text_at("id"), copy `{}`))
+  })
+}
+
+test "a file isn't restored after its run's deletion, however long restoring it takes"
+    with scenarios {
+  with_server(() => {
+    ops = log_in("ops")
+    id = upload(ops, two_deposits)
+    fault = "slow(Disk.sync_yielding, {each(1..=6)}, 10s)"
+    statuses = simulate(replay: fault, () => tasks.map_index(2, at => {
+      if at == 0 { return upload_again(ops, two_deposits).status() }
+      wait(5s)
+      ops.delete("/runs/{id}").status()
+    }))
+
+    expect statuses[1] == 204 and stored_files().size == if statuses[0] == 200 { 0 } else { 1 }
   })
 }
 

@@ -1,8 +1,7 @@
 // The routes with which operations staff upload, review and publish runs.
 import error
 import json { Json }
-import server/http { Created, Reply, Request, Response, Staff }
-import server/rules
+import server/http { Request, Response, Staff }
 import server/saved_state { Tx }
 import server/verbs { Verbs }
 import ./access
@@ -76,30 +75,33 @@ fn upload(staff: Staff<Text>, edit out: http.Stream, month: Month, request: Requ
     fail e
   }
 
-  response = add_run(staff, request, month, file) catch e {
+  run = add_run(staff, month, file) catch e {
     // If the outcome is unknown, the run may yet be saved, and needs its file.
     if e.had_no_effect() { run_files.remove_if_loose(id) }
     fail e
   }
 
-  run_files.remove_if_loose(id)  // A repeated upload adds no run.
-  out.send(response)
+  is_repeat = run.id() != id
+  if is_repeat { run_files.restore(run, file) }
+  out.send(http.json_of(if is_repeat { 200 } else { 201 }, view_of(run.id(), run)))
 }
 
-// An idempotency key can't be used with a streamed body, so a retry is known by its file's hash.
-fn add_run(staff: Staff<Text>, request: Request, month: Month, file: StoredFile) -> Response {
-  database.write(request, rules.staff(staff).ignore_idempotency_key(), (state, tx) => {
+// Returns the file's new run, or the month's latest if that was uploaded with the same bytes. An
+// idempotency key can't be used with a streamed body, so a retry is known by its file's hash.
+fn add_run(staff: Staff<Text>, month: Month, file: StoredFile) -> Run {
+  database.change(staff, (state, tx) => {
     access.require_staff(tx)
     error.check(file.size > 0, "the file is empty", code: "empty_file")
     if latest_run(state, month) is some(same) and same.file.sha256 == file.sha256 {
-      return http.json_of(200, view_of(same.file.name, same))
+      indexer.retry(edit tx, same)
+      return same
     }
 
     number = next_number(state, month)
     run = Run { month, number, file, uploaded_by: tx.user_id, uploaded_at: tx.now }
     state.runs.insert(file.name, run)
     state.loose_files.remove(file.name)
-    Created(view_of(file.name, run)).respond()
+    run
   })
 }
 

@@ -10,6 +10,7 @@ import system { Disk }
 import tasks
 import server/http { Request, SignedIn, Staff }
 import server/rules
+import server/slots
 import ./access { Permit }
 import ./layering { Statement }
 import ./layout { Counter, Layout, form_feed }
@@ -22,6 +23,9 @@ const raw_chunk_bytes = 256 << 10
 
 // An upload leaves this much of the disk free, so that the store can go on saving.
 const spare_disk_bytes = 512 << 20
+
+// A turn is just a rename or a removal.
+const max_wait_for_turn = 20s
 
 pub type Folder { path: Path }
 
@@ -54,11 +58,34 @@ pub fn receive(name: Str, request: Request, edit out: http.Stream) -> StoredFile
   StoredFile { name, size, sha256: codec.hex(hash.digest()) }
 }
 
+// Puts a fresh upload of the run's bytes in place of its file, which may have been damaged or lost.
+pub fn restore(run: Run, fresh: StoredFile) {
+  require fresh.sha256 == run.file.sha256
+
+  in_turn(run.id(), () => {
+    if database.state().runs.has(run.id()) { io.rename(path_of(fresh.name), path_of(run.id())) }
+  }) catch e {
+    remove_if_loose(fresh.name)
+    fail e
+  }
+
+  remove_if_loose(fresh.name)
+}
+
+// Keeps a file from being restored just after its run's deletion has removed it.
+fn in_turn(name: Str, change: fn() fails io.Error) {
+  done = slots.run_when_free("file {name}", () => 1, max_wait_for_turn, change) catch e {
+    fail e.no_effect_error()
+  }
+
+  if done is none { fail error.unavailable("the run's file is busy") }
+}
+
 // Deletes the file unless a run has it. If that fails, it's tried again at the next start.
 pub fn remove_if_loose(name: Str) {
   if not database.state().loose_files.has(name) { return }
   as_cleanup(() => {
-    io.remove(path_of(name))
+    in_turn(name, () => io.remove(path_of(name)))
     database.change(rules.no_caller(), (state, _) => state.loose_files.remove(name))
   }) catch e {
     Log.line("couldn't remove the loose file {name}: {e}")
