@@ -1,0 +1,120 @@
+#!/usr/bin/env python3
+"""Joins and checks a national month that has many reruns, while an agent goes on downloading.
+
+Usage: PROGRAM=/path/to/server PORT=8099 slow/many_reruns.py
+"""
+import os
+import random
+import sys
+import tempfile
+import time
+from concurrent.futures import ThreadPoolExecutor
+from contextlib import contextmanager
+
+sys.path.insert(0, os.path.join(os.path.dirname(os.path.abspath(__file__)), "../test"))
+from large_month import (
+    PASSWORD, call, expect_download, log_in, start_server, statement, timed, upload, wait_for,
+)
+from large_rerun import ACCOUNTS, downloading, list_accounts, page
+
+OUTLETS = 30_000
+MAX_SECONDS = 10
+NO_COUNTS = {"added": 0, "replaced": 0, "superseded": 0, "kept": 0, "held_back": 0}
+pick = random.Random(1).sample
+
+
+def reprint(account, run):
+    """Account 7's holder goes on downloading, and expects the same page from every run."""
+    return page(account) if account == 7 else statement(account, 1, b"RUN %d\r\n" % run)
+
+
+def unfinished(account, run):
+    return reprint(account, run).replace(b"OF 1", b"OF 2")
+
+
+class Month:
+    def __init__(self, ops, name):
+        self.ops, self.name, self.runs, self.latest = ops, name, 0, {}
+        self.publish(ACCOUNTS)
+
+    def index(self, accounts, printer=reprint):
+        self.runs += 1
+        run = upload(self.ops, self.name, [b"".join(printer(n, self.runs) for n in accounts)])
+        wait_for(self.ops, run, lambda shown: shown["stage"] == "indexed")
+        return run
+
+    def publish(self, size, printer=reprint):
+        accounts = pick(range(ACCOUNTS), size)
+        call(self.ops, "POST", f"{self.index(accounts, printer)}/publish")
+        if printer is reprint:
+            self.latest.update((account, self.runs) for account in accounts)
+
+
+@contextmanager
+def promptly(step):
+    began = time.monotonic()
+    with timed(step):
+        yield
+    assert time.monotonic() - began < MAX_SECONDS, step
+
+
+def check(month, outlets, rerun):
+    superseded = sum(run > 1 for run in month.latest.values())
+    counts = {**NO_COUNTS, "replaced": ACCOUNTS - superseded, "superseded": superseded}
+    only_head = {"items": [{"account": "H1", "run": None, "reason": "absent"}], "next": None}
+    missing = f"/months/{month.name}/missing"
+    expected = {
+        f"{rerun}/changes/counts": counts,
+        f"{rerun}/changes?effect=held_back": {"items": [], "next": None},
+        f"{missing}?limit=1": only_head,
+        f"{missing}?with={rerun.removeprefix('/runs/')}": only_head,
+    }
+
+    joined = [reprint(outlet, month.latest[outlet]) for outlet in outlets]
+    wanjiku = log_in("wanjiku")
+    with downloading(log_in("otieno")):
+        with promptly(f"join {OUTLETS:,} outlets"):
+            expect_download(wanjiku, f"/accounts/H1/outlets/{month.name}/joined", joined)
+        for path, reply in expected.items():
+            with promptly(path):
+                assert call(month.ops, "GET", path) == reply, path
+
+
+def set_up_directory(ops):
+    """Returns H1's outlets."""
+    with ThreadPoolExecutor(64) as pool:
+        batches = (range(first, first + 200) for first in range(0, ACCOUNTS, 200))
+        list(pool.map(lambda batch: list_accounts(ops, batch), batches))
+        for name, account in [("wanjiku", "H1"), ("otieno", "0000007")]:
+            holder = call(ops, "POST", "/people", {"name": name, "password": PASSWORD})["id"]
+            call(ops, "PUT", f"/accounts/{account}", {"holder": holder})
+        outlets = sorted(pick(range(8, ACCOUNTS), OUTLETS))
+        list(pool.map(lambda n: call(ops, "PUT", f"/accounts/{n:07}", {"head": "H1"}), outlets))
+    return outlets
+
+
+def main():
+    server = start_server()
+    try:
+        ops = log_in("ops")
+        outlets = set_up_directory(ops)
+
+        with timed("publish 1,000 small reruns"):
+            december = Month(ops, "2026-12")
+            rerun = december.index(pick(range(ACCOUNTS), ACCOUNTS))
+            for _ in range(1_000):
+                december.publish(100)
+        check(december, outlets, rerun)
+
+        with timed("publish six whole reruns that are held back"):
+            january = Month(ops, "2027-01")
+            for _ in range(6):
+                january.publish(ACCOUNTS, unfinished)
+        check(january, outlets, january.index(pick(range(ACCOUNTS), ACCOUNTS)))
+    finally:
+        server.kill()
+
+
+with tempfile.TemporaryDirectory() as folder:
+    os.chdir(folder)
+    main()
