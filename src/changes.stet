@@ -3,10 +3,11 @@ import error
 import json { Json }
 import server/http { Staff }
 import server/verbs { Verbs }
-import ./layering { Layers, Statement, Survey, has_own_number, is_current }
+import ./layering { Layers, Statement, has_own_number, is_current }
 import ./listing { Listing }
 import ./run { Run }
 import ./state { State, long_read }
+import ./survey { Survey }
 
 pub fn add_routes(edit router: http.Router<Text>) {
   router.read("GET /runs/:id/changes", list)
@@ -29,7 +30,7 @@ data Change { account: Text, listed: Bool, other_run: Text?, effect: Effect }
 Change is Json { writes_null = true }
 
 // An indexed run, and its month as that would be without it.
-data Comparison { run: Run, scan_id: Text, others: Survey }
+data Comparison { run: Run, scan_id: Text, own: Survey, others: Survey }
 
 fn Comparison.of(state: State, id: Str) -> Comparison {
   claim if succeeds {
@@ -41,15 +42,18 @@ fn Comparison.of(state: State, id: Str) -> Comparison {
   run = error.found(state.runs.get(id))
   run.require_indexed()
   scan_id = run.scan?.id else panic("an indexed run has a scan")
-  others = Layers.supposing(state, run.month, id, is_published: false).survey()
-  Comparison { run, scan_id, others }
+  others = Survey.of(Layers.supposing(state, run.month, id, is_published: false))
+  Comparison { own: Survey.of(Layers.only(run)), run, scan_id, others }
 }
 
 spec fn Comparison.is_of(self, state: State, id: Str, without: State) -> Bool {
   state.runs.row(id) == @run
     and state.leads_to(without, id, false)
-    and @others.month == @run.month
-    and @others.is_of(without)
+    and @others.layers.month == @run.month
+    and @others.layers.are_those_of(without)
+    and @others.is_true_to(state)
+    and @own.layers.is_only(@run)
+    and @own.is_true_to(state)
 }
 
 fn Comparison.change(edit self, state: State, account: Str) -> Change {
@@ -72,8 +76,9 @@ fn Comparison.change(edit self, state: State, account: Str) -> Change {
     }
   }
 
-  has_statement = layering.first_stretch(state, @run, account)?.content is some(:statement(_))
-  other = @others.layers_for(state, account).choose(state, account)
+  has_statement =
+    @own.choose(state, account, size => named_from(state, @scan_id, account, size)) is not none
+  other = @others.choose(state, account, size => named_from(state, @scan_id, account, size))
   proof layering.publishing_switches(state, @run, account, other)
   Change {
     account,
@@ -81,6 +86,11 @@ fn Comparison.change(edit self, state: State, account: Str) -> Change {
     other_run: other.map(it => copy it.run.id()),
     effect: effect_of(has_statement, other.map(it => it.run.number > @run.number)),
   }
+}
+
+fn named_from(state: State, scan_id: Str, first: Str, size: Size) -> Set<Text> {
+  named = state.first_stretches.all().under(scan_id).from((scan_id, first))
+  Set.of(named.limit(size).map(row => copy row.key().1))
 }
 
 // A Bool would also take other spellings, such as 0.

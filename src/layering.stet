@@ -1,9 +1,9 @@
 // Decides which run an account's statement comes from. Nothing is overwritten by a rerun: the
 // answer is worked out from the month's published runs each time that it's needed.
 import ./filing
-import ./roster { Roster, is_named }
+import ./lookup
 import ./run { Run }
-import ./scanner { Stretch }
+import ./scanner { Kind, Stretch }
 import ./state { State }
 
 // The run is shared, since a joined download holds one of these for each outlet.
@@ -11,6 +11,9 @@ pub data Statement { run: Frozen<Run>, stretch: Stretch }
 
 // A month's runs, latest first, which a joined download fetches once for all of its outlets.
 pub type Layers { pub readonly month: Text, runs: List<Frozen<Run>> }
+  claim every at in 0..@runs.size, below in at..@runs.size {
+    @runs[below].number <= @runs[at].number
+  }
 
 pub fn Layers.of(state: State, month: Str) -> Layers {
   claim result.month == month and result.are_those_of(state)
@@ -34,24 +37,22 @@ pub fn Layers.supposing(state: State, month: Str, id: Str, is_published: Bool) -
   Layers { month, runs }
 }
 
+// This run alone, as it would be if it were published.
+pub fn Layers.only(run: Run) -> Layers {
+  claim result.is_only(run)
+
+  Layers { month: run.month, runs: [Frozen.of(Run { ..run, is_published: true })] }
+}
+
+pub spec fn Layers.is_only(self, run: Run) -> Bool {
+  @runs.size == 1 and @runs[0] == Run { ..run, is_published: true }
+}
+
 // These are all of the month's stored runs, and no others.
 pub spec fn Layers.are_those_of(self, state: State) -> Bool {
   (every run in @runs { is_stored_for(state, @month, run) }) and every id: Text {
     if state.runs.row(id) is some(run) and run.month == @month { @runs.has(run) }
   }
-}
-
-// The same, except that only the published runs that name this account have to be there.
-pub spec fn Layers.suffice_for(self, state: State, account: Str) -> Bool {
-  (every run in @runs { is_stored_for(state, @month, run) }) and every id: Text {
-    if state.runs.row(id) is some(run) and run.month == @month and mentions(state, run, account) {
-      @runs.has(run)
-    }
-  }
-}
-
-spec fn mentions(state: State, run: Run, account: Str) -> Bool {
-  run.is_published and run.scan is some(scan) and is_named(state, scan.id, account)
 }
 
 spec fn is_stored_for(state: State, month: Str, run: Run) -> Bool {
@@ -63,100 +64,93 @@ pub fn Layers.current(self, state: State, account: Str) -> Statement? {
   proved require @are_those_of(state)
   claim is_current(state, @month, account, result)
 
-  @choose(state, account)
+  answer_for(@choose(state, Set.of([Text(account)])), account)
 }
 
-// Staff's previews are chosen here as well as downloads, so the two can't differ.
-pub fn Layers.choose(self, state: State, account: Str) -> Statement? {
-  claim every other: State {
-    if state.has_index_of(other) and @suffice_for(other, account) {
-      is_current(other, @month, account, result)
-    }
-  }
+// The same for many accounts. Staff's previews are chosen here as well as downloads, so the two
+// can't differ.
+pub fn Layers.choose(self, state: State, take accounts: Set<Text>) -> Map<Text, Statement?> {
+  claim every account: Text { result.has(account) == accounts.has(account) }
+  claim every account, answer in result { @is_latest(state, account, answer) }
 
-  var latest: Statement? = none
+  spec asked = accounts
+  var wanted = accounts, chosen = Map<Text, Statement?>()
   for done, run in @runs {
-    invariant if latest is some(found) {
-      @runs.has(found.run) and offered(state, found.run, account) == found.stretch
+    invariant every account: Text {
+      asked.has(account) == (wanted.has(account) or chosen.has(account))
     }
 
-    invariant every at in 0..done {
-      if offered(state, @runs[at], account) is not none {
-        latest is some(found) and found.run.number >= @runs[at].number
+    invariant every account in wanted {
+      every at in 0..done { offered(state, @runs[at], account) is none }
+    }
+
+    invariant every account, answer in chosen { @is_latest(state, account, answer) }
+
+    spec before = wanted
+    found = published_in(state, run, wanted, :statement)
+    for account, stretch in found {
+      invariant every other: Text { asked.has(other) == (wanted.has(other) or chosen.has(other)) }
+      invariant every other in wanted {
+        before.has(other) and (not found.has(other) or _rest.has(other))
       }
-    }
 
-    if latest is some(found) and found.run.number >= run.number { continue }
-    if statement_in(state, run, account) is some(later) { latest = later }
+      invariant every other, answer in chosen { @is_latest(state, other, answer) }
+
+      wanted.swap_remove(account)
+      chosen[account] = Statement { run, stretch }
+    }
   }
 
-  latest
+  for account in wanted { chosen[account] = none }
+  chosen
 }
 
-// Returns the id of the latest published run that names the account, and its first stretch there.
-pub fn Layers.latest_mention(self, state: State, account: Str) -> (Text, Stretch)? {
+pub fn answer_for(chosen: Map<Text, Statement?>, account: Str) -> Statement? {
+  chosen.get(account) else panic("each account that's asked about is answered")
+}
+
+// The answer comes from one of these runs, and no later one of them offers a statement.
+pub spec fn Layers.is_latest(self, state: State, account: Str, answer: Statement?) -> Bool {
+  (if answer is some(found) {
+    @runs.has(found.run) and offered(state, found.run, account) == found.stretch
+  })
+    and every run in @runs {
+      if offered(state, run, account) is not none {
+        answer is some(found) and found.run.number >= run.number
+      }
+    }
+}
+
+// For each account, the id of the latest published run that quarantines it, and its first stretch
+// there.
+pub fn Layers.latest_doubts(
+  self,
+  state: State,
+  take accounts: Set<Text>,
+) -> Map<Text, (Text, Stretch)> {
+  var wanted = accounts, doubts = Map<Text, (Text, Stretch)>()
   for run in @runs {
-    if run.is_published and first_stretch(state, run, account) is some(stretch) {
-      return (run.id(), stretch)
+    for account, stretch in published_in(state, run, wanted, :quarantined) {
+      wanted.swap_remove(account)
+      doubts[account] = (run.id(), stretch)
     }
   }
 
-  none
+  doubts
 }
 
-// Goes through a month's accounts. Most reruns name few of them, and to look in every run for every
-// account would take about a second for each run.
-pub type Survey { pub readonly month: Text, published: List<(Frozen<Run>, Roster)> }
-
-pub fn Layers.survey(self) -> Survey {
-  claim result.month == @month
-  claim every state: State {
-    if @are_those_of(state) { result.is_of(state) }
-  }
-
-  published = @runs.filter(run => run.is_published).map(run => {
-    (copy run, Roster.of(run.scan?.id else panic("a published run has a scan")))
-  })
-
-  Survey { month: @month, published }
-}
-
-pub spec fn Survey.is_of(self, state: State) -> Bool {
-  (every entry in @published {
-    is_stored_for(state, @month, entry.0)
-      and entry.0.scan?.id == entry.1.scan_id
-      and entry.1.is_true_to(state)
-  })
-    and every id: Text {
-      if state.runs.row(id) is some(run) and run.month == @month and run.is_published {
-        any entry in @published { entry.0 == run }
-      }
-    }
-}
-
-// Returns the layers that bear on this account: the published runs that name it.
-pub fn Survey.layers_for(edit self, state: State, account: Str) -> Layers {
-  claim result.month == @month == old @month
-  claim every other: State {
-    if state.has_index_of(other) and (old self).is_of(other) {
-      @is_of(other) and result.suffice_for(other, account)
+fn published_in(state: State, run: Run, accounts: Set<Text>, kind: Kind) -> Map<Text, Stretch> {
+  claim every account: Text {
+    if kind is :statement {
+      result.get(account) == if accounts.has(account) { offered(state, run, account) } else { none }
     }
   }
 
-  var runs = List<Frozen<Run>>()
-  for done, edit (run, roster) in @published {
-    invariant every other: State {
-      if state.has_index_of(other) and (old self).is_of(other) {
-        every at in 0..done {
-          if mentions(other, @published[at].0, account) { runs.has(@published[at].0) }
-        }
-      }
-    }
-
-    if roster.has(state, account) { runs.push(run) }
+  if run.is_published and run.scan is some(scan) {
+    lookup.first_stretches(state, scan, accounts, kind)
+  } else {
+    Map()
   }
-
-  Layers { month: @month, runs }
 }
 
 // The answer comes from one of the month's runs, and no later one offers a statement.
@@ -171,25 +165,6 @@ pub spec fn is_current(state: State, month: Str, account: Str, answer: Statement
         answer is some(found) and found.run.number >= run.number
       }
     }
-}
-
-fn statement_in(state: State, run: Frozen<Run>, account: Str) -> Statement? {
-  claim result?.stretch == offered(state, run, account)
-
-  if not run.is_published { return none }
-  stretch = try first_stretch(state, run, account)
-  if stretch.content is :statement(_) { Statement { run, stretch } } else { none }
-}
-
-pub fn first_stretch(state: State, run: Run, account: Str) -> Stretch? {
-  scan = try run.scan
-  start = try state.first_stretches.get((scan.id, account))
-  stretch = state.stretches.get((scan.id, start)) else panic("a live scan keeps its stretches")
-  if stretch.content.account() != account {
-    panic("a stretch is filed under the account that it names")
-  }
-
-  stretch
 }
 
 // The stretch that a published run has indexed as a complete statement of this account.

@@ -3,10 +3,12 @@ import error
 import json { Json }
 import server/http { Staff }
 import server/verbs { Verbs }
-import ./layering { Layers, Survey, is_current }
+import ./layering { Layers, is_current }
 import ./listing { Listing }
 import ./names { Month }
+import ./scanner { Stretch }
 import ./state { State, long_read }
+import ./survey { Survey }
 
 pub fn add_routes(edit router: http.Router<Text>) {
   router.read("GET /months/:month/missing", list)
@@ -25,42 +27,52 @@ Missing is Json { writes_null = true }
 fn list(_: Staff<Text>, month: Month, wanted: WantedMissing) -> Listing<Missing> {
   long_read(state => {
     var survey = survey_with(state, month, wanted.with_run)
-    listed = state.accounts.all()
-    listing.of(listed.page(wanted.from, wanted.limit, (account, _) => {
-      explain(state, edit survey, account)
-    }))
+    page = state.accounts.all().page(wanted.from, wanted.limit, (account, _) => {
+      if is_missing(state, edit survey, account) { some(copy account) } else { none }
+    })
+
+    doubts = survey.layers.latest_doubts(state, Set.of(page.items))
+    items = page.items.map(account => explain(account, doubts.get(account)))
+    Listing { items, next: page.next }
   })
 }
 
 fn survey_with(state: State, month: Str, with_run: Str?) -> Survey {
   claim if succeeds {
-    result.month == month and match with_run {
-      none => result.is_of(state)
+    result.layers.month == month and result.is_true_to(state) and match with_run {
+      none => result.layers.are_those_of(state)
       some(id) => every after: State {
-        if state.leads_to(after, id, true) { result.is_of(after) }
+        if state.leads_to(after, id, true) { result.layers.are_those_of(after) }
       }
     }
   }
 
-  id = with_run else return Layers.of(state, month).survey()
+  id = with_run else return Survey.of(Layers.of(state, month))
   run = error.found(state.runs.get(id))
   error.check(run.month == month, "the run is another month's", code: "other_month")
   run.require_indexed()
-  Layers.supposing(state, month, id, is_published: true).survey()
+  Survey.of(Layers.supposing(state, month, id, is_published: true))
 }
 
-// Returns none if the account has a statement.
-fn explain(state: State, edit survey: Survey, account: Str) -> Missing? {
-  claim every after: State {
-    if state.has_index_of(after) and (old survey).is_of(after) {
-      survey.is_of(after) and (result is not none) == is_current(after, survey.month, account, none)
+fn is_missing(state: State, edit survey: Survey, account: Str) -> Bool {
+  claim identical(survey.layers, old survey.layers)
+  claim if (old survey).is_true_to(state) {
+    survey.is_true_to(state) and every after: State {
+      if state.has_index_of(after) and survey.layers.are_those_of(after) {
+        result == is_current(after, survey.layers.month, account, none)
+      }
     }
   }
 
-  layers = survey.layers_for(state, account)
-  if layers.choose(state, account) is not none { return none }
-  (id, stretch) = layers.latest_mention(state, account)
-    else return Missing { account, run: none, reason: "absent" }
-  :quarantined(doubt, _) = stretch.content else panic("a statement would have been chosen")
+  answer = survey.choose(state, account, size => {
+    Set.of(state.accounts.all().from(account).limit(size).keys())
+  })
+
+  answer is none
+}
+
+fn explain(account: Str, latest: (Text, Stretch)?) -> Missing {
+  (id, stretch) = latest else return Missing { account, run: none, reason: "absent" }
+  :quarantined(doubt, _) = stretch.content else panic("only a doubt was looked for")
   Missing { account, run: id, reason: doubt.name }
 }

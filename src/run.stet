@@ -57,6 +57,8 @@ pub data Summary {
 
 pub Summary is Json
 
+pub fn Summary.count(self) -> Int { @statements.count + @separators.count + @quarantined.count }
+
 pub fn Summary.bytes(self) -> Int { @statements.bytes + @separators.bytes + @quarantined.bytes }
 
 pub fn Summary.add(edit self, stretch: Stretch) {

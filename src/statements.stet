@@ -89,14 +89,8 @@ fn statement_for(state: State, caller: SignedIn<Text>, account: Str, month: Str)
   claim if fails and may_see(state, caller, account) { is_current(state, month, account, none) }
   claim if fails refusal { tells_nothing(refusal) }
 
-  error.found(find(state, caller, Layers.of(state, month), account))
-}
-
-fn find(state: State, caller: SignedIn<Text>, layers: Layers, account: Str) -> Statement? {
-  proved require layers.are_those_of(state)
-  claim if succeeds { is_current(state, layers.month, account, result) }
-
-  layers.current(state, access.permit(state, caller, account).account)
+  permit = access.permit(state, caller, account)
+  error.found(Layers.of(state, month).current(state, permit.account))
 }
 
 data OutletView { account: Text, statement: StatementView? }
@@ -122,14 +116,12 @@ fn outlets_for(
   claim if not may_see_outlets(state, caller, account) { fails refusal and tells_nothing(refusal) }
 
   access.require_holder(state, caller, account)
-  layers = Layers.of(state, month)
   outlets = state.accounts.all_with_key(it => it.head, account)
   page = outlets.page(wanted.from, wanted.limit, (outlet, _) => copy outlet)
-  var items = List<OutletView>()
-  for outlet in page.items {
-    statement = find(state, caller, layers, outlet).map(view_of)
-    items.push(OutletView { account: outlet, statement })
-  }
+  chosen = Layers.of(state, month).choose(state, Set.of(page.items))
+  items = page.items.map(outlet => {
+    OutletView { account: outlet, statement: layering.answer_for(chosen, outlet).map(view_of) }
+  })
 
   Listing { items, next: page.next }
 }
@@ -178,13 +170,13 @@ fn joined_for(state: State, caller: SignedIn<Text>, account: Str, month: Str) ->
   }
 
   access.require_holder(state, caller, account)
-  layers = Layers.of(state, month)
   outlets = state.accounts.all_with_key(it => it.head, account).keys()
+  chosen = Layers.of(state, month).choose(state, Set.of(outlets))
   var statements = List<Statement>()
   for done, outlet in outlets {
     invariant every at in 0..done { is_covered(state, month, outlets[at], statements) }
 
-    statements.push(find(state, caller, layers, outlet) else continue)
+    statements.push(layering.answer_for(chosen, outlet) else continue)
   }
 
   Joined { missing: outlets.size - statements.size, statements }

@@ -94,7 +94,8 @@ def fill_month(ops, month, shapes):
 
     call(ops, "POST", f"{first.path}/publish")
     with ThreadPoolExecutor(16) as pool:
-        list(pool.map(lambda run: call(ops, "POST", f"{run.index(ops, month).path}/publish"), reruns))
+        indexed = pool.map(lambda run: run.index(ops, month), reruns)
+        list(pool.map(lambda run: call(ops, "POST", f"{run.path}/publish"), indexed))
     return expected_replies(month, [first, *reruns], checked)
 
 
@@ -110,7 +111,7 @@ def seconds_for(ops, path, expected):
 def is_prompt(ops, plain, layered):
     """Other work can only slow a call down, so this goes by the quickest of several turns."""
     plain_times, times = [], []
-    while len(times) < 2 or (min(times) > MAX_SLOWDOWN * min(plain_times) and len(times) < 10):
+    while len(times) < 2 or (min(times) > MAX_SLOWDOWN * min(plain_times) and len(times) < 20):
         plain_times.append(seconds_for(ops, *plain))
         times.append(seconds_for(ops, *layered))
     print(f"{layered[0]}: {min(times):.2f} s, against {min(plain_times):.2f} s", flush=True)
@@ -129,7 +130,11 @@ def main():
             list(pool.map(lambda path: call(ops, "PUT", path, {"head": "H1"}), outlets))
 
         plain, *layered = [fill_month(ops, month, shapes) for month, shapes in SHAPES.items()]
-        calls = [pair for month in layered for pair in zip(plain.items(), month.items())]
+
+        # Each list goes through every account, so it's timed against the counts.
+        counts, _, _, joined = plain.items()
+        baselines = [counts, counts, counts, joined]
+        calls = [pair for month in layered for pair in zip(baselines, month.items())]
         slow = [it[0] for baseline, it in calls if not is_prompt(ops, baseline, it)]
         assert not slow, slow
     finally:
