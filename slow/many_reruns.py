@@ -72,12 +72,22 @@ def check(month, outlets, rerun):
 
     joined = [reprint(outlet, month.latest[outlet]) for outlet in outlets]
     wanjiku = log_in("wanjiku")
-    with downloading(log_in("otieno")):
+
+    def join():
+        expect_download(wanjiku, f"/accounts/H1/outlets/{month.name}/joined", joined)
+
+    def make_calls():
         with promptly(f"join {OUTLETS:,} outlets"):
-            expect_download(wanjiku, f"/accounts/H1/outlets/{month.name}/joined", joined)
+            join()
         for path, reply in expected.items():
             with promptly(path):
                 assert call(month.ops, "GET", path) == reply, path
+
+    make_calls()
+    with downloading(log_in("otieno")) as waits:
+        make_calls()
+    assert max(waits) < 1
+    return join
 
 
 def set_up_directory(ops):
@@ -104,13 +114,19 @@ def main():
             rerun = december.index(pick(range(ACCOUNTS), ACCOUNTS))
             for _ in range(1_000):
                 december.publish(100)
-        check(december, outlets, rerun)
+        join = check(december, outlets, rerun)
 
         with timed("publish six whole reruns that are held back"):
             january = Month(ops, "2027-01")
             for _ in range(6):
                 january.publish(ACCOUNTS, unfinished)
         check(january, outlets, january.index(pick(range(ACCOUNTS), ACCOUNTS)))
+
+        server.terminate()
+        assert server.wait(60) == 0
+        server = start_server(STET_MEMORY="256M")
+        with timed("join 16 times at once, in 256 MB"), ThreadPoolExecutor(16) as pool:
+            list(pool.map(lambda _: join(), range(16)))
     finally:
         server.kill()
 

@@ -38,8 +38,8 @@ fn add_routes(edit router: http.Router<Text>) {
   indexer.add_jobs(edit router)
   router.health("/healthz", () => true)
 
-  // One reply may go through all of a month's accounts, which takes seconds.
-  router.with(http.Options { time_limit: 5m }, group => {
+  // One reply may go through all of a month's accounts and reruns, and staff can't ask for less.
+  router.with(http.Options { time_limit: 5m, cpu: 60s }, group => {
     changes.add_routes(edit group)
     missing.add_routes(edit group)
   })

@@ -51,6 +51,7 @@ def index(ops, accounts):
 
 @contextmanager
 def downloading(agent):
+    """Yields a list that ends up with each loop's longest wait."""
     done = threading.Event()
 
     def download_until_done():
@@ -63,11 +64,13 @@ def downloading(agent):
 
     with ThreadPoolExecutor(8) as pool:
         loops = [pool.submit(download_until_done) for _ in range(8)]
+        waits = []
         try:
-            yield
+            yield waits
         finally:
             done.set()
-        print(f"the slowest download: {max(loop.result() for loop in loops):.2f} s")
+        waits.extend(loop.result() for loop in loops)
+        print(f"the slowest download: {max(waits):.2f} s")
 
 
 def check_rerun(ops, rerun):
@@ -113,6 +116,12 @@ def main():
             check_rerun(ops, rerun)
             for correction in corrections:
                 call(ops, "POST", f"{correction}/publish")
+            check_rerun(ops, rerun)
+
+        server.terminate()
+        assert server.wait(60) == 0
+        server = start_server(STET_MEMORY="256M")
+        with downloading(log_in("otieno")):
             check_rerun(ops, rerun)
     finally:
         server.kill()
