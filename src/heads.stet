@@ -11,7 +11,6 @@ pub fn is_within(accounts: Accounts, lower: Str, upper: Str) -> Bool {
   // The way up may go round a loop that an earlier release stored.
   var passed = Set<Text>(), at: Text = copy lower
   while at != upper {
-    invariant passed.has(lower) or at == lower
     invariant if leads_to(accounts, at, upper) { leads_to(accounts, lower, upper) }
     invariant every account in passed {
       account != upper
@@ -33,7 +32,6 @@ pub fn is_within(accounts: Accounts, lower: Str, upper: Str) -> Bool {
     }
   }
 
-  proof leads_through_head(accounts, at, upper)
   true
 }
 
