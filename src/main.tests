@@ -1144,6 +1144,20 @@ test "indexing that was stuck on a lost file goes on once it's uploaded again, h
   })
 }
 
+test "stuck indexing goes on even if its first new tries come before the file is restored"
+    with scenarios {
+  with_server(() => {
+    ops = log_in("ops")
+    id = upload(ops, two_deposits)
+    set_stored(id, two_deposits.first_bytes(50))
+    expect ops.put("/runs/{id}/layout", plain_layout).status() == 202
+    wait(2h)
+    fault = "slow(Disk.sync_yielding, {each(1..=6)}, 15s)"
+    expect simulate(replay: fault, () => upload_again(ops, two_deposits)).status() == 200
+    expect becomes_true(1m, () => ops.get("/runs/{id}").text_at("stage") == "indexed")
+  })
+}
+
 test "an earlier run's bytes make a new run, and its file is restored by hand" with scenarios {
   with_server(() => {
     ops = log_in("ops")
