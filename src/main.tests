@@ -13,17 +13,13 @@ import ./printer {
   statement,
 }
 import ./scenes {
-  add_agent, add_person, assign, index, log_in, move, publish, try_login, upload,
-  wait_until_indexed,
-}
-
-fn with_server(scene: fn()) {
-  scenarios.run(main, settings: ["ADMIN_NAME=ops", "ADMIN_PASSWORD=ops's long secret"], scene)
+  add_agent, add_person, admin, as_admin, assign, download, index, items_of, log_in, move,
+  password_of, publish, publish_file, stretches_of, try_login, try_publish, upload,
+  wait_until_indexed, with_server, withdraw,
 }
 
 test "staff list an account, and then its outlet" with scenarios {
-  with_server(() => {
-    ops = log_in("ops")
+  as_admin(ops => {
     expect anonymous().put("/accounts/100", `{}`).status() == 401
     expect ops.put("/accounts/101", `{"head":"100"}`).contains("unknown_head")
     expect ops.put("/accounts/100", `{"holder":"nobody"}`).contains("unknown_holder")
@@ -36,8 +32,7 @@ test "staff list an account, and then its outlet" with scenarios {
 
 test "an agent sees their account and its outlets, but not their head or an outlet's outlets"
     with scenarios {
-  with_server(() => {
-    ops = log_in("ops")
+  as_admin(ops => {
     wanjiku = add_agent(ops, "wanjiku", "100")
     otieno = add_agent(ops, "otieno", "101", head: "100")
     assign(ops, "102", head: "101")
@@ -57,12 +52,11 @@ test "an agent sees their account and its outlets, but not their head or an outl
 }
 
 test "an account can't be put under its own outlet, however far down that is" with scenarios {
-  with_server(() => {
-    ops = log_in("ops")
+  as_admin(ops => {
     wanjiku = add_agent(ops, "wanjiku", "100")
     otieno = add_agent(ops, "otieno", "101", head: "100")
     kamau = add_agent(ops, "kamau", "102", head: "101")
-    _ = publish(ops, statement("100", 1) + statement("101", 1) + statement("102", 1))
+    _ = publish_file(ops, statement("100", 1) + statement("101", 1) + statement("102", 1))
     listed = ops.get("/accounts").body
     for (head, code) in [("101", "head_loop"), ("102", "head_loop"), ("100", "own_head")] {
       refused = ops.put("/accounts/100", json.object().put("head", head).finish())
@@ -79,8 +73,7 @@ test "an account can't be put under its own outlet, however far down that is" wi
 }
 
 test "of two calls at once that would close a loop of heads, one is refused" with scenarios {
-  with_server(() => {
-    ops = log_in("ops")
+  as_admin(ops => {
     for account in ["200", "201"] { assign(ops, account) }
     calls = [
       ops.new_request("PUT", "/accounts/200", `{"head":"201"}`),
@@ -94,22 +87,21 @@ test "of two calls at once that would close a loop of heads, one is refused" wit
 }
 
 test "only the admin adds staff, and staff can't take over the admin's login" with scenarios {
-  with_server(() => {
-    expect add_person(log_in("ops"), "clerk", is_staff: true).int_at("role") == 1
+  as_admin(ops => {
+    expect add_person(ops, "clerk", is_staff: true).int_at("role") == 1
     clerk = log_in("clerk")
     expect add_person(clerk, "friend", is_staff: true).status() == 403
     expect add_person(clerk, "otieno").int_at("role") == 0
     expect add_person(log_in("otieno"), "friend").status() == 403
     expect clerk.get("/people").int_at("items.size") == 3
 
-    admin = try_login("ops", "ops's long secret").text_at("id")
-    expect clerk.put("/people/{admin}/password", `{"password":"a stolen login"}`).status() == 403
+    id = try_login(admin, password_of(admin)).text_at("id")
+    expect clerk.put("/people/{id}/password", `{"password":"a stolen login"}`).status() == 403
   })
 }
 
 test "a password is changed or reset, and a disabled agent is shut out" with scenarios {
-  with_server(() => {
-    ops = log_in("ops")
+  as_admin(ops => {
     id = add_person(ops, "otieno").text_at("id")
     change = `{"old_password":"otieno's long secret","password":"known to me alone"}`
     expect log_in("otieno").put("/me/password", change).status() == 200
@@ -125,8 +117,7 @@ test "a password is changed or reset, and a disabled agent is shut out" with sce
 }
 
 test "an upload is kept byte for byte, and only staff can read it" with scenarios {
-  with_server(() => {
-    ops = log_in("ops")
+  as_admin(ops => {
     file = List.filled_by(256, byte => u8(byte))
     id = upload(ops, file)
     power_loss()
@@ -141,8 +132,7 @@ test "an upload is kept byte for byte, and only staff can read it" with scenario
 
 test "runs are numbered within their month, and an empty or repeated upload adds none"
     with scenarios {
-  with_server(() => {
-    ops = log_in("ops")
+  as_admin(ops => {
     ids = [upload(ops, "x"), upload(ops, "x", "2026-11"), upload(ops, "y")]
     expect ids.map(id => ops.get("/runs/{id}").int_at("number")) == [1, 1, 2]
     expect ops.post("/months/2026-12/runs", "y", :text).text_at("id") == ids[2]
@@ -153,8 +143,7 @@ test "runs are numbered within their month, and an empty or repeated upload adds
 }
 
 test "staff see what a file was divided into, and why some of it is quarantined" with scenarios {
-  with_server(() => {
-    ops = log_in("ops")
+  as_admin(ops => {
     (good, twice) = (statement("100", 2), statement("200", 1))
     id = upload(ops, banner + good + twice + garbled + page("300", 1, 2) + twice)
     expect ops.get("/runs/{id}/stretches").status() == 409
@@ -180,8 +169,7 @@ test "staff see what a file was divided into, and why some of it is quarantined"
 
 test "a wrong layout is corrected without another upload, and its rows are swept away"
     with scenarios {
-  with_server(() => {
-    ops = log_in("ops")
+  as_admin(ops => {
     id = upload(ops, statement("100", 1) + statement("200", 1))
     index(ops, id, layout_json.replace(`2,"label":"AGENT NO:"`, `3,"label":"DEPOSIT"`))
     expect ops.get("/runs/{id}").int_at("summary.statements.count") == 0
@@ -193,8 +181,7 @@ test "a wrong layout is corrected without another upload, and its rows are swept
 }
 
 test "a layout has to say where an account is, and how a statement ends" with scenarios {
-  with_server(() => {
-    ops = log_in("ops")
+  as_admin(ops => {
     id = upload(ops, statement("100", 1))
     for left_out in [`,"label":"AGENT NO:"`, `"total_label":"OF",`, "PAGE"] {
       expect ops.put("/runs/{id}/layout", layout_json.replace(left_out, "")).status() == 400
@@ -202,20 +189,11 @@ test "a layout has to say where an account is, and how a statement ends" with sc
   })
 }
 
-// Returns none if the client is told that there's no such statement.
-fn download(client: TestClient, account: Str, month: Str = "2026-12") -> Text? {
-  reply = client.get("/accounts/{account}/statements/{month}")
-  if reply.status() == 404 { return none }
-  expect reply.status() == 200
-  reply.body
-}
-
 test "an agent downloads their own pages, and nobody else's" with scenarios {
-  with_server(() => {
-    ops = log_in("ops")
+  as_admin(ops => {
     otieno = add_agent(ops, "otieno", "100")
     own = page("100", 1, 2) + blank + banner + page("100", 2, 2)
-    _ = publish(ops, banner + statement("1000", 1) + own + statement("0100", 3))
+    _ = publish_file(ops, banner + statement("1000", 1) + own + statement("0100", 3))
     expect download(otieno, "100") == statement("100", 2)
     expect download(otieno, "0100") is none and download(otieno, "1000") is none
     expect download(otieno, "100", "2026-11") is none
@@ -225,24 +203,22 @@ test "an agent downloads their own pages, and nobody else's" with scenarios {
 }
 
 test "a run is served only once it's published, and its layout is then fixed" with scenarios {
-  with_server(() => {
-    ops = log_in("ops")
+  as_admin(ops => {
     id = upload(ops, statement("100", 1))
-    expect ops.post("/runs/{id}/publish", "").status() == 409
+    expect try_publish(ops, id).status() == 409
     index(ops, id)
     expect download(ops, "100") is none
-    expect ops.post("/runs/{id}/publish", "").status() == 200
+    publish(ops, id)
     expect download(ops, "100") == statement("100", 1)
     expect ops.put("/runs/{id}/layout", layout_json).status() == 409
   })
 }
 
 test "a rerun replaces only the accounts that it has, and only in its month" with scenarios {
-  with_server(() => {
-    ops = log_in("ops")
-    _ = publish(ops, statement("100", 1, "NOVEMBER"), "2026-11")
-    _ = publish(ops, statement("100", 3) + statement("200", 2) + page("300", 1, 2))
-    _ = publish(ops, statement("100", 1, "CORRECTED") + statement("300", 2))
+  as_admin(ops => {
+    _ = publish_file(ops, statement("100", 1, "NOVEMBER"), "2026-11")
+    _ = publish_file(ops, statement("100", 3) + statement("200", 2) + page("300", 1, 2))
+    _ = publish_file(ops, statement("100", 1, "CORRECTED") + statement("300", 2))
     expect download(ops, "100") == statement("100", 1, "CORRECTED")
     expect download(ops, "200") == statement("200", 2)
     expect download(ops, "300") == statement("300", 2)
@@ -255,9 +231,8 @@ test "a rerun replaces only the accounts that it has, and only in its month" wit
 }
 
 test "an incomplete rerun never displaces a complete statement" with scenarios {
-  with_server(() => {
-    ops = log_in("ops")
-    _ = publish(ops, statement("100", 2))
+  as_admin(ops => {
+    _ = publish_file(ops, statement("100", 2))
     (first, second) = (page("100", 1, 2, "RERUN"), page("100", 2, 2, "RERUN"))
     reruns = [
       first,
@@ -270,39 +245,37 @@ test "an incomplete rerun never displaces a complete statement" with scenarios {
     ]
 
     for rerun in reruns {
-      _ = publish(ops, rerun)
+      _ = publish_file(ops, rerun)
       expect download(ops, "100") == statement("100", 2)
     }
   })
 }
 
 test "the later upload wins, whichever is published last" with scenarios {
-  with_server(() => {
-    ops = log_in("ops")
+  as_admin(ops => {
     original = upload(ops, statement("100", 1))
-    _ = publish(ops, statement("100", 1, "CORRECTED"))
+    _ = publish_file(ops, statement("100", 1, "CORRECTED"))
     index(ops, original)
-    expect ops.post("/runs/{original}/publish", "").status() == 200
+    publish(ops, original)
     expect download(ops, "100") == statement("100", 1, "CORRECTED")
   })
 }
 
 test "a head agent gets their outlets' statements joined, each from its own latest run"
     with scenarios {
-  with_server(() => {
-    ops = log_in("ops")
+  as_admin(ops => {
     wanjiku = add_agent(ops, "wanjiku", "100")
     for outlet in ["101", "102", "103"] { assign(ops, outlet, head: "100") }
     assign(ops, "104", head: "101")
     expect wanjiku.get("/accounts/100/outlets/2026-12/joined").status() == 404
 
     printed = ["102", "200", "100", "104", "101"].map(account => statement(account, 2))
-    _ = publish(ops, printed.join("") + page("103", 1, 2))
+    _ = publish_file(ops, printed.join("") + page("103", 1, 2))
 
     // This rerun has another layout, and no form feed at its end.
     corrected = statement("101", 1, "CLOSING BALANCE")
     layout = layout_json.replace(`"total_label":"OF"`, `"end_text":"CLOSING"`)
-    _ = publish(ops, corrected.trim_suffix("\u{c}"), layout: layout)
+    _ = publish_file(ops, corrected.trim_suffix("\u{c}"), layout: layout)
 
     joined = wanjiku.get("/accounts/100/outlets/2026-12/joined")
     expect joined.body == corrected + statement("102", 2)
@@ -317,11 +290,10 @@ test "a head agent gets their outlets' statements joined, each from its own late
 }
 
 test "a head agent loses an outlet's pages when it moves to another" with scenarios {
-  with_server(() => {
-    ops = log_in("ops")
+  as_admin(ops => {
     (wanjiku, kamau) = (add_agent(ops, "wanjiku", "100"), add_agent(ops, "kamau", "200"))
     assign(ops, "101", head: "100")
-    _ = publish(ops, statement("101", 1))
+    _ = publish_file(ops, statement("101", 1))
     expect download(wanjiku, "101") is not none and download(kamau, "101") is none
 
     assign(ops, "101", head: "200")
@@ -332,12 +304,11 @@ test "a head agent loses an outlet's pages when it moves to another" with scenar
 }
 
 test "withdrawing a rerun brings back what it replaced, and it can then be deleted" with scenarios {
-  with_server(() => {
-    ops = log_in("ops")
-    _ = publish(ops, statement("100", 1))
-    mistake = publish(ops, statement("100", 1, "WRONG MONTH"))
+  as_admin(ops => {
+    _ = publish_file(ops, statement("100", 1))
+    mistake = publish_file(ops, statement("100", 1, "WRONG MONTH"))
     expect ops.delete("/runs/{mistake}").status() == 409
-    expect ops.post("/runs/{mistake}/withdraw", "").text_at("stage") == "indexed"
+    withdraw(ops, mistake)
     expect download(ops, "100") == statement("100", 1)
 
     expect count_files_containing("WRONG MONTH") == 1
@@ -363,10 +334,9 @@ fn overwrite_stored(original: Str, damaged: Str) {
 
 test "a page isn't served if the stored file no longer has the agent's header on it"
     with scenarios {
-  with_server(() => {
-    ops = log_in("ops")
+  as_admin(ops => {
     otieno = add_agent(ops, "otieno", "100")
-    _ = publish(ops, statement("100", 1))
+    _ = publish_file(ops, statement("100", 1))
     overwrite_stored(statement("100", 1), statement("200", 1))
 
     reply = otieno.get("/accounts/100/statements/2026-12")
@@ -376,14 +346,13 @@ test "a page isn't served if the stored file no longer has the agent's header on
 
 test "a download fails if the stored statement has a page missing, repeated or out of order"
     with scenarios {
-  with_server(() => {
-    ops = log_in("ops")
+  as_admin(ops => {
     wanjiku = add_agent(ops, "wanjiku", "1")
     assign(ops, "100", head: "1")
     assign(ops, "200", head: "1")
     (first, second, third) = (page("100", 1, 3), page("100", 2, 3), page("100", 3, 3))
     whole = first + second + third
-    _ = publish(ops, banner + whole + statement("200", 1))
+    _ = publish_file(ops, banner + whole + statement("200", 1))
 
     zeroed = "\u{0}".repeat(second.size)
     emptied = zeroed.first_bytes(second.size - 1) + "\u{c}"
@@ -411,9 +380,8 @@ test "a download fails if the stored statement has a page missing, repeated or o
 }
 
 test "a download that has begun breaks off if its last page has been lost" with scenarios {
-  with_server(() => {
-    ops = log_in("ops")
-    _ = publish(ops, page("100", 1, 2, "DEPOSIT 500\n".repeat(10_000)) + page("100", 2, 2))
+  as_admin(ops => {
+    _ = publish_file(ops, page("100", 1, 2, "DEPOSIT 500\n".repeat(10_000)) + page("100", 2, 2))
     overwrite_stored(page("100", 2, 2), " ".repeat(page("100", 2, 2).size))
     expect ops.get("/accounts/100/statements/2026-12").end is :truncated
   })
@@ -424,17 +392,16 @@ const columns_layout = `{"account":{"line":1,"width":3},`
 
 test "a page that has run into another agent's isn't served, in an upload or in the stored file"
     with scenarios {
-  with_server(() => {
-    ops = log_in("ops")
+  as_admin(ops => {
     otieno = add_agent(ops, "otieno", "100")
     (own, other) = ("100 1/1\nOTIENO\n\u{c}", "200 1/1\nKAMAU\n\u{c}")
     run_together = own.replace("\u{c}", " ") + other
-    _ = publish(ops, own + other, layout: columns_layout)
-    _ = publish(ops, run_together, layout: columns_layout)
+    _ = publish_file(ops, own + other, layout: columns_layout)
+    _ = publish_file(ops, run_together, layout: columns_layout)
     expect download(otieno, "100") == own
 
     long = own.replace("OTIENO", "OTIENO".repeat(4))
-    _ = publish(ops, long, "2027-01", columns_layout)
+    _ = publish_file(ops, long, "2027-01", columns_layout)
     overwrite_stored(long, run_together.replace("KAMAU", "KAMAU   "))
     reply = otieno.get("/accounts/100/statements/2027-01")
     expect reply.status() == 500 and not reply.contains("KAMAU")
@@ -442,25 +409,14 @@ test "a page that has run into another agent's isn't served, in an upload or in 
 }
 
 test "a zeroed block that takes a form feed and the next header leaks nothing" with scenarios {
-  with_server(() => {
-    ops = log_in("ops")
+  as_admin(ops => {
     otieno = add_agent(ops, "otieno", "100")
     own = statement("100", 1, "OTIENO\n".repeat(500))
     file = own + statement("200", 2, "KAMAU\n".repeat(500))
-    _ = publish(ops, file)
-    _ = publish(ops, file[..2_048] + "\u{0}".repeat(4_096) + file[6_144..])
+    _ = publish_file(ops, file)
+    _ = publish_file(ops, file[..2_048] + "\u{0}".repeat(4_096) + file[6_144..])
     served = otieno.get("/accounts/100/statements/2026-12")
     expect not served.contains("KAMAU") and served.body == own
-  })
-}
-
-// Returns each of a run's stretches, as its span, its reason or else its kind, and any account.
-fn stretches_of(ops: TestClient, id: Str) -> List<Text> {
-  listed = json.parse(ops.get("/runs/{id}/stretches").body)
-  listed.at("items").items().map(it => {
-    verdict = it.at("reason").opt_text() else it.at("kind").text()
-    account = it.at("account").opt_text() else ""
-    copy "{it.at("start").int()}..{it.at("end").int()} {verdict} {account}".trim()
   })
 }
 
@@ -468,9 +424,8 @@ fn zeros(count: Size) -> Text { "\u{0}".repeat(count) }
 
 test "a rerun whose page has been zeroed up to its trailing blanks displaces nothing"
     with scenarios {
-  with_server(() => {
-    ops = log_in("ops")
-    first = publish(ops, deposit("100", 500))
+  as_admin(ops => {
+    first = publish_file(ops, deposit("100", 500))
     rerun = upload(
       ops,
       "PAGE 1 OF 2\nAGENT NO: 100\nDEPOSIT 5{zeros(4_096)}  \n\u{c}"
@@ -483,15 +438,14 @@ test "a rerun whose page has been zeroed up to its trailing blanks displaces not
       expect items_of(ops, "/runs/{rerun}/changes") == ["100 false {first} kept"]
     }
 
-    expect ops.post("/runs/{rerun}/publish", "").status() == 200
+    publish(ops, rerun)
     expect download(ops, "100") == deposit("100", 500)
   })
 }
 
 test "zeros are padding before a page or after it, but 512 before its form feed aren't"
     with scenarios {
-  with_server(() => {
-    ops = log_in("ops")
+  as_admin(ops => {
     own = deposit("100", 500)
     cases: List<(Text, List<Text>)> = [
       (own.replace("\u{c}", zeros(511) + "\u{c}"), ["0..550 statement 100"]),
@@ -501,16 +455,15 @@ test "zeros are padding before a page or after it, but 512 before its form feed 
     ]
 
     for (file, stretches) in cases {
-      expect stretches_of(ops, publish(ops, file, layout: plain_layout)) == stretches
+      expect stretches_of(ops, publish_file(ops, file, layout: plain_layout)) == stretches
     }
   })
 }
 
 test "a download fails on a zeroed page that was indexed as a statement" with scenarios {
-  with_server(() => {
-    ops = log_in("ops")
+  as_admin(ops => {
     lines = "DEPOSIT 500\n".repeat(50)
-    id = publish(ops, statement("100", 1, lines))
+    id = publish_file(ops, statement("100", 1, lines))
     indexed = stretches_of(ops, id)
     overwrite_stored(statement("100", 1, lines), statement("100", 1, zeros(lines.size)))
     expect ops.get("/accounts/100/statements/2026-12").status() == 500
@@ -524,27 +477,25 @@ const second_of_200 = "PAGE 2 OF 2\nAGENT NO: 200\nDEPOSIT 70\n\u{c}"
 const all_of_300 = "PAGE 1 OF 1\nAGENT NO: 300\nDEPOSIT 1\n\u{c}"
 
 test "a statement is held back if the next account's first page is missing" with scenarios {
-  with_server(() => {
-    ops = log_in("ops")
-    id = publish(ops, run_on + second_of_200 + all_of_300)
+  as_admin(ops => {
+    id = publish_file(ops, run_on + second_of_200 + all_of_300)
     expect download(ops, "100") is none
     expect stretches_of(ops, id)
       == ["0..54 lost_boundary 100", "54..92 out_of_sequence 200", "92..129 statement 300"]
 
-    spaced = publish(ops, run_on + "\u{c}" + second_of_200 + all_of_300)
+    spaced = publish_file(ops, run_on + "\u{c}" + second_of_200 + all_of_300)
     expect stretches_of(ops, spaced)[..2] == ["0..54 lost_boundary 100", "54..55 separator"]
 
-    before_totals = publish(ops, "PAGE 1 OF 1\nAGENT NO: 100\nDEPOSIT 500\n\u{c}TOTALS\n\u{c}")
+    before_totals = publish_file(ops, "PAGE 1 OF 1\nAGENT NO: 100\nDEPOSIT 500\n\u{c}TOTALS\n\u{c}")
     expect stretches_of(ops, before_totals) == ["0..39 statement 100", "39..47 no_header"]
   })
 }
 
 test "a rerun that has lost a boundary displaces neither of the statements beside it"
     with scenarios {
-  with_server(() => {
-    ops = log_in("ops")
-    _ = publish(ops, statement("100", 1) + statement("200", 2) + statement("300", 1))
-    _ = publish(ops, run_on + second_of_200 + all_of_300)
+  as_admin(ops => {
+    _ = publish_file(ops, statement("100", 1) + statement("200", 2) + statement("300", 1))
+    _ = publish_file(ops, run_on + second_of_200 + all_of_300)
     expect download(ops, "100") == statement("100", 1)
     expect download(ops, "200") == statement("200", 2)
     expect download(ops, "300") == all_of_300
@@ -553,28 +504,26 @@ test "a rerun that has lost a boundary displaces neither of the statements besid
 
 test "neither a banner nor a garbled page is served with the page that lost its form feed"
     with scenarios {
-  with_server(() => {
-    ops = log_in("ops")
-    _ = publish(ops, statement("100", 1))
+  as_admin(ops => {
+    _ = publish_file(ops, statement("100", 1))
     top = "PAGE 1 OF 1\nAGENT NO: 100\n"
-    with_banner = publish(ops, top + "DEPOSIT 500\n*** JOB 200 WANJIKU BALANCE 900\n\u{c}")
+    with_banner = publish_file(ops, top + "DEPOSIT 500\n*** JOB 200 WANJIKU BALANCE 900\n\u{c}")
     expect download(ops, "100") == statement("100", 1)
     expect stretches_of(ops, with_banner) == ["0..71 two_headers"]
 
     layout = layout_json.replace(`"OF"`, `"OF","end_text":"CLOSING"`)
     garbled_page = "PA#E 1 OF 1\nAGENT NO: 200\nCLOSING 9\n\u{c}"
-    with_page = publish(ops, top + "CLOSING 5\n" + garbled_page, layout: layout)
+    with_page = publish_file(ops, top + "CLOSING 5\n" + garbled_page, layout: layout)
     expect download(ops, "100") == statement("100", 1)
     expect stretches_of(ops, with_page) == ["0..73 two_headers"]
   })
 }
 
 test "a page whose account is garbled doesn't go to the head agent that it names" with scenarios {
-  with_server(() => {
-    ops = log_in("ops")
+  as_admin(ops => {
     own = "PAGE 1 OF 1\nAGENT NO: 100  HEAD AGENT NO: ###\nDEPOSIT 900\n\u{c}"
-    expect stretches_of(ops, publish(ops, own)) == ["0..59 statement 100"]
-    rerun = publish(ops, "PAGE 1 OF 1\nAGENT NO: ###  HEAD AGENT NO: 100\nDEPOSIT 900\n\u{c}")
+    expect stretches_of(ops, publish_file(ops, own)) == ["0..59 statement 100"]
+    rerun = publish_file(ops, "PAGE 1 OF 1\nAGENT NO: ###  HEAD AGENT NO: 100\nDEPOSIT 900\n\u{c}")
     expect download(ops, "100") == own
     expect stretches_of(ops, rerun) == ["0..59 no_header"]
   })
@@ -593,9 +542,8 @@ fn layout_counting(columns: Str?) -> Text {
 }
 
 test "a name with an accent doesn't move the account, if columns count characters" with scenarios {
-  with_server(() => {
-    ops = log_in("ops")
-    id = publish(ops, padded_by_characters.join(""), layout: layout_counting(`"characters"`))
+  as_admin(ops => {
+    id = publish_file(ops, padded_by_characters.join(""), layout: layout_counting(`"characters"`))
     expect stretches_of(ops, id)
       == ["0..29 statement 100", "29..56 statement 200", "56..87 statement 300"]
 
@@ -613,8 +561,7 @@ test "a name with an accent doesn't move the account, if columns count character
 
 test "columns count bytes unless a layout says characters, and it can say nothing else"
     with scenarios {
-  with_server(() => {
-    ops = log_in("ops")
+  as_admin(ops => {
     id = upload(ops, padded_by_characters.join(""))
     in_bytes: List<Text> = ["0..29 no_header", "29..56 statement 200", "56..87 no_header"]
     for layout in [layout_counting(none), layout_counting(`"bytes"`)] {
@@ -633,8 +580,7 @@ test "columns count bytes unless a layout says characters, and it can say nothin
 }
 
 test "a period needs a place and a known format, and a run shows both" with scenarios {
-  with_server(() => {
-    ops = log_in("ops")
+  as_admin(ops => {
     id = upload(ops, statement("100", 1))
     index(ops, id, dated_layout())
     shown = ops.get("/runs/{id}")
@@ -656,8 +602,7 @@ test "a period needs a place and a known format, and a run shows both" with scen
 }
 
 test "a statement is held back unless each of its pages prints the run's month" with scenarios {
-  with_server(() => {
-    ops = log_in("ops")
+  as_admin(ops => {
     pages = [
       dated_page("100", 1, 1, december),
       dated_page("200", 1, 1, november),
@@ -667,7 +612,7 @@ test "a statement is held back unless each of its pages prints the run's month" 
       dated_page("400", 2, 2, "31/12/2025"),
     ]
 
-    id = publish(ops, pages.join(""), layout: dated_layout())
+    id = publish_file(ops, pages.join(""), layout: dated_layout())
     for _ in 0..2 {
       expect stretches_of(ops, id) == [
         "0..46 statement 100",
@@ -681,7 +626,7 @@ test "a statement is held back unless each of its pages prints the run's month" 
       start([])
     }
 
-    expect ops.post("/runs/{id}/withdraw", "").status() == 200
+    withdraw(ops, id)
     index(ops, id)
     expect stretches_of(ops, id) == [
       "0..46 statement 100",
@@ -693,8 +638,7 @@ test "a statement is held back unless each of its pages prints the run's month" 
 }
 
 test "every other reason comes before the period" with scenarios {
-  with_server(() => {
-    ops = log_in("ops")
+  as_admin(ops => {
     pages = [
       dated_page("100", 1, 1, november),
       dated_page("200", 1, 1, december),
@@ -717,8 +661,7 @@ test "every other reason comes before the period" with scenarios {
 }
 
 test "a period is read in the layout's format, and has to be a real date" with scenarios {
-  with_server(() => {
-    ops = log_in("ops")
+  as_admin(ops => {
     cases = [
       ("YYYY-MM", "2026-12", "statement"),
       ("MM/YYYY", "12/2026", "statement"),
@@ -735,22 +678,21 @@ test "a period is read in the layout's format, and has to be a real date" with s
 
     for (format, period, verdict) in cases {
       file = dated_page("100", 1, 1, period)
-      id = publish(ops, file, layout: dated_layout(format))
+      id = publish_file(ops, file, layout: dated_layout(format))
       expect stretches_of(ops, id) == ["0..{file.size} {verdict} 100"]
     }
 
-    short = publish(ops, "PAGE 1 OF 1\nAGENT NO: 100\u{c}", layout: dated_layout())
+    short = publish_file(ops, "PAGE 1 OF 1\nAGENT NO: 100\u{c}", layout: dated_layout())
     expect stretches_of(ops, short) == ["0..26 no_period 100"]
   })
 }
 
 test "a download fails if a stored page no longer prints the run's month" with scenarios {
-  with_server(() => {
-    ops = log_in("ops")
+  as_admin(ops => {
     wanjiku = add_agent(ops, "wanjiku", "1")
     assign(ops, "100", head: "1")
     pages = [dated_page("100", 1, 2, december), dated_page("100", 2, 2, december)]
-    _ = publish(ops, banner + pages.join(blank + banner), layout: dated_layout())
+    _ = publish_file(ops, banner + pages.join(blank + banner), layout: dated_layout())
     for sound in pages {
       for period in [november, "##/12/2026"] {
         expect download(wanjiku, "100") == pages.join("")
@@ -761,22 +703,6 @@ test "a download fails if a stored page no longer prints the run's month" with s
       }
     }
   })
-}
-
-// Returns each item of a list as the JSON of its values, having followed it to its last part.
-fn items_of(ops: TestClient, path: Str, limit: Int = 2) -> List<Text> {
-  var items = List<Text>(), from = ""
-  loop {
-    reply = ops.get("{path}{if path.has('?') { "&" } else { "?" }}limit={limit}&from={from}")
-    expect reply.status() == 200
-    part = json.parse(reply.body)
-    for item in part.at("items").items() {
-      items.push(item.entries().map(it => it.value.json().replace(`"`, "")).join(" "))
-    }
-
-    from = part.at("next").opt_text() else return items
-    expect reply.int_at("items.size") == limit
-  }
 }
 
 // Returns the ids of a published run, and of a later one that's only indexed.
@@ -798,15 +724,14 @@ fn run_and_rerun(ops: TestClient) -> (Text, Text) {
     dated_page("400", 1, 1, november),
   ]
 
-  run = publish(ops, first.join(""), layout: dated_layout())
+  run = publish_file(ops, first.join(""), layout: dated_layout())
   rerun = upload(ops, second.join(""))
   index(ops, rerun, dated_layout())
   (run, rerun)
 }
 
 test "staff see what a run changes, whether or not it's published" with scenarios {
-  with_server(() => {
-    ops = log_in("ops")
+  as_admin(ops => {
     (run, rerun) = run_and_rerun(ops)
     path = "/runs/{rerun}/changes"
     for _ in 0..2 {
@@ -825,7 +750,7 @@ test "staff see what a run changes, whether or not it's published" with scenario
       expect items_of(ops, "{path}?effect=added", limit: 1)
         == ["300 true null added", "90 false null added"]
       expect items_of(ops, "{path}?effect=added&listed=true") == ["300 true null added"]
-      expect ops.post("/runs/{rerun}/publish", "").status() == 200
+      publish(ops, rerun)
     }
 
     expect download(ops, "100")
@@ -848,9 +773,8 @@ test "staff see what a run changes, whether or not it's published" with scenario
 
 test "a run's changes are narrowed by an effect, true or false, and by nothing else"
     with scenarios {
-  with_server(() => {
-    ops = log_in("ops")
-    id = publish(ops, statement("100", 1))
+  as_admin(ops => {
+    id = publish_file(ops, statement("100", 1))
     for name in ["effect", "listed", "limit"] {
       for value in ["", "0", "on", "yes", "TRUE", "Added", "null"] {
         expect ops.get("/runs/{id}/changes?{name}={value}").status() == 400
@@ -862,8 +786,7 @@ test "a run's changes are narrowed by an effect, true or false, and by nothing e
 }
 
 test "staff see who is missing, and who would be with another run" with scenarios {
-  with_server(() => {
-    ops = log_in("ops")
+  as_admin(ops => {
     (run, rerun) = run_and_rerun(ops)
     path = "/months/2026-12/missing"
     expect items_of(ops, path)
@@ -876,18 +799,17 @@ test "staff see who is missing, and who would be with another run" with scenario
     expect items_of(ops, "/months/2026-11/missing")
       == List.filled_by(5, at => "{at + 1}00 null absent")
 
-    expect ops.post("/runs/{rerun}/publish", "").status() == 200
+    publish(ops, rerun)
     expect items_of(ops, path) == left and items_of(ops, "{path}?with={run}") == left
 
-    expect ops.post("/runs/{run}/withdraw", "").status() == 200
+    withdraw(ops, run)
     expect items_of(ops, path) == ["200 {rerun} wrong_period", left[0], left[1]]
     expect items_of(ops, "{path}?with={run}") == left
   })
 }
 
 test "only staff check a run, once it's indexed, and against its own month" with scenarios {
-  with_server(() => {
-    ops = log_in("ops")
+  as_admin(ops => {
     otieno = add_agent(ops, "otieno", "100")
     id = upload(ops, statement("100", 1))
     for path in [
@@ -919,11 +841,11 @@ const misfiled = deposit("100", 600) + deposit("200", 600, total: 2) + deposit("
 // Returns the ids of four runs. The second is November's file under December, and is only indexed.
 fn misfile(ops: TestClient) -> (Text, Text, Text, Text) {
   for account in ["100", "200", "300"] { assign(ops, account) }
-  a = publish(ops, deposit("100", 500) + deposit("200", 500), "2026-11", plain_layout)
+  a = publish_file(ops, deposit("100", 500) + deposit("200", 500), "2026-11", plain_layout)
   b = upload(ops, misfiled)
   index(ops, b, plain_layout)
-  c = publish(ops, deposit("100", 700), "2026-12", plain_layout)
-  d = publish(ops, deposit("100", 800), "2026-11", plain_layout)
+  c = publish_file(ops, deposit("100", 700), "2026-12", plain_layout)
+  d = publish_file(ops, deposit("100", 800), "2026-11", plain_layout)
   (a, b, c, d)
 }
 
@@ -934,8 +856,7 @@ fn standing(run: scenarios.Reply) -> Text {
 }
 
 test "a moved run is its new month's latest, and nothing else changes" with scenarios {
-  with_server(() => {
-    ops = log_in("ops")
+  as_admin(ops => {
     (a, b, c, d) = misfile(ops)
     (otieno, kamau) = (add_agent(ops, "otieno", "100"), add_agent(ops, "kamau", "300"))
     var shown = [c, b, d, a].map(id => ops.get("/runs/{id}").body)
@@ -953,8 +874,7 @@ test "a moved run is its new month's latest, and nothing else changes" with scen
 }
 
 test "a moved run is checked against its new month" with scenarios {
-  with_server(() => {
-    ops = log_in("ops")
+  as_admin(ops => {
     (a, b, _, d) = misfile(ops)
     expect move(ops, b, "2026-11").status() == 200
     expect items_of(ops, "/runs/{b}/changes")
@@ -966,8 +886,7 @@ test "a moved run is checked against its new month" with scenarios {
 }
 
 test "a run is moved even beside its own copy, and a repeated move changes nothing" with scenarios {
-  with_server(() => {
-    ops = log_in("ops")
+  as_admin(ops => {
     (_, b, _, _) = misfile(ops)
     moved = move(ops, b, "2026-11")
     repeated = ops.post("/months/2026-11/runs", misfiled, :text)
@@ -986,12 +905,11 @@ test "a run is moved even beside its own copy, and a repeated move changes nothi
 
 test "a moved run is served for its new month, and moves again only once it's withdrawn"
     with scenarios {
-  with_server(() => {
-    ops = log_in("ops")
+  as_admin(ops => {
     (_, b, _, _) = misfile(ops)
     expect move(ops, b, "2026-11").status() == 200
     expect move(ops, upload(ops, misfiled), "2026-11").status() == 200
-    published = ops.post("/runs/{b}/publish", "")
+    published = try_publish(ops, b)
     kill()
     start([])
     expect download(ops, "100", "2026-11") == deposit("100", 600)
@@ -1005,7 +923,7 @@ test "a moved run is served for its new month, and moves again only once it's wi
     }
 
     expect move(ops, b, "2026-13").status() == 400
-    expect ops.post("/runs/{b}/withdraw", "").status() == 200
+    withdraw(ops, b)
     expect standing(move(ops, b, "2026-10")) == "2026-10 1 indexed"
     expect download(ops, "100", "2026-11") == deposit("100", 800)
     expect download(ops, "100", "2026-10") is none
@@ -1014,8 +932,7 @@ test "a moved run is served for its new month, and moves again only once it's wi
 }
 
 test "a move needs staff, a known run and a month, or it changes nothing" with scenarios {
-  with_server(() => {
-    ops = log_in("ops")
+  as_admin(ops => {
     id = upload(ops, misfiled)
     index(ops, id, plain_layout)
     shown = ops.get("/runs/{id}").body
@@ -1042,8 +959,7 @@ test "a move needs staff, a known run and a month, or it changes nothing" with s
 
 test "a moved run's periods are judged by its new month, without its being described again"
     with scenarios {
-  with_server(() => {
-    ops = log_in("ops")
+  as_admin(ops => {
     pages = [
       dated_page("100", 1, 1, november),
       dated_page("200", 1, 1, december),
@@ -1071,7 +987,7 @@ test "a moved run's periods are judged by its new month, without its being descr
 
     expect becomes_true(1m, () => since.was_logged("swept scan"))
     expect items_of(ops, "/runs/{id}/changes?effect=added") == ["100 false null added"]
-    expect ops.post("/runs/{id}/publish", "").status() == 200
+    publish(ops, id)
     expect download(ops, "100", "2026-11") == pages[0]
     expect download(ops, "200", "2026-11") is none and download(ops, "200") is none
   })
@@ -1103,10 +1019,9 @@ fn upload_again(ops: TestClient, file: Str) -> scenarios.Reply {
 
 test "uploading the original again mends a file that was cut short, removed or altered"
     with scenarios {
-  with_server(() => {
-    ops = log_in("ops")
+  as_admin(ops => {
     otieno = add_agent(ops, "otieno", "101")
-    id = publish(ops, two_deposits, layout: plain_layout)
+    id = publish_file(ops, two_deposits, layout: plain_layout)
     shown = ops.get("/runs/{id}").body
     damages: List<Text?> = [copy two_deposits[..50], none, two_deposits.replace("500", "900")]
     set_stored(id, each(damages))
@@ -1124,15 +1039,14 @@ test "uploading the original again mends a file that was cut short, removed or a
 
 test "indexing that was stuck on a lost file goes on once it's uploaded again, however much later"
     with scenarios {
-  with_server(() => {
-    ops = log_in("ops")
+  as_admin(ops => {
     id = upload(ops, two_deposits)
     set_stored(id, none)
     expect ops.put("/runs/{id}/layout", plain_layout).status() == 202
 
     // By these times its job is tried seldom, has been given up, and has been thrown away.
     wait(each(1s, 2h, 100h, 1_000h))
-    later = log_in("ops")
+    later = log_in(admin)
     stuck = later.get("/runs/{id}")
     expect stuck.text_at("stage") == "indexing"
 
@@ -1146,8 +1060,7 @@ test "indexing that was stuck on a lost file goes on once it's uploaded again, h
 
 test "stuck indexing goes on even if its first new tries come before the file is restored"
     with scenarios {
-  with_server(() => {
-    ops = log_in("ops")
+  as_admin(ops => {
     id = upload(ops, two_deposits)
     set_stored(id, two_deposits.first_bytes(50))
     expect ops.put("/runs/{id}/layout", plain_layout).status() == 202
@@ -1159,10 +1072,9 @@ test "stuck indexing goes on even if its first new tries come before the file is
 }
 
 test "an earlier run's bytes make a new run, and its file is restored by hand" with scenarios {
-  with_server(() => {
-    ops = log_in("ops")
-    earlier = publish(ops, two_deposits, layout: plain_layout)
-    _ = publish(ops, deposit("100", 600), layout: plain_layout)
+  as_admin(ops => {
+    earlier = publish_file(ops, two_deposits, layout: plain_layout)
+    _ = publish_file(ops, deposit("100", 600), layout: plain_layout)
     set_stored(earlier, none)
     expect upload(ops, two_deposits) != earlier
     expect ops.get("/accounts/101/statements/2026-12").status() == 500
@@ -1192,8 +1104,7 @@ data Kept { id: Text, sent: Text, stored: Text? }
 test "an upload's answer means that its run has those bytes, and no other file is touched" (
   steps: FileSteps,
 ) with scenarios {
-  with_server(() => {
-    ops = log_in("ops")
+  as_admin(ops => {
     var runs: List<Kept> = [Kept { id: upload(ops, misfiled), sent: misfiled, stored: misfiled }]
     for at, (harm, action) in steps {
       var run = runs.pop() else break
@@ -1215,7 +1126,7 @@ test "an upload's answer means that its run has those bytes, and no other file i
         :publish => {
           _ = ops.put("/runs/{run.id}/layout", plain_layout)
           wait(1s)
-          _ = ops.post("/runs/{run.id}/publish", "")
+          _ = try_publish(ops, run.id)
           runs.push(run)
         }
         :delete => if ops.delete("/runs/{run.id}").status() != 204 { runs.push(run) }
@@ -1227,9 +1138,8 @@ test "an upload's answer means that its run has those bytes, and no other file i
 }
 
 test "whatever fails, a damaged file is left as it was or else is wholly mended" with scenarios {
-  with_server(() => {
-    ops = log_in("ops")
-    id = publish(ops, two_deposits, layout: plain_layout)
+  as_admin(ops => {
+    id = publish_file(ops, two_deposits, layout: plain_layout)
     shown = ops.get("/runs/{id}").body
     altered = two_deposits.replace("500", "900")
     set_stored(id, altered)
@@ -1246,8 +1156,7 @@ test "whatever fails, a damaged file is left as it was or else is wholly mended"
 }
 
 test "a run that's deleted while it's uploaded again leaves no file behind" with scenarios {
-  with_server(() => {
-    ops = log_in("ops")
+  as_admin(ops => {
     id = upload(ops, `{}`)
     calls = [
       ops.new_request("POST", "/months/2026-12/runs", `{}`),
@@ -1264,8 +1173,7 @@ test "a run that's deleted while it's uploaded again leaves no file behind" with
 
 test "a file isn't restored after its run's deletion, however long restoring it takes"
     with scenarios {
-  with_server(() => {
-    ops = log_in("ops")
+  as_admin(ops => {
     id = upload(ops, two_deposits)
     fault = "slow(Disk.sync_yielding, {each(1..=6)}, 10s)"
     statuses = simulate(replay: fault, () => tasks.map_index(2, at => {
@@ -1286,14 +1194,12 @@ const full_layout = `{"account":{"line":2,"column":11,"width":32},`
 
 // One customer is a head agent and their outlet.
 fn set_up_customer(name: Str) -> Customer {
-  ops = log_in("ops")
+  ops = log_in(admin)
   (head, outlet) = ("{name}-100", "{name}-101")
-  change = json.object()
-    .put("old_password", "{name}'s long secret")
-    .put("password", "{name}'s long secret")
+  change = json.object().put("old_password", password_of(name)).put("password", password_of(name))
   expect add_agent(ops, name, head).put("/me/password", change.finish()).status() == 200
   people = [log_in(name), add_agent(ops, "{name}-outlet", outlet, head)]
-  _ = publish(ops, statement(head, 1) + statement(outlet, 2) + garbled)
+  _ = publish_file(ops, statement(head, 1) + statement(outlet, 2) + garbled)
   rerun = upload(ops, page(outlet, 1, 2), "2027-01")
   expect move(ops, rerun, "2026-12").status() == 200
   for format in ["YYYY-MM", "MM/YYYY", "DD/MM/YYYY", "DD-MON-YYYY"] {
@@ -1322,17 +1228,13 @@ test "no sequence of requests breaks a rule" (seed: request_search.Seed) with sc
 
 test "nobody else can tell that an agent has a statement" with scenarios {
   two_worlds.run(with_server, worlds => {
-    ops = log_in("ops")
+    ops = log_in(admin)
     (wanjiku, kamau) = (add_agent(ops, "wanjiku", "100"), add_agent(ops, "kamau", "200"))
     id = upload(ops, statement("100", 1))
     index(ops, id)
     holder = ops.get("/accounts/100").text_at("holder")
     outsiders = [kamau, anonymous()]
-    _ = worlds.secretly(
-      owner: wanjiku,
-      outsiders: outsiders,
-      () => ops.post("/runs/{id}/publish", ""),
-    )
+    _ = worlds.secretly(owner: wanjiku, outsiders: outsiders, () => try_publish(ops, id))
     for outsider in outsiders {
       _ = outsider.post("/runs/{id}/withdraw", "")
       _ = outsider.delete("/runs/{id}")
@@ -1344,8 +1246,7 @@ test "nobody else can tell that an agent has a statement" with scenarios {
 }
 
 test "whatever fails, an upload is saved once and its indexing finishes" with scenarios {
-  with_server(() => {
-    ops = log_in("ops")
+  as_admin(ops => {
     file = statement("100", 2) + garbled
     sender = ops.with_header("idempotency-key", "december")
     first = simulate(() => {
@@ -1365,7 +1266,7 @@ test "whatever fails, an upload is saved once and its indexing finishes" with sc
     if ops.get("/runs/{id}").text_at("stage") == "uploaded" { index(ops, id) }
     wait_until_indexed(ops, id)
     expect ops.get("/runs/{id}/stretches").int_at("items.size") == 2
-    expect ops.post("/runs/{id}/publish", "").status() == 200
+    publish(ops, id)
     expect download(ops, "100") == statement("100", 2)
 
     // By the next start, no failed or repeated upload has left a copy behind.
@@ -1377,8 +1278,7 @@ test "whatever fails, an upload is saved once and its indexing finishes" with sc
 }
 
 test "an upload that couldn't clean up after itself is erased at the next start" with scenarios {
-  with_server(() => {
-    ops = log_in("ops")
+  as_admin(ops => {
     faults = "cancel(Disk.publish, 1), error(Disk.unlink, 1, failed(other))"
     _ = simulate(replay: faults, () => ops.post("/months/2026-12/runs", statement("100", 1), :text))
     expect count_files_containing("AGENT NO") == 1
@@ -1390,8 +1290,7 @@ test "an upload that couldn't clean up after itself is erased at the next start"
 }
 
 test "on a full disk an upload is refused, and staff can still delete a run" with scenarios {
-  with_server(() => {
-    ops = log_in("ops")
+  as_admin(ops => {
     id = upload(ops, statement("100", 1))
     main_host().edit_disk(disk => { disk.free_bytes = 0 })
     expect ops.post("/months/2026-12/runs", statement("200", 1), :text).status() == 507
@@ -1403,11 +1302,10 @@ test "on a full disk an upload is refused, and staff can still delete a run" wit
 
 test "while staff publish, describe and delete a rerun at once, an agent gets a whole statement"
     with scenarios {
-  with_server(() => {
-    ops = log_in("ops")
+  as_admin(ops => {
     otieno = add_agent(ops, "otieno", "100")
     (original, corrected) = (statement("100", 2), statement("100", 3, "CORRECTED"))
-    _ = publish(ops, original)
+    _ = publish_file(ops, original)
     id = upload(ops, corrected)
     index(ops, id)
     calls = [
@@ -1438,8 +1336,7 @@ type Reruns = List<Rerun> where it.size <= 5
 
 test "the server agrees with a plain map of the latest complete statements" (reruns: Reruns)
     with scenarios {
-  with_server(() => {
-    ops = log_in("ops")
+  as_admin(ops => {
     var model = Map<Int, Text>()
     for number, rerun in reruns {
       var file = banner.replace("4411", "{number}"), tail = "{garbled}"
@@ -1451,8 +1348,8 @@ test "the server agrees with a plain map of the latest complete statements" (rer
         if printing is :whole and not rerun.is_withdrawn { model[account] = text }
       }
 
-      id = publish(ops, file + tail)
-      if rerun.is_withdrawn { expect ops.post("/runs/{id}/withdraw", "").status() == 200 }
+      id = publish_file(ops, file + tail)
+      if rerun.is_withdrawn { withdraw(ops, id) }
       for account in 0..3 { expect download(ops, "{account}") == model.get(account) }
     }
   })
@@ -1518,17 +1415,16 @@ fn Model.changes(self, at: Int) -> List<Text> {
 test "what staff are shown is what happens, as each run is published or withdrawn" (
   runs: PrintedRuns,
 ) with scenarios {
-  with_server(() => {
-    ops = log_in("ops")
+  as_admin(ops => {
     for account in 1..=4 { assign(ops, "{account}") }
-    _ = publish(ops, statement("1", 1) + page("2", 1, 2), "2027-01")
+    _ = publish_file(ops, statement("1", 1) + page("2", 1, 2), "2027-01")
 
     var model = Model { runs, ids: [] }
     for at, run in runs {
       file = List.filled_by(4, account => print_for(account, run.outcomes[account], at)).join("")
       id = upload(ops, banner.replace("4411", "{at}") + file)
       index(ops, id, dated_layout())
-      if run.is_published { expect ops.post("/runs/{id}/publish", "").status() == 200 }
+      if run.is_published { publish(ops, id) }
       model.ids.push(id)
     }
 
@@ -1543,8 +1439,7 @@ test "what staff are shown is what happens, as each run is published or withdraw
 
       expect items_of(ops, "/months/2026-12/missing?with={id}") == model.after(at, true).missing()
 
-      action = if run.is_published { "withdraw" } else { "publish" }
-      expect ops.post("/runs/{id}/{action}", "").status() == 200
+      if run.is_published { withdraw(ops, id) } else { publish(ops, id) }
       model = model.after(at, not run.is_published)
       expect items_of(ops, "/runs/{id}/changes") == changes
       expect items_of(ops, "/months/2026-12/missing") == model.missing()
@@ -1558,8 +1453,7 @@ test "what staff are shown is what happens, as each run is published or withdraw
 
 test "while a run is described again or deleted, staff see all of its changes or none"
     with scenarios {
-  with_server(() => {
-    ops = log_in("ops")
+  as_admin(ops => {
     (_, rerun) = run_and_rerun(ops)
     paths = [
       "/runs/{rerun}/changes",
@@ -1581,8 +1475,7 @@ test "while a run is described again or deleted, staff see all of its changes or
 
 test "a run that's moved partway through its indexing is still indexed, by its new month"
     with scenarios {
-  with_server(() => {
-    ops = log_in("ops")
+  as_admin(ops => {
     accounts = 4_100  // They take three windows.
     id = upload(ops, List.filled_by(accounts, at => dated_page("{at}", 1, 1, november)).join(""))
 
@@ -1605,8 +1498,7 @@ test "a run that's moved partway through its indexing is still indexed, by its n
 }
 
 test "whatever fails, a run is moved once and its indexing finishes" with scenarios {
-  with_server(() => {
-    ops = log_in("ops")
+  as_admin(ops => {
     _ = upload(ops, banner, "2026-11")
     id = upload(ops, dated_page("100", 1, 1, november) + dated_page("200", 1, 1, december))
     index(ops, id, dated_layout())
@@ -1625,8 +1517,7 @@ test "whatever fails, a run is moved once and its indexing finishes" with scenar
 
 test "while staff move, publish and upload at once, each run gets a number of its own"
     with scenarios {
-  with_server(() => {
-    ops = log_in("ops")
+  as_admin(ops => {
     own = dated_page("100", 1, 1, december)
     (id, other) = (upload(ops, own), upload(ops, banner))
     index(ops, id, dated_layout())
@@ -1690,15 +1581,14 @@ test "no move changes what an agent sees, and a moved run is served as a fresh u
   files: [Filed; 3],
   steps: Steps,
 ) with scenarios {
-  with_server(() => {
-    ops = log_in("ops")
+  as_admin(ops => {
     wanjiku = add_agent(ops, "wanjiku", "0")
     assign(ops, "1", head: "0")
     var ids = List<Text>(), runs = files, arrivals: List<Int> = [0, 1, 2]
     for at, run in runs {
       id = upload(ops, run.page(0, at) + run.page(1, at), run.under.month)
       index(ops, id, if run.is_dated { dated_layout() } else { layout_json })
-      if run.is_published { expect ops.post("/runs/{id}/publish", "").status() == 200 }
+      if run.is_published { publish(ops, id) }
       ids.push(id)
     }
 
@@ -1720,8 +1610,7 @@ test "no move changes what an agent sees, and a moved run is served as a fresh u
           expect untouched.map(id => ops.get("/runs/{id}").body) == shown
         }
         :publish_or_withdraw(at) => {
-          action = if runs[at].is_published { "withdraw" } else { "publish" }
-          expect ops.post("/runs/{ids[at]}/{action}", "").status() == 200
+          if runs[at].is_published { withdraw(ops, ids[at]) } else { publish(ops, ids[at]) }
           runs[at].is_published = not runs[at].is_published
         }
       }
