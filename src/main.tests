@@ -9,12 +9,12 @@ import server/scenarios {
 }
 import server/two_worlds
 import ./printer {
-  banner, blank, dated_layout, dated_page, december, garbled, layout_json, november, page,
-  statement,
+  banner, blank, dated_layout, dated_page, december, deposit, extended, garbled, layout_json,
+  november, page, plain_layout, plain_page, statement,
 }
 import ./scenes {
   add_agent, add_person, admin, as_admin, assign, download, index, items_of, log_in, move,
-  password_of, publish, publish_file, stretches_of, try_login, try_publish, upload,
+  password_of, publish, publish_file, set_stored, stretches_of, try_login, try_publish, upload,
   wait_until_indexed, with_server, withdraw,
 }
 
@@ -320,24 +320,13 @@ test "withdrawing a rerun brings back what it replaced, and it can then be delet
   })
 }
 
-// Damages an uploaded file behind the server's back.
-fn overwrite_stored(original: Str, damaged: Str) {
-  expect damaged.size == original.size and count_files_containing(original) == 1
-  main_host().edit_disk(disk => {
-    for path in disk.files.keys() {
-      if disk.files.get(path) is some(stored) and stored.contains(original) {
-        disk.files[path] = stored.replace(original, damaged)
-      }
-    }
-  })
-}
-
 test "a page isn't served if the stored file no longer has the agent's header on it"
     with scenarios {
   as_admin(ops => {
     otieno = add_agent(ops, "otieno", "100")
-    _ = publish_file(ops, statement("100", 1))
-    overwrite_stored(statement("100", 1), statement("200", 1))
+    id = publish_file(ops, statement("100", 1))
+    expect count_files_containing(statement("100", 1)) == 1
+    set_stored(id, statement("200", 1))
 
     reply = otieno.get("/accounts/100/statements/2026-12")
     expect reply.status() == 500 and not reply.contains("AGENT NO")
@@ -352,7 +341,8 @@ test "a download fails if the stored statement has a page missing, repeated or o
     assign(ops, "200", head: "1")
     (first, second, third) = (page("100", 1, 3), page("100", 2, 3), page("100", 3, 3))
     whole = first + second + third
-    _ = publish_file(ops, banner + whole + statement("200", 1))
+    file = banner + whole + statement("200", 1)
+    id = publish_file(ops, file)
 
     zeroed = "\u{0}".repeat(second.size)
     emptied = zeroed.first_bytes(second.size - 1) + "\u{c}"
@@ -369,11 +359,12 @@ test "a download fails if the stored statement has a page missing, repeated or o
     ]
 
     for damaged in damages {
-      overwrite_stored(banner + whole, banner + damaged)
+      expect damaged.size == whole.size
+      set_stored(id, file.replace(whole, damaged))
       expect wanjiku.get("/accounts/100/statements/2026-12").status() == 500
       expect wanjiku.get("/accounts/1/outlets/2026-12/joined").status() == 500
       expect download(wanjiku, "200") == statement("200", 1)
-      overwrite_stored(banner + damaged, banner + whole)
+      set_stored(id, file)
       expect download(wanjiku, "100") == whole
     }
   })
@@ -381,8 +372,8 @@ test "a download fails if the stored statement has a page missing, repeated or o
 
 test "a download that has begun breaks off if its last page has been lost" with scenarios {
   as_admin(ops => {
-    _ = publish_file(ops, page("100", 1, 2, "DEPOSIT 500\n".repeat(10_000)) + page("100", 2, 2))
-    overwrite_stored(page("100", 2, 2), " ".repeat(page("100", 2, 2).size))
+    (first, last) = (page("100", 1, 2, "DEPOSIT 500\n".repeat(10_000)), page("100", 2, 2))
+    set_stored(publish_file(ops, first + last), first + " ".repeat(last.size))
     expect ops.get("/accounts/100/statements/2026-12").end is :truncated
   })
 }
@@ -401,8 +392,9 @@ test "a page that has run into another agent's isn't served, in an upload or in 
     expect download(otieno, "100") == own
 
     long = own.replace("OTIENO", "OTIENO".repeat(4))
-    _ = publish_file(ops, long, "2027-01", columns_layout)
-    overwrite_stored(long, run_together.replace("KAMAU", "KAMAU   "))
+    damaged = run_together.replace("KAMAU", "KAMAU   ")
+    expect damaged.size == long.size
+    set_stored(publish_file(ops, long, "2027-01", columns_layout), damaged)
     reply = otieno.get("/accounts/100/statements/2027-01")
     expect reply.status() == 500 and not reply.contains("KAMAU")
   })
@@ -432,7 +424,7 @@ test "a rerun whose page has been zeroed up to its trailing blanks displaces not
         + "PAGE 2 OF 2\nAGENT NO: 100\nCLOSING 5\n\u{c}",
     )
 
-    for layout in [plain_layout, plain_layout.replace(`"OF"`, `"OF","end_text":"CLOSING"`)] {
+    for layout in [plain_layout, extended(plain_layout, `"end_text":"CLOSING"`)] {
       index(ops, rerun, layout)
       expect stretches_of(ops, rerun) == ["0..4135 zeroed", "4135..4172 out_of_sequence 100"]
       expect items_of(ops, "/runs/{rerun}/changes") == ["100 false {first} kept"]
@@ -465,16 +457,16 @@ test "a download fails on a zeroed page that was indexed as a statement" with sc
     lines = "DEPOSIT 500\n".repeat(50)
     id = publish_file(ops, statement("100", 1, lines))
     indexed = stretches_of(ops, id)
-    overwrite_stored(statement("100", 1, lines), statement("100", 1, zeros(lines.size)))
+    set_stored(id, statement("100", 1, zeros(lines.size)))
     expect ops.get("/accounts/100/statements/2026-12").status() == 500
     expect stretches_of(ops, id) == indexed
   })
 }
 
 // 100's page has lost its end, and goes on with what's left of 200's first page.
-const run_on = "PAGE 1 OF 1\nAGENT NO: 100\nDEPOSIT 500\nWITHDRAWAL 900\n\u{c}"
-const second_of_200 = "PAGE 2 OF 2\nAGENT NO: 200\nDEPOSIT 70\n\u{c}"
-const all_of_300 = "PAGE 1 OF 1\nAGENT NO: 300\nDEPOSIT 1\n\u{c}"
+const run_on = plain_page("100", 1, 1, "DEPOSIT 500\nWITHDRAWAL 900")
+const second_of_200 = plain_page("200", 2, 2, "DEPOSIT 70")
+const all_of_300 = deposit("300", 1)
 
 test "a statement is held back if the next account's first page is missing" with scenarios {
   as_admin(ops => {
@@ -511,7 +503,7 @@ test "neither a banner nor a garbled page is served with the page that lost its 
     expect download(ops, "100") == statement("100", 1)
     expect stretches_of(ops, with_banner) == ["0..71 two_headers"]
 
-    layout = layout_json.replace(`"OF"`, `"OF","end_text":"CLOSING"`)
+    layout = extended(layout_json, `"end_text":"CLOSING"`)
     garbled_page = "PA#E 1 OF 1\nAGENT NO: 200\nCLOSING 9\n\u{c}"
     with_page = publish_file(ops, top + "CLOSING 5\n" + garbled_page, layout: layout)
     expect download(ops, "100") == statement("100", 1)
@@ -692,14 +684,15 @@ test "a download fails if a stored page no longer prints the run's month" with s
     wanjiku = add_agent(ops, "wanjiku", "1")
     assign(ops, "100", head: "1")
     pages = [dated_page("100", 1, 2, december), dated_page("100", 2, 2, december)]
-    _ = publish_file(ops, banner + pages.join(blank + banner), layout: dated_layout())
+    file = banner + pages.join(blank + banner)
+    id = publish_file(ops, file, layout: dated_layout())
     for sound in pages {
       for period in [november, "##/12/2026"] {
         expect download(wanjiku, "100") == pages.join("")
-        overwrite_stored(sound, sound.replace(december, period))
+        set_stored(id, file.replace(sound, sound.replace(december, period)))
         expect wanjiku.get("/accounts/100/statements/2026-12").status() == 500
         expect wanjiku.get("/accounts/1/outlets/2026-12/joined").status() == 500
-        overwrite_stored(sound.replace(december, period), sound)
+        set_stored(id, file)
       }
     }
   })
@@ -829,14 +822,7 @@ test "only staff check a run, once it's indexed, and against its own month" with
   })
 }
 
-const plain_layout = `{"account":{"line":2,"label":"AGENT NO:"},`
-  + `"counter":{"line":1,"label":"PAGE"},"total_label":"OF"}`
-
-fn deposit(account: Str, amount: Int, total: Int = 1) -> Text {
-  "PAGE 1 OF {total}\nAGENT NO: {account}\nDEPOSIT {amount}\n\u{c}"
-}
-
-const misfiled = deposit("100", 600) + deposit("200", 600, total: 2) + deposit("300", 600)
+const misfiled = deposit("100", 600) + plain_page("200", 1, 2, "DEPOSIT 600") + deposit("300", 600)
 
 // Returns the ids of four runs. The second is November's file under December, and is only indexed.
 fn misfile(ops: TestClient) -> (Text, Text, Text, Text) {
@@ -994,12 +980,6 @@ test "a moved run's periods are judged by its new month, without its being descr
 }
 
 const two_deposits = deposit("100", 500) + deposit("101", 500)
-
-// Replaces a run's file behind the server's back, or with no `contents` removes it.
-fn set_stored(id: Str, contents: Str?) {
-  path = "data/runs/{id}"
-  if contents is some(text) { write_file(path, text) } else { remove_file(path) }
-}
 
 // Returns all that's in the runs' folder, by name.
 fn stored_files() -> Map<Text, Text> {

@@ -1,6 +1,8 @@
 // The steps that the scenario tests share.
 import json
-import server/scenarios { Reply, TestClient, anonymous, as_user, becomes_true }
+import server/scenarios {
+  Reply, TestClient, anonymous, as_user, becomes_true, remove_file, write_file,
+}
 import ./main
 import ./printer
 
@@ -118,4 +120,10 @@ pub fn items_of(ops: TestClient, path: Str, limit: Int = 2) -> List<Text> {
     from = part.at("next").opt_text() else return items
     expect reply.int_at("items.size") == limit
   }
+}
+
+// Replaces a run's file behind the server's back, or with no `contents` removes it.
+pub fn set_stored(id: Str, contents: Str?) {
+  path = "data/runs/{id}"
+  if contents is some(text) { write_file(path, text) } else { remove_file(path) }
 }
