@@ -5,141 +5,17 @@ import server/access_test { Customer }
 import server/request_search
 import server/scenarios {
   TestClient, anonymous, becomes_true, checkpoint, count_files_containing, kill, main_host,
-  power_loss, remove_file, set_disk_fault, start, wait, write_file,
+  power_loss, start, wait,
 }
 import server/two_worlds
 import ./printer {
   banner, blank, dated_layout, dated_page, december, deposit, extended, garbled, layout_json,
   november, page, plain_layout, plain_page, statement,
 }
-import ./scenes {
-  add_agent, add_person, admin, as_admin, assign, download, index, items_of, log_in, move,
-  password_of, publish, publish_file, set_stored, stretches_of, try_login, try_publish, upload,
-  wait_until_indexed, with_server, withdraw,
-}
-
-test "staff list an account, and then its outlet" with scenarios {
-  as_admin(ops => {
-    expect anonymous().put("/accounts/100", `{}`).status() == 401
-    expect ops.put("/accounts/101", `{"head":"100"}`).contains("unknown_head")
-    expect ops.put("/accounts/100", `{"holder":"nobody"}`).contains("unknown_holder")
-    expect ops.put("/accounts/100", `{}`).status() == 200
-    expect ops.put("/accounts/100", `{"head":"100"}`).contains("own_head")
-    expect ops.put("/accounts/101", `{"head":"100"}`).text_at("head") == "100"
-    expect ops.put("/accounts/no_digits", `{}`).status() == 404
-  })
-}
-
-test "an agent sees their account and its outlets, but not their head or an outlet's outlets"
-    with scenarios {
-  as_admin(ops => {
-    wanjiku = add_agent(ops, "wanjiku", "100")
-    otieno = add_agent(ops, "otieno", "101", head: "100")
-    assign(ops, "102", head: "101")
-    assign(ops, "103", head: "100")
-    accounts = ["100", "101", "102", "103"]
-    expect accounts.map(it => wanjiku.get("/accounts/{it}").status()) == [200, 200, 404, 200]
-    expect accounts.map(it => otieno.get("/accounts/{it}").status()) == [404, 200, 200, 404]
-
-    own = otieno.get("/me/accounts")
-    expect own.int_at("items.size") == 1 and own.text_at("items.0.account") == "101"
-    expect otieno.get("/accounts").status() == 403
-    expect otieno.put("/accounts/100", `{"head":"101"}`).status() == 403
-
-    next = ops.get("/accounts?limit=3").text_at("next")
-    expect ops.get("/accounts?from={next}").text_at("items.0.account") == "103"
-  })
-}
-
-test "an account can't be put under its own outlet, however far down that is" with scenarios {
-  as_admin(ops => {
-    wanjiku = add_agent(ops, "wanjiku", "100")
-    otieno = add_agent(ops, "otieno", "101", head: "100")
-    kamau = add_agent(ops, "kamau", "102", head: "101")
-    _ = publish_file(ops, statement("100", 1) + statement("101", 1) + statement("102", 1))
-    listed = ops.get("/accounts").body
-    for (head, code) in [("101", "head_loop"), ("102", "head_loop"), ("100", "own_head")] {
-      refused = ops.put("/accounts/100", json.object().put("head", head).finish())
-      expect refused.status() == 400 and refused.text_at("error") == code
-      expect ops.get("/accounts").body == listed
-      expect download(wanjiku, "100") == statement("100", 1)
-      expect download(otieno, "100") is none and download(kamau, "100") is none
-    }
-
-    assign(ops, "102", head: "100")
-    assign(ops, "101")
-    assign(ops, "100", head: "101")
-  })
-}
-
-test "of two calls at once that would close a loop of heads, one is refused" with scenarios {
-  as_admin(ops => {
-    for account in ["200", "201"] { assign(ops, account) }
-    calls = [
-      ops.new_request("PUT", "/accounts/200", `{"head":"201"}`),
-      ops.new_request("PUT", "/accounts/201", `{"head":"200"}`),
-    ]
-
-    replies = simulate(only: [], () => tasks.map_index(calls.size, at => calls[at].send()))
-    expect replies.map(reply => reply.status()).sorted() == [200, 400]
-    expect replies.any(reply => reply.contains("head_loop"))
-  })
-}
-
-test "only the admin adds staff, and staff can't take over the admin's login" with scenarios {
-  as_admin(ops => {
-    expect add_person(ops, "clerk", is_staff: true).int_at("role") == 1
-    clerk = log_in("clerk")
-    expect add_person(clerk, "friend", is_staff: true).status() == 403
-    expect add_person(clerk, "otieno").int_at("role") == 0
-    expect add_person(log_in("otieno"), "friend").status() == 403
-    expect clerk.get("/people").int_at("items.size") == 3
-
-    id = try_login(admin, password_of(admin)).text_at("id")
-    expect clerk.put("/people/{id}/password", `{"password":"a stolen login"}`).status() == 403
-  })
-}
-
-test "a password is changed or reset, and a disabled agent is shut out" with scenarios {
-  as_admin(ops => {
-    id = add_person(ops, "otieno").text_at("id")
-    change = `{"old_password":"otieno's long secret","password":"known to me alone"}`
-    expect log_in("otieno").put("/me/password", change).status() == 200
-    expect try_login("otieno", "known to me alone").status() == 200
-
-    expect ops.put("/people/{id}/password", `{"password":"otieno's long secret"}`).status() == 204
-    otieno = log_in("otieno")
-    expect ops.post("/people/{id}/disable", "").status() == 204
-    expect otieno.get("/me/accounts").status() == 401
-    expect ops.post("/people/{id}/enable", "").status() == 204
-    expect log_in("otieno").get("/me/accounts").status() == 200
-  })
-}
-
-test "an upload is kept byte for byte, and only staff can read it" with scenarios {
-  as_admin(ops => {
-    file = List.filled_by(256, byte => u8(byte))
-    id = upload(ops, file)
-    power_loss()
-    start([])
-    expect ops.get("/runs/{id}/bytes").bytes() == file
-    expect ops.get("/runs/{id}/bytes?start=65&end=68").body == "ABC"
-    expect ops.get("/runs/{id}/bytes?end=257").status() == 400
-    expect ops.get("/runs/{id}/bytes?start=2&end=1").status() == 400
-    expect add_agent(ops, "otieno", "100").get("/runs/{id}/bytes").status() == 403
-  })
-}
-
-test "runs are numbered within their month, and an empty or repeated upload adds none"
-    with scenarios {
-  as_admin(ops => {
-    ids = [upload(ops, "x"), upload(ops, "x", "2026-11"), upload(ops, "y")]
-    expect ids.map(id => ops.get("/runs/{id}").int_at("number")) == [1, 1, 2]
-    expect ops.post("/months/2026-12/runs", "y", :text).text_at("id") == ids[2]
-    expect ops.post("/months/2026-12/runs", "", :text).contains("empty_file")
-    expect ops.post("/months/2026-13/runs", "x", :text).status() == 404
-    expect ops.get("/runs").int_at("items.size") == 3
-  })
+import ./scenes/steps {
+  add_agent, admin, as_admin, assign, download, index, items_of, log_in, move, password_of, publish,
+  publish_file, set_stored, stretches_of, try_publish, upload, wait_until_indexed, with_server,
+  withdraw,
 }
 
 test "staff see what a file was divided into, and why some of it is quarantined" with scenarios {
@@ -186,137 +62,6 @@ test "a layout has to say where an account is, and how a statement ends" with sc
     for left_out in [`,"label":"AGENT NO:"`, `"total_label":"OF",`, "PAGE"] {
       expect ops.put("/runs/{id}/layout", layout_json.replace(left_out, "")).status() == 400
     }
-  })
-}
-
-test "an agent downloads their own pages, and nobody else's" with scenarios {
-  as_admin(ops => {
-    otieno = add_agent(ops, "otieno", "100")
-    own = page("100", 1, 2) + blank + banner + page("100", 2, 2)
-    _ = publish_file(ops, banner + statement("1000", 1) + own + statement("0100", 3))
-    expect download(otieno, "100") == statement("100", 2)
-    expect download(otieno, "0100") is none and download(otieno, "1000") is none
-    expect download(otieno, "100", "2026-11") is none
-    expect download(ops, "0100") == statement("0100", 3)
-    expect anonymous().get("/accounts/100/statements/2026-12").status() == 401
-  })
-}
-
-test "a run is served only once it's published, and its layout is then fixed" with scenarios {
-  as_admin(ops => {
-    id = upload(ops, statement("100", 1))
-    expect try_publish(ops, id).status() == 409
-    index(ops, id)
-    expect download(ops, "100") is none
-    publish(ops, id)
-    expect download(ops, "100") == statement("100", 1)
-    expect ops.put("/runs/{id}/layout", layout_json).status() == 409
-  })
-}
-
-test "a rerun replaces only the accounts that it has, and only in its month" with scenarios {
-  as_admin(ops => {
-    _ = publish_file(ops, statement("100", 1, "NOVEMBER"), "2026-11")
-    _ = publish_file(ops, statement("100", 3) + statement("200", 2) + page("300", 1, 2))
-    _ = publish_file(ops, statement("100", 1, "CORRECTED") + statement("300", 2))
-    expect download(ops, "100") == statement("100", 1, "CORRECTED")
-    expect download(ops, "200") == statement("200", 2)
-    expect download(ops, "300") == statement("300", 2)
-    expect download(ops, "100", "2026-11") == statement("100", 1, "NOVEMBER")
-
-    months = ops.get("/accounts/100/statements")
-    expect months.text_at("items.0.month") == "2026-12" and months.int_at("items.0.run") == 2
-    expect months.text_at("items.1.month") == "2026-11" and months.int_at("items.size") == 2
-  })
-}
-
-test "an incomplete rerun never displaces a complete statement" with scenarios {
-  as_admin(ops => {
-    _ = publish_file(ops, statement("100", 2))
-    (first, second) = (page("100", 1, 2, "RERUN"), page("100", 2, 2, "RERUN"))
-    reruns = [
-      first,
-      second,
-      second + first,
-      first + garbled + second,
-      first + second.trim_suffix("N\n\u{c}"),
-      first + second.trim_suffix("\u{c}") + statement("200", 1),
-      first + second + statement("200", 1) + first,
-    ]
-
-    for rerun in reruns {
-      _ = publish_file(ops, rerun)
-      expect download(ops, "100") == statement("100", 2)
-    }
-  })
-}
-
-test "the later upload wins, whichever is published last" with scenarios {
-  as_admin(ops => {
-    original = upload(ops, statement("100", 1))
-    _ = publish_file(ops, statement("100", 1, "CORRECTED"))
-    index(ops, original)
-    publish(ops, original)
-    expect download(ops, "100") == statement("100", 1, "CORRECTED")
-  })
-}
-
-test "a head agent gets their outlets' statements joined, each from its own latest run"
-    with scenarios {
-  as_admin(ops => {
-    wanjiku = add_agent(ops, "wanjiku", "100")
-    for outlet in ["101", "102", "103"] { assign(ops, outlet, head: "100") }
-    assign(ops, "104", head: "101")
-    expect wanjiku.get("/accounts/100/outlets/2026-12/joined").status() == 404
-
-    printed = ["102", "200", "100", "104", "101"].map(account => statement(account, 2))
-    _ = publish_file(ops, printed.join("") + page("103", 1, 2))
-
-    // This rerun has another layout, and no form feed at its end.
-    corrected = statement("101", 1, "CLOSING BALANCE")
-    layout = layout_json.replace(`"total_label":"OF"`, `"end_text":"CLOSING"`)
-    _ = publish_file(ops, corrected.trim_suffix("\u{c}"), layout: layout)
-
-    joined = wanjiku.get("/accounts/100/outlets/2026-12/joined")
-    expect joined.body == corrected + statement("102", 2)
-    expect joined.header("x-statements") == "2" and joined.header("x-missing-statements") == "1"
-
-    outlets = wanjiku.get("/accounts/100/outlets/2026-12")
-    expect outlets.int_at("items.0.statement.run") == 2 and outlets.int_at("items.size") == 3
-    expect outlets.json_at("items.2") == `{"account":"103","statement":null}`
-    expect wanjiku.get("/accounts/101/outlets/2026-12").status() == 404
-    expect wanjiku.get("/accounts/101/outlets/2026-12/joined").status() == 404
-  })
-}
-
-test "a head agent loses an outlet's pages when it moves to another" with scenarios {
-  as_admin(ops => {
-    (wanjiku, kamau) = (add_agent(ops, "wanjiku", "100"), add_agent(ops, "kamau", "200"))
-    assign(ops, "101", head: "100")
-    _ = publish_file(ops, statement("101", 1))
-    expect download(wanjiku, "101") is not none and download(kamau, "101") is none
-
-    assign(ops, "101", head: "200")
-    expect download(wanjiku, "101") is none
-    expect wanjiku.get("/accounts/100/outlets/2026-12/joined").status() == 404
-    expect kamau.get("/accounts/200/outlets/2026-12/joined").body == statement("101", 1)
-  })
-}
-
-test "withdrawing a rerun brings back what it replaced, and it can then be deleted" with scenarios {
-  as_admin(ops => {
-    _ = publish_file(ops, statement("100", 1))
-    mistake = publish_file(ops, statement("100", 1, "WRONG MONTH"))
-    expect ops.delete("/runs/{mistake}").status() == 409
-    withdraw(ops, mistake)
-    expect download(ops, "100") == statement("100", 1)
-
-    expect count_files_containing("WRONG MONTH") == 1
-    since = checkpoint()
-    expect ops.delete("/runs/{mistake}").status() == 204
-    expect becomes_true(10m, () => count_files_containing("WRONG MONTH") == 0)
-    expect becomes_true(1m, () => since.was_logged("swept scan"))
-    expect download(ops, "100") == statement("100", 1)
   })
 }
 
@@ -1222,116 +967,6 @@ test "nobody else can tell that an agent has a statement" with scenarios {
     }
 
     worlds.also_get(["/accounts/100/statements/2026-12"])
-  })
-}
-
-test "whatever fails, an upload is saved once and its indexing finishes" with scenarios {
-  as_admin(ops => {
-    file = statement("100", 2) + garbled
-    sender = ops.with_header("idempotency-key", "december")
-    first = simulate(() => {
-      reply = sender.post("/months/2026-12/runs", file, :text)
-      if reply.end is :status(201) {
-        _ = ops.put("/runs/{reply.text_at("id")}/layout", layout_json)
-      }
-
-      wait(1s)
-      reply
-    })
-
-    id = sender.post("/months/2026-12/runs", file, :text).text_at("id")
-    if first.end is :status(201) { expect first.text_at("id") == id }
-    expect ops.get("/runs").int_at("items.size") == 1
-
-    if ops.get("/runs/{id}").text_at("stage") == "uploaded" { index(ops, id) }
-    wait_until_indexed(ops, id)
-    expect ops.get("/runs/{id}/stretches").int_at("items.size") == 2
-    publish(ops, id)
-    expect download(ops, "100") == statement("100", 2)
-
-    // By the next start, no failed or repeated upload has left a copy behind.
-    kill()
-    start([])
-    expect ops.get("/runs/{id}/bytes").body == file
-    expect count_files_containing("AGENT NO: 100") == 1
-  })
-}
-
-test "an upload that couldn't clean up after itself is erased at the next start" with scenarios {
-  as_admin(ops => {
-    faults = "cancel(Disk.publish, 1), error(Disk.unlink, 1, failed(other))"
-    _ = simulate(replay: faults, () => ops.post("/months/2026-12/runs", statement("100", 1), :text))
-    expect count_files_containing("AGENT NO") == 1
-    kill()
-    start([])
-    expect ops.get("/runs").int_at("items.size") == 0
-    expect count_files_containing("AGENT NO") == 0
-  })
-}
-
-test "on a full disk an upload is refused, and staff can still delete a run" with scenarios {
-  as_admin(ops => {
-    id = upload(ops, statement("100", 1))
-    main_host().edit_disk(disk => { disk.free_bytes = 0 })
-    expect ops.post("/months/2026-12/runs", statement("200", 1), :text).status() == 507
-    wait(1s)
-    expect ops.delete("/runs/{id}").status() == 204
-    expect count_files_containing("AGENT NO") == 0
-  })
-}
-
-test "while staff publish, describe and delete a rerun at once, an agent gets a whole statement"
-    with scenarios {
-  as_admin(ops => {
-    otieno = add_agent(ops, "otieno", "100")
-    (original, corrected) = (statement("100", 2), statement("100", 3, "CORRECTED"))
-    _ = publish_file(ops, original)
-    id = upload(ops, corrected)
-    index(ops, id)
-    calls = [
-      ops.new_request("POST", "/runs/{id}/publish", ""),
-      ops.new_request("PUT", "/runs/{id}/layout", layout_json),
-      ops.new_request("PUT", "/runs/{id}/layout", layout_json),
-      ops.new_request("DELETE", "/runs/{id}", ""),
-      otieno.new_request("GET", "/accounts/100/statements/2026-12", ""),
-    ]
-
-    since = checkpoint()
-    replies = simulate(only: [], () => tasks.map_index(calls.size, at => calls[at].send()))
-    is_published = replies[0].status() == 200
-    expect replies[3].status() == if is_published { 409 } else { 204 }
-    expect replies[4].body == original or (is_published and replies[4].body == corrected)
-    expect download(otieno, "100") == if is_published { corrected } else { original }
-
-    // Each new layout drops a scan, and so does the deletion.
-    wait(1m)
-    dropped = replies.count(reply => reply.status() is 202 | 204)
-    expect since.log_lines().count(line => line.contains("swept scan")) == dropped
-  })
-}
-
-type Printing = absent | whole | short | twice
-data Rerun { printings: [Printing; 3], is_withdrawn: Bool }
-type Reruns = List<Rerun> where it.size <= 5
-
-test "the server agrees with a plain map of the latest complete statements" (reruns: Reruns)
-    with scenarios {
-  as_admin(ops => {
-    var model = Map<Int, Text>()
-    for number, rerun in reruns {
-      var file = banner.replace("4411", "{number}"), tail = "{garbled}"
-      for account, printing in rerun.printings {
-        text = statement("{account}", 2, "RUN {number}")
-        if printing is :whole | :twice { file.add(text) }
-        if printing is :twice { tail.add(text) }
-        if printing is :short { file.add(page("{account}", 1, 2)) }
-        if printing is :whole and not rerun.is_withdrawn { model[account] = text }
-      }
-
-      id = publish_file(ops, file + tail)
-      if rerun.is_withdrawn { withdraw(ops, id) }
-      for account in 0..3 { expect download(ops, "{account}") == model.get(account) }
-    }
   })
 }
 

@@ -3,8 +3,8 @@ import json
 import server/scenarios {
   Reply, TestClient, anonymous, as_user, becomes_true, remove_file, write_file,
 }
-import ./main
-import ./printer
+import ../main
+import ../printer
 
 pub const admin = "ops"
 
