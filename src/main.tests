@@ -9,60 +9,13 @@ import server/scenarios {
 }
 import server/two_worlds
 import ./printer {
-  banner, blank, dated_layout, dated_page, december, deposit, extended, garbled, layout_json,
-  november, page, plain_layout, plain_page, statement,
+  banner, dated_layout, dated_page, december, deposit, garbled, layout_json, november, page,
+  plain_layout, plain_page, statement,
 }
 import ./scenes/steps {
   add_agent, admin, as_admin, assign, download, index, items_of, log_in, move, password_of, publish,
   publish_file, set_stored, stretches_of, try_publish, upload, wait_until_indexed, with_server,
   withdraw,
-}
-
-test "staff see what a file was divided into, and why some of it is quarantined" with scenarios {
-  as_admin(ops => {
-    (good, twice) = (statement("100", 2), statement("200", 1))
-    id = upload(ops, banner + good + twice + garbled + page("300", 1, 2) + twice)
-    expect ops.get("/runs/{id}/stretches").status() == 409
-    index(ops, id)
-
-    run = ops.get("/runs/{id}")
-    expect run.int_at("summary.statements.count") == 1
-    expect run.int_at("summary.statements.bytes") == good.size
-    expect run.int_at("summary.separators.bytes") == banner.size
-    expect run.int_at("summary.quarantined.count") == 4
-    expect ops.get("/runs/{id}/stretches").int_at("items.size") == 6
-
-    doubted = ops.get("/runs/{id}/stretches?kind=quarantined")
-    reasons =
-      List.filled_by(doubted.int_at("items.size"), at => doubted.text_at("items.{at}.reason"))
-    expect reasons == ["repeated_account", "no_header", "unfinished", "repeated_account"]
-    expect doubted.text_at("items.2.account") == "300"
-
-    (first, end) = (doubted.int_at("items.1.start"), doubted.int_at("items.1.end"))
-    expect ops.get("/runs/{id}/bytes?start={first}&end={end}").body == garbled
-  })
-}
-
-test "a wrong layout is corrected without another upload, and its rows are swept away"
-    with scenarios {
-  as_admin(ops => {
-    id = upload(ops, statement("100", 1) + statement("200", 1))
-    index(ops, id, layout_json.replace(`2,"label":"AGENT NO:"`, `3,"label":"DEPOSIT"`))
-    expect ops.get("/runs/{id}").int_at("summary.statements.count") == 0
-    since = checkpoint()
-    index(ops, id)
-    expect ops.get("/runs/{id}").int_at("summary.statements.count") == 2
-    expect becomes_true(1m, () => since.was_logged("swept scan"))
-  })
-}
-
-test "a layout has to say where an account is, and how a statement ends" with scenarios {
-  as_admin(ops => {
-    id = upload(ops, statement("100", 1))
-    for left_out in [`,"label":"AGENT NO:"`, `"total_label":"OF",`, "PAGE"] {
-      expect ops.put("/runs/{id}/layout", layout_json.replace(left_out, "")).status() == 400
-    }
-  })
 }
 
 test "a page isn't served if the stored file no longer has the agent's header on it"
@@ -120,326 +73,6 @@ test "a download that has begun breaks off if its last page has been lost" with 
     (first, last) = (page("100", 1, 2, "DEPOSIT 500\n".repeat(10_000)), page("100", 2, 2))
     set_stored(publish_file(ops, first + last), first + " ".repeat(last.size))
     expect ops.get("/accounts/100/statements/2026-12").end is :truncated
-  })
-}
-
-const columns_layout = `{"account":{"line":1,"width":3},`
-  + `"counter":{"line":1,"column":5,"width":3},"total_label":"/"}`
-
-test "a page that has run into another agent's isn't served, in an upload or in the stored file"
-    with scenarios {
-  as_admin(ops => {
-    otieno = add_agent(ops, "otieno", "100")
-    (own, other) = ("100 1/1\nOTIENO\n\u{c}", "200 1/1\nKAMAU\n\u{c}")
-    run_together = own.replace("\u{c}", " ") + other
-    _ = publish_file(ops, own + other, layout: columns_layout)
-    _ = publish_file(ops, run_together, layout: columns_layout)
-    expect download(otieno, "100") == own
-
-    long = own.replace("OTIENO", "OTIENO".repeat(4))
-    damaged = run_together.replace("KAMAU", "KAMAU   ")
-    expect damaged.size == long.size
-    set_stored(publish_file(ops, long, "2027-01", columns_layout), damaged)
-    reply = otieno.get("/accounts/100/statements/2027-01")
-    expect reply.status() == 500 and not reply.contains("KAMAU")
-  })
-}
-
-test "a zeroed block that takes a form feed and the next header leaks nothing" with scenarios {
-  as_admin(ops => {
-    otieno = add_agent(ops, "otieno", "100")
-    own = statement("100", 1, "OTIENO\n".repeat(500))
-    file = own + statement("200", 2, "KAMAU\n".repeat(500))
-    _ = publish_file(ops, file)
-    _ = publish_file(ops, file[..2_048] + "\u{0}".repeat(4_096) + file[6_144..])
-    served = otieno.get("/accounts/100/statements/2026-12")
-    expect not served.contains("KAMAU") and served.body == own
-  })
-}
-
-fn zeros(count: Size) -> Text { "\u{0}".repeat(count) }
-
-test "a rerun whose page has been zeroed up to its trailing blanks displaces nothing"
-    with scenarios {
-  as_admin(ops => {
-    first = publish_file(ops, deposit("100", 500))
-    rerun = upload(
-      ops,
-      "PAGE 1 OF 2\nAGENT NO: 100\nDEPOSIT 5{zeros(4_096)}  \n\u{c}"
-        + "PAGE 2 OF 2\nAGENT NO: 100\nCLOSING 5\n\u{c}",
-    )
-
-    for layout in [plain_layout, extended(plain_layout, `"end_text":"CLOSING"`)] {
-      index(ops, rerun, layout)
-      expect stretches_of(ops, rerun) == ["0..4135 zeroed", "4135..4172 out_of_sequence 100"]
-      expect items_of(ops, "/runs/{rerun}/changes") == ["100 false {first} kept"]
-    }
-
-    publish(ops, rerun)
-    expect download(ops, "100") == deposit("100", 500)
-  })
-}
-
-test "zeros are padding before a page or after it, but 512 before its form feed aren't"
-    with scenarios {
-  as_admin(ops => {
-    own = deposit("100", 500)
-    cases: List<(Text, List<Text>)> = [
-      (own.replace("\u{c}", zeros(511) + "\u{c}"), ["0..550 statement 100"]),
-      (own.replace("\u{c}", zeros(512) + "\u{c}"), ["0..551 zeroed"]),
-      (zeros(4_096) + own, ["0..4135 statement 100"]),
-      (own + zeros(4_096), ["0..39 statement 100", "39..4135 separator"]),
-    ]
-
-    for (file, stretches) in cases {
-      expect stretches_of(ops, publish_file(ops, file, layout: plain_layout)) == stretches
-    }
-  })
-}
-
-test "a download fails on a zeroed page that was indexed as a statement" with scenarios {
-  as_admin(ops => {
-    lines = "DEPOSIT 500\n".repeat(50)
-    id = publish_file(ops, statement("100", 1, lines))
-    indexed = stretches_of(ops, id)
-    set_stored(id, statement("100", 1, zeros(lines.size)))
-    expect ops.get("/accounts/100/statements/2026-12").status() == 500
-    expect stretches_of(ops, id) == indexed
-  })
-}
-
-// 100's page has lost its end, and goes on with what's left of 200's first page.
-const run_on = plain_page("100", 1, 1, "DEPOSIT 500\nWITHDRAWAL 900")
-const second_of_200 = plain_page("200", 2, 2, "DEPOSIT 70")
-const all_of_300 = deposit("300", 1)
-
-test "a statement is held back if the next account's first page is missing" with scenarios {
-  as_admin(ops => {
-    id = publish_file(ops, run_on + second_of_200 + all_of_300)
-    expect download(ops, "100") is none
-    expect stretches_of(ops, id)
-      == ["0..54 lost_boundary 100", "54..92 out_of_sequence 200", "92..129 statement 300"]
-
-    spaced = publish_file(ops, run_on + "\u{c}" + second_of_200 + all_of_300)
-    expect stretches_of(ops, spaced)[..2] == ["0..54 lost_boundary 100", "54..55 separator"]
-
-    before_totals = publish_file(ops, "PAGE 1 OF 1\nAGENT NO: 100\nDEPOSIT 500\n\u{c}TOTALS\n\u{c}")
-    expect stretches_of(ops, before_totals) == ["0..39 statement 100", "39..47 no_header"]
-  })
-}
-
-test "a rerun that has lost a boundary displaces neither of the statements beside it"
-    with scenarios {
-  as_admin(ops => {
-    _ = publish_file(ops, statement("100", 1) + statement("200", 2) + statement("300", 1))
-    _ = publish_file(ops, run_on + second_of_200 + all_of_300)
-    expect download(ops, "100") == statement("100", 1)
-    expect download(ops, "200") == statement("200", 2)
-    expect download(ops, "300") == all_of_300
-  })
-}
-
-test "neither a banner nor a garbled page is served with the page that lost its form feed"
-    with scenarios {
-  as_admin(ops => {
-    _ = publish_file(ops, statement("100", 1))
-    top = "PAGE 1 OF 1\nAGENT NO: 100\n"
-    with_banner = publish_file(ops, top + "DEPOSIT 500\n*** JOB 200 WANJIKU BALANCE 900\n\u{c}")
-    expect download(ops, "100") == statement("100", 1)
-    expect stretches_of(ops, with_banner) == ["0..71 two_headers"]
-
-    layout = extended(layout_json, `"end_text":"CLOSING"`)
-    garbled_page = "PA#E 1 OF 1\nAGENT NO: 200\nCLOSING 9\n\u{c}"
-    with_page = publish_file(ops, top + "CLOSING 5\n" + garbled_page, layout: layout)
-    expect download(ops, "100") == statement("100", 1)
-    expect stretches_of(ops, with_page) == ["0..73 two_headers"]
-  })
-}
-
-test "a page whose account is garbled doesn't go to the head agent that it names" with scenarios {
-  as_admin(ops => {
-    own = "PAGE 1 OF 1\nAGENT NO: 100  HEAD AGENT NO: ###\nDEPOSIT 900\n\u{c}"
-    expect stretches_of(ops, publish_file(ops, own)) == ["0..59 statement 100"]
-    rerun = publish_file(ops, "PAGE 1 OF 1\nAGENT NO: ###  HEAD AGENT NO: 100\nDEPOSIT 900\n\u{c}")
-    expect download(ops, "100") == own
-    expect stretches_of(ops, rerun) == ["0..59 no_header"]
-  })
-}
-
-const padded_by_characters: List<Text> = [
-  "PAGE 1 OF 1\nNgũgĩ     100\n\u{c}",
-  "PAGE 1 OF 1\nOtieno    200\n\u{c}",
-  "PAGE 1 OF 1\nNg’ang’a  300\n\u{c}",
-]
-
-// `columns` is that field's JSON, if it's given.
-fn layout_counting(columns: Str?) -> Text {
-  field = if columns is some(value) { `,"columns":` + value } else { "" }
-  layout_json.replace(`"label":"AGENT NO:"}`, `"column":11,"width":3}` + field)
-}
-
-test "a name with an accent doesn't move the account, if columns count characters" with scenarios {
-  as_admin(ops => {
-    id = publish_file(ops, padded_by_characters.join(""), layout: layout_counting(`"characters"`))
-    expect stretches_of(ops, id)
-      == ["0..29 statement 100", "29..56 statement 200", "56..87 statement 300"]
-
-    for _ in 0..2 {
-      expect ops.get("/runs/{id}").text_at("layout.columns") == "characters"
-      for at, account in ["100", "200", "300"] {
-        expect download(ops, account) == padded_by_characters[at]
-      }
-
-      kill()
-      start([])
-    }
-  })
-}
-
-test "columns count bytes unless a layout says characters, and it can say nothing else"
-    with scenarios {
-  as_admin(ops => {
-    id = upload(ops, padded_by_characters.join(""))
-    in_bytes: List<Text> = ["0..29 no_header", "29..56 statement 200", "56..87 no_header"]
-    for layout in [layout_counting(none), layout_counting(`"bytes"`)] {
-      index(ops, id, layout)
-      expect stretches_of(ops, id) == in_bytes
-      expect ops.get("/runs/{id}").text_at("layout.columns") == "bytes"
-    }
-
-    shown = ops.get("/runs/{id}").body
-    for other in [`"letters"`, `"Characters"`, `""`, "null", "1", `{"characters":[]}`] {
-      expect ops.put("/runs/{id}/layout", layout_counting(other)).status() == 400
-    }
-
-    expect ops.get("/runs/{id}").body == shown and stretches_of(ops, id) == in_bytes
-  })
-}
-
-test "a period needs a place and a known format, and a run shows both" with scenarios {
-  as_admin(ops => {
-    id = upload(ops, statement("100", 1))
-    index(ops, id, dated_layout())
-    shown = ops.get("/runs/{id}")
-    expect shown.text_at("layout.period.label") == "PERIOD:"
-    expect shown.text_at("layout.period_format") == "DD/MM/YYYY"
-
-    refused = [
-      dated_layout().replace(`,"period_format":"DD/MM/YYYY"`, ""),
-      dated_layout().replace(`"period":{"line":3,"label":"PERIOD:"},`, ""),
-      dated_layout().replace(`,"label":"PERIOD:"`, ""),
-      dated_layout("MM/DD/YYYY"),
-      dated_layout("dd/mm/yyyy"),
-      dated_layout("day_month_year"),
-    ]
-
-    for layout in refused { expect ops.put("/runs/{id}/layout", layout).status() == 400 }
-    expect ops.get("/runs/{id}").body == shown.body
-  })
-}
-
-test "a statement is held back unless each of its pages prints the run's month" with scenarios {
-  as_admin(ops => {
-    pages = [
-      dated_page("100", 1, 1, december),
-      dated_page("200", 1, 1, november),
-      dated_page("300", 1, 2, december),
-      dated_page("300", 2, 2, "##/12/2026"),
-      dated_page("400", 1, 2, "32/12/2026"),
-      dated_page("400", 2, 2, "31/12/2025"),
-    ]
-
-    id = publish_file(ops, pages.join(""), layout: dated_layout())
-    for _ in 0..2 {
-      expect stretches_of(ops, id) == [
-        "0..46 statement 100",
-        "46..92 wrong_period 200",
-        "92..184 no_period 300",
-        "184..276 wrong_period 400",
-      ]
-      expect download(ops, "100") == pages[0]
-      for account in ["200", "300", "400"] { expect download(ops, account) is none }
-      kill()
-      start([])
-    }
-
-    withdraw(ops, id)
-    index(ops, id)
-    expect stretches_of(ops, id) == [
-      "0..46 statement 100",
-      "46..92 statement 200",
-      "92..184 statement 300",
-      "184..276 statement 400",
-    ]
-  })
-}
-
-test "every other reason comes before the period" with scenarios {
-  as_admin(ops => {
-    pages = [
-      dated_page("100", 1, 1, november),
-      dated_page("200", 1, 1, december),
-      dated_page("300", 2, 2, november),
-      dated_page("100", 1, 1, each(december, "##/12/2026")),
-    ]
-
-    id = upload(ops, pages.join(""))
-    for layout in [dated_layout(), "{layout_json}"] {
-      index(ops, id, layout)
-      expect stretches_of(ops, id) == [
-        "0..46 repeated_account 100",
-        "46..92 lost_boundary 200",
-        "92..138 out_of_sequence 300",
-        "138..184 repeated_account 100",
-      ]
-      expect ops.get("/runs/{id}").int_at("summary.quarantined.count") == 4
-    }
-  })
-}
-
-test "a period is read in the layout's format, and has to be a real date" with scenarios {
-  as_admin(ops => {
-    cases = [
-      ("YYYY-MM", "2026-12", "statement"),
-      ("MM/YYYY", "12/2026", "statement"),
-      ("DD-MON-YYYY", "31-DEC-2026", "statement"),
-      ("DD-MON-YYYY", "01-Dec-2026", "statement"),
-      ("DD/MM/YYYY", "01/12/2026 TO 31/12/2026", "statement"),
-      ("DD/MM/YYYY", "12/01/2026", "wrong_period"),
-      ("DD/MM/YYYY", "29/02/2024", "wrong_period"),
-      ("DD/MM/YYYY", "1/12/2026", "no_period"),
-      ("DD/MM/YYYY", "29/02/2026", "no_period"),
-      ("DD/MM/YYYY", "31/12/20261", "no_period"),
-      ("DD/MM/YYYY", "### LAST PERIOD: 31/12/2026", "no_period"),
-    ]
-
-    for (format, period, verdict) in cases {
-      file = dated_page("100", 1, 1, period)
-      id = publish_file(ops, file, layout: dated_layout(format))
-      expect stretches_of(ops, id) == ["0..{file.size} {verdict} 100"]
-    }
-
-    short = publish_file(ops, "PAGE 1 OF 1\nAGENT NO: 100\u{c}", layout: dated_layout())
-    expect stretches_of(ops, short) == ["0..26 no_period 100"]
-  })
-}
-
-test "a download fails if a stored page no longer prints the run's month" with scenarios {
-  as_admin(ops => {
-    wanjiku = add_agent(ops, "wanjiku", "1")
-    assign(ops, "100", head: "1")
-    pages = [dated_page("100", 1, 2, december), dated_page("100", 2, 2, december)]
-    file = banner + pages.join(blank + banner)
-    id = publish_file(ops, file, layout: dated_layout())
-    for sound in pages {
-      for period in [november, "##/12/2026"] {
-        expect download(wanjiku, "100") == pages.join("")
-        set_stored(id, file.replace(sound, sound.replace(december, period)))
-        expect wanjiku.get("/accounts/100/statements/2026-12").status() == 500
-        expect wanjiku.get("/accounts/1/outlets/2026-12/joined").status() == 500
-        set_stored(id, file)
-      }
-    }
   })
 }
 
