@@ -6,6 +6,7 @@ import ./layout { Layout }
 import ./pages { Cursor }
 import ./printer
 import ./run { StoredFile, Summary, Tally }
+import ./samples
 import ./scanner { Content }
 
 const agent_role = 0
@@ -27,36 +28,33 @@ test "only staff change who may see an account" {
   expect not is_allowed(State {}, agent_role, state => state.accounts.put("100", account))
 }
 
-fn run_of(contents: Str) -> Run {
-  file = StoredFile { name: "r", size: contents.size, sha256: "hash of {contents}" }
-  Run { month: "2026-12", number: 1, file, uploaded_by: "ann", uploaded_at: Moment.epoch() }
-}
+const uploaded = samples.uploaded_run(4)
+const other_file = StoredFile { ..uploaded.file, sha256: "1".repeat(64) }
 
 test "only staff upload a run" {
-  expect is_allowed(State {}, access.staff_role, state => state.runs.put("r", run_of("abcd")))
-  expect not is_allowed(State {}, agent_role, state => state.runs.put("r", run_of("abcd")))
+  expect is_allowed(State {}, access.staff_role, state => state.runs.put("r", uploaded))
+  expect not is_allowed(State {}, agent_role, state => state.runs.put("r", uploaded))
 }
 
 test "a run keeps its file, who uploaded it and when, and its number within a month" {
-  run = run_of("abcd")
   var before = State {}
-  before.runs.put("r", run)
+  before.runs.put("r", uploaded)
   changed = each(
-    run_of("abce"),
-    Run { ..run, uploaded_by: "bo" },
-    Run { ..run, uploaded_at: Moment.epoch() + 1s },
-    Run { ..run, number: 2 },
+    Run { ..uploaded, file: other_file },
+    Run { ..uploaded, uploaded_by: "bo" },
+    Run { ..uploaded, uploaded_at: Moment.epoch() + 1s },
+    Run { ..uploaded, number: 2 },
   )
   expect not is_allowed(before, access.staff_role, state => state.runs.put("r", changed))
 }
 
 test "a run's file is never listed for removal" {
-  var uploading = State {}, uploaded = State {}
-  uploading.loose_files.put("r", Moment.epoch())
-  uploaded.runs.put("r", run_of("abcd"))
+  var with_file = State {}, with_run = State {}
+  with_file.loose_files.put("r", Moment.epoch())
+  with_run.runs.put("r", uploaded)
   staff = access.staff_role
-  expect not is_allowed(uploading, staff, state => state.runs.put("r", run_of("abcd")))
-  expect not is_allowed(uploaded, staff, state => state.loose_files.put("r", Moment.epoch()))
+  expect not is_allowed(with_file, staff, state => state.runs.put("r", uploaded))
+  expect not is_allowed(with_run, staff, state => state.loose_files.put("r", Moment.epoch()))
 }
 
 // Saves a run of four bytes, whose scan has settled this many.
@@ -64,7 +62,7 @@ fn settle(edit state: State, settled: Size) {
   scanner = Scanner { settled, group_end: settled, cursor: Cursor { at: settled } }
   summary = Summary { separators: Tally { bytes: settled } }
   scan = Scan { id: "s", layout: printer.usual_layout(), scanner, summary }
-  state.runs.put("r", Run { ..run_of("abcd"), scan })
+  state.runs.put("r", Run { ..uploaded, scan })
 }
 
 fn put_stretch(edit state: State, start: Size, end: Size, content: Content = :separator) {
@@ -80,7 +78,7 @@ fn scanned_to(settled: Size) -> State {
 
 test "only staff describe a run" {
   var before = State {}
-  before.runs.put("r", run_of("abcd"))
+  before.runs.put("r", uploaded)
   expect is_allowed(before, access.staff_role, state => settle(edit state, 0))
   expect not is_allowed(before, agent_role, state => settle(edit state, 0))
 }
@@ -225,7 +223,7 @@ test "a published run isn't deleted or indexed again" {
   var before = scanned_to(4)
   _ = before.runs.update("r", run => { run.is_published = is_published })
   expect is_allowed(before, access.staff_role, state => state.runs.remove("r")) != is_published
-  expect is_allowed(before, access.staff_role, state => state.runs.put("r", run_of("abcd")))
+  expect is_allowed(before, access.staff_role, state => state.runs.put("r", uploaded))
     != is_published
 }
 
@@ -248,7 +246,7 @@ test "only staff move a run, even while it's being indexed" {
 
 test "a move doesn't publish a run, or change its file or its layout" {
   expect not can_move(access.staff_role, 4, run => { run.is_published = true })
-  expect not can_move(access.staff_role, 4, run => { run.file = run_of("abce").file })
+  expect not can_move(access.staff_role, 4, run => { run.file = other_file })
   expect not can_move(access.staff_role, 4, run => { run.scan = none })
 }
 

@@ -1,5 +1,5 @@
 import ./printer { usual_layout }
-import ./run { Run, Scan, StoredFile }
+import ./samples
 import ./scanner { Content, Stretch }
 
 const accounts = 3 * first_batch
@@ -13,39 +13,27 @@ type Reruns = List<Rerun> where it.size <= 5
 
 fn Rerun.has_statement(self, account: Int) -> Bool { account % (@spacing * @whole) == 0 }
 
-fn month_of(reruns: [Rerun]) -> State {
-  var state = State {}
-  for number, rerun in reruns {
-    var scan = Scan { id: "s".repeat(number + 1), layout: usual_layout() }
-    for at in 0..accounts by rerun.spacing {
-      content: Content = if rerun.has_statement(at) {
-        :statement("{at}")
-      } else {
-        :quarantined(:unfinished, "{at}")
-      }
-
-      stretch = Stretch { start: at, end: at + 1, content }
-      state.stretches.put((scan.id, at), stretch)
-      state.first_stretches.put((scan.id, "{at}"), at)
-      scan.summary.add(stretch)
+fn Rerun.stretches(self) -> List<Stretch> {
+  var stretches = List<Stretch>()
+  for at in 0..accounts by @spacing {
+    content: Content = if @has_statement(at) {
+      :statement("{at}")
+    } else {
+      :quarantined(:unfinished, "{at}")
     }
 
-    state.runs.put("{number}", Run {
-      month: "2026-12",
-      number,
-      file: StoredFile { name: "{number}", size: accounts, sha256: "" },
-      uploaded_by: "ann",
-      uploaded_at: Moment.epoch(),
-      scan,
-      is_published: rerun.is_published,
-    })
+    stretches.push(Stretch { start: at, end: at + 1, content })
   }
 
-  state
+  stretches
 }
 
 fn expect_right_answers(reruns: [Rerun], asked: [Int], upcoming: fn(Int, Size) -> [Int]) {
-  state = month_of(reruns)
+  var state = State {}
+  for number, rerun in reruns {
+    samples.put_run(edit state, number, usual_layout(), rerun.stretches(), rerun.is_published)
+  }
+
   var survey = Survey.of(Layers.of(state, "2026-12"))
   for at, account in asked {
     answer = survey.choose(state, "{account}", size => Set.of(upcoming(at, size).map(it => "{it}")))
