@@ -1,11 +1,16 @@
 // The directory of accounts, and whom it lets see what.
 import json
 import tasks
-import server/scenarios { anonymous }
-import ../printer { statement }
+import server/scenarios { TestClient, anonymous }
+import ../printer { deposit, plain_layout, statement }
 import ./steps { add_agent, as_admin, assign, download, publish_file }
 
 with scenarios
+
+fn accounts_of(agent: TestClient) -> List<Text> {
+  listed = json.parse(agent.get("/me/accounts").body)
+  listed.at("items").items().map(it => it.at("account").text())
+}
 
 test "staff list an account, and then its outlet" {
   as_admin(ops => {
@@ -36,6 +41,25 @@ test "an agent sees their account and its outlets, but not their head or an outl
 
     next = ops.get("/accounts?limit=3").text_at("next")
     expect ops.get("/accounts?from={next}").text_at("items.0.account") == "103"
+  })
+}
+
+test "every month of an account goes with it to its new holder, or to nobody" {
+  as_admin(ops => {
+    otieno = add_agent(ops, "otieno", "100")
+    assign(ops, "200", ops.get("/accounts/100").text_at("holder"))
+    expect accounts_of(otieno) == ["100", "200"]
+    months = [("2026-11", deposit("100", 400)), ("2026-12", deposit("100", 500))]
+    for (month, file) in months { _ = publish_file(ops, file, month, plain_layout) }
+
+    kamau = add_agent(ops, "kamau", "100")
+    expect accounts_of(otieno) == ["200"] and accounts_of(kamau) == ["100"]
+    for (month, file) in months {
+      expect download(otieno, "100", month) is none and download(kamau, "100", month) == file
+    }
+
+    expect ops.put("/accounts/100", `{}`).status() == 200
+    for (month, _) in months { expect download(kamau, "100", month) is none }
   })
 }
 

@@ -1,9 +1,13 @@
 // What staff are shown of a run's changes, and of who is missing.
 import tasks
 import server/scenarios { TestClient, anonymous }
-import ../printer { banner, dated_layout, dated_page, december, garbled, november, page, statement }
+import ../printer {
+  banner, dated_layout, dated_page, december, deposit, garbled, november, page, plain_layout,
+  plain_page, statement,
+}
 import ./steps {
-  add_agent, as_admin, assign, download, index, items_of, publish, publish_file, upload, withdraw,
+  add_agent, as_admin, assign, download, index, items_of, publish, publish_file, stretches_of,
+  upload, withdraw,
 }
 
 with scenarios
@@ -107,6 +111,18 @@ test "staff see who is missing, and who would be with another run" {
     withdraw(ops, run)
     expect items_of(ops, path) == ["200 {rerun} wrong_period", left[0], left[1]]
     expect items_of(ops, "{path}?with={run}") == left
+  })
+}
+
+test "a missing account is given the reason of its first stretch" {
+  as_admin(ops => {
+    for account in ["100", "200"] { assign(ops, account) }
+    file = deposit("100", 500) + plain_page("200", 2, 2) + deposit("100", 500)
+    id = publish_file(ops, file, layout: plain_layout)
+    expect stretches_of(ops, id)
+      == ["0..39 lost_boundary 100", "39..78 out_of_sequence 200", "78..117 repeated_account 100"]
+    expect items_of(ops, "/months/2026-12/missing")
+      == ["100 {id} lost_boundary", "200 {id} out_of_sequence"]
   })
 }
 

@@ -1,7 +1,9 @@
 // Downloads from a file that was damaged after its upload.
 import server/scenarios { count_files_containing }
-import ../printer { banner, page, statement }
-import ./steps { add_agent, as_admin, assign, download, publish_file, set_stored }
+import ../printer { banner, deposit, page, plain_layout, statement }
+import ./steps {
+  add_agent, as_admin, assign, download, items_of, publish_file, set_stored, withdraw,
+}
 
 with scenarios
 
@@ -58,5 +60,21 @@ test "a download that has begun breaks off if its last page has been lost" {
     (first, last) = (page("100", 1, 2, "DEPOSIT 500\n".repeat(10_000)), page("100", 2, 2))
     set_stored(publish_file(ops, first + last), first + " ".repeat(last.size))
     expect ops.get("/accounts/100/statements/2026-12").end is :truncated
+  })
+}
+
+test "a rerun whose file is lost still counts as a statement, until it's withdrawn" {
+  as_admin(ops => {
+    assign(ops, "100")
+    first = publish_file(ops, deposit("100", 500), layout: plain_layout)
+    rerun = publish_file(ops, deposit("100", 600), layout: plain_layout)
+    set_stored(rerun, none)
+    expect ops.get("/accounts/100/statements/2026-12").status() == 500
+    expect items_of(ops, "/months/2026-12/missing").is_empty()
+    expect items_of(ops, "/runs/{rerun}/changes") == ["100 true {first} replaced"]
+
+    withdraw(ops, rerun)
+    expect download(ops, "100") == deposit("100", 500)
+    expect ops.delete("/runs/{rerun}").status() == 204
   })
 }

@@ -1,7 +1,7 @@
 // What agents and head agents are sent.
 import server/scenarios { anonymous }
-import ../printer { banner, blank, layout_json, page, statement }
-import ./steps { add_agent, as_admin, assign, download, publish_file }
+import ../printer { banner, blank, deposit, layout_json, page, plain_layout, statement }
+import ./steps { add_agent, as_admin, assign, download, publish_file, stretches_of }
 
 with scenarios
 
@@ -15,6 +15,19 @@ test "an agent downloads their own pages, and nobody else's" {
     expect download(otieno, "100", "2026-11") is none
     expect download(ops, "0100") == statement("0100", 3)
     expect anonymous().get("/accounts/100/statements/2026-12").status() == 401
+  })
+}
+
+test "accounts that differ only in case are two, and a download is named for its own" {
+  as_admin(ops => {
+    otieno = add_agent(ops, "otieno", "KE-1")
+    id = publish_file(ops, deposit("KE-1", 500) + deposit("ke-1", 900), layout: plain_layout)
+    expect stretches_of(ops, id) == ["0..40 statement KE-1", "40..80 statement ke-1"]
+
+    own = otieno.get("/accounts/KE-1/statements/2026-12")
+    expect own.status() == 200 and own.body == deposit("KE-1", 500)
+    expect own.header("content-disposition").contains(`filename="KE-1-2026-12.txt"`)
+    expect download(otieno, "ke-1") is none
   })
 }
 
@@ -42,6 +55,32 @@ test "a head agent gets their outlets' statements joined, each from its own late
     expect outlets.json_at("items.2") == `{"account":"103","statement":null}`
     expect wanjiku.get("/accounts/101/outlets/2026-12").status() == 404
     expect wanjiku.get("/accounts/101/outlets/2026-12/joined").status() == 404
+  })
+}
+
+test "outlets are joined and listed in the order of their accounts, compared as text" {
+  as_admin(ops => {
+    wanjiku = add_agent(ops, "wanjiku", "H1")
+    for outlet in ["90", "100", "1000", "A1"] { assign(ops, outlet, head: "H1") }
+    file = deposit("A1", 500) + deposit("90", 500) + deposit("100", 500)
+    _ = publish_file(ops, file, layout: plain_layout)
+
+    path = "/accounts/H1/outlets/2026-12"
+    joined = wanjiku.get("{path}/joined")
+    expect joined.header("content-disposition").contains(`filename="H1-outlets-2026-12.txt"`)
+    expect joined.body == deposit("100", 500) + deposit("90", 500) + deposit("A1", 500)
+    expect joined.header("x-statements") == "3" and joined.header("x-missing-statements") == "1"
+
+    first = wanjiku.get("{path}?limit=3")
+    expect List.filled_by(first.int_at("items.size"), at => first.text_at("items.{at}.account"))
+      == ["100", "1000", "90"]
+    expect first.json_at("items.1.statement") == "null"
+
+    last = wanjiku.get("{path}?limit=3&from={first.text_at("next")}")
+    expect last.int_at("items.size") == 1 and last.text_at("items.0.account") == "A1"
+    expect last.json_at("next") == "null"
+    expect [0, 1_000, 1_001].map(limit => wanjiku.get("{path}?limit={limit}").status())
+      == [400, 200, 400]
   })
 }
 

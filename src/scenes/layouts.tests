@@ -1,7 +1,7 @@
 // Describing a run, and how its columns are counted.
 import server/scenarios { becomes_true, checkpoint, kill, start }
-import ../printer { layout_json, statement }
-import ./steps { as_admin, download, index, publish_file, stretches_of, upload }
+import ../printer { extended, layout_json, plain_layout, statement }
+import ./steps { as_admin, download, index, publish, publish_file, stretches_of, upload }
 
 with scenarios
 
@@ -23,6 +23,25 @@ test "a wrong layout is corrected without another upload, and its rows are swept
     index(ops, id)
     expect ops.get("/runs/{id}").int_at("summary.statements.count") == 2
     expect becomes_true(1m, () => since.was_logged("swept scan"))
+  })
+}
+
+test "if form feeds only start pages, the last page needs an end text and a whole last line" {
+  as_admin(ops => {
+    text = "PAGE 1 OF 1\r\nAGENT NO: 100\r\nCLOSING 5\r\n"
+    file = "\u{c}" + text
+    id = upload(ops, file)
+    index(ops, id, plain_layout)
+    expect stretches_of(ops, id) == ["0..1 separator", "1..40 cut_off"]
+
+    layout = extended(plain_layout, `"end_text":"CLOSING"`)
+    index(ops, id, layout)
+    expect stretches_of(ops, id) == ["0..1 separator", "1..40 statement 100"]
+    publish(ops, id)
+    expect download(ops, "100") == text + "\u{c}"
+
+    with_ctrl_z = publish_file(ops, file + "\u{1a}", layout: layout)
+    expect stretches_of(ops, with_ctrl_z) == ["0..1 separator", "1..41 cut_off"]
   })
 }
 
