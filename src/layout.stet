@@ -1,6 +1,7 @@
 // Staff's description of a printed page, and how a page is read with it.
 import json { Json }
 import ./columns { Columns }
+import ./doubt { Doubt }
 import ./names { AccountNumber }
 import ./period { Period, PeriodFormat }
 
@@ -51,22 +52,6 @@ pub data Layout {
     (period is none) == (period_format is none), "needs both period and period_format, or neither"
 
 pub Layout is Json
-
-// Why a stretch is quarantined. The first five are about one page, and the rest about an account.
-pub type Doubt =
-  | no_header
-  | two_headers
-  | cut_off
-  | oversized
-  | zeroed
-  | out_of_sequence
-  | unfinished
-  | lost_boundary
-  | repeated_account
-  | wrong_period
-  | no_period
-
-pub Doubt is Json
 
 pub data Counter { number: Int, total: Int?, is_last: Bool }
 pub data Header { account: AccountNumber, counter: Counter, period: Period = :unchecked }

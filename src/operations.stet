@@ -5,9 +5,10 @@ import server/http { Request, Response, Staff }
 import server/saved_state { Tx }
 import server/verbs { Verbs }
 import ./access
+import ./doubt { Doubt }
 import ./indexer
 import ./layering { Statement, is_current }
-import ./layout { Doubt, Layout }
+import ./layout { Layout }
 import ./listing { Listing, Wanted }
 import ./names { AccountNumber, Month }
 import ./run { Run, Stage, StoredFile, Summary }

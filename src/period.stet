@@ -1,7 +1,7 @@
 // The month that a page says it's for.
 import json { Json }
 import time
-import ./layout { Doubt }
+import ./doubt { Doubt }
 import ./names { Month }
 
 // It's `unchecked` if the layout gives no place for it.

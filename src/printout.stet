@@ -1,5 +1,6 @@
 // What a whole file holds, for claims to compare the scanner with. It knows nothing of windows.
-import ./layout { Counter, Doubt, Layout, Page, form_feed }
+import ./doubt { Doubt }
+import ./layout { Counter, Layout, Page, form_feed }
 
 pub spec data Printout { bytes: List<u8>, layout: Layout, month: Text, max_page_bytes: u32 }
 

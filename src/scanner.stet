@@ -1,6 +1,7 @@
 // Divides a file into statements, separators and quarantined stretches, a window at a time.
 import json { Json }
-import ./layout { Doubt, Layout, Page }
+import ./doubt { Doubt }
+import ./layout { Layout, Page }
 import ./names { AccountNumber }
 import ./pages { Cursor }
 import ./printout { Printout, all_name, counters_of, doubt_about_periods }

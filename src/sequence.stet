@@ -1,5 +1,6 @@
 // Checks that one account's page counters make a complete statement, without keeping them all.
-import ./layout { Counter, Doubt }
+import ./doubt { Doubt }
+import ./layout { Counter }
 
 pub data Sequence {
   pages: Size = 0,
