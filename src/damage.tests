@@ -1,6 +1,7 @@
 // Prints a small month in several styles, damages it, and looks at what each agent would be sent.
 // The printer knows whose each line is, so these tests don't share `Layout.read_page`'s mistakes.
-import ./layout { Layout, Phrase, Place, form_feed }
+import ./layout { Layout, form_feed }
+import ./place { Phrase, Place }
 import ./scanner { Content, Scanner }
 
 type Style =

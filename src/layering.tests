@@ -1,5 +1,6 @@
 import tasks
-import ./layout { Layout, Phrase }
+import ./layout { Layout }
+import ./place { Phrase }
 import ./printer { usual_layout }
 import ./samples
 

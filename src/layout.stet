@@ -4,34 +4,17 @@ import ./columns { Columns }
 import ./doubt { Doubt }
 import ./names { AccountNumber }
 import ./period { Period, PeriodFormat }
+import ./place { Phrase, Place, follows_first }
+import ./words { after_padding, digits, padding, parse_account, parse_counter, splits_word }
 
 pub const form_feed: u8 = 0x0c
 
-// What spoolers pad with: NUL, tab, line feed, form feed, carriage return, Ctrl-Z and space.
-const padding = ascii_set_where(c => c is 0x00 | 0x09 | 0x0a | 0x0c | 0x0d | 0x1a | 0x20)
-const digits = ascii_set("0123456789")
 const byte_order_mark: [u8; 3] = [0xef, 0xbb, 0xbf]
 
 // The least that a disk loses at once, and far longer than a padded line.
 const zeroed_sector: [u8; 512] = [0; 512]
 
-pub type Position = Int where 1 <= it <= 10_000
-
-pub type Phrase = Text
-  where 1 <= it.size <= 200 and it == it.trim(),
-    "must be 1 to 200 bytes, with no space at either end"
-
 pub type Phrases = List<Phrase> where it.size <= 20
-
-// Where a value is printed. Line 1 is the page's first line that isn't blank. The value follows
-// `label`, which is looked for from `column` on. With no label, it starts at `column`. It fills a
-// field of `width` columns, or with no width, it ends at a space.
-pub data Place {
-  line: Position,
-  column: Position = 1,
-  label: Phrase? = none,
-  width: Position? = none,
-} where label is not none or width is not none, "needs a label or a width"
 
 // - `total_label`: what stands between a page's number and the total, as "OF" in "PAGE 2 OF 5".
 // - `end_text`: what one line of a statement's last page starts with.
@@ -108,26 +91,6 @@ spec fn is_zeroed(text: [u8]) -> Bool {
   }
 }
 
-spec fn Place.has_word(self, lines: [[u8]], word: [u8]) -> Bool {
-  lines.get(@line - 1) is some(line)
-    and any at in @column - 1..line.size { @has_word_at(line, word, at) }
-}
-
-// The word ends at padding or the line's end, and starts the line, or follows padding or the label.
-spec fn Place.has_word_at(self, line: [u8], word: [u8], at: Int) -> Bool {
-  end = at + word.size
-  0 <= at < end <= line.size
-    and line[at..end] == word
-    and (end == line.size or padding.has(line[end]))
-    and (at == 0
-      or padding.has(line[at - 1])
-      or (@label is some(label) and line[..at].ends_with(label)))
-}
-
-spec fn follows_first(text: [u8], label: Str, word: [u8]) -> Bool {
-  text.find_bytes(label) is some(at) and after_padding(text[at + label.size..]).starts_with(word)
-}
-
 // Returns the page's lines, from the first that isn't blank.
 fn printed_lines(text: [u8]) -> List<[u8]> {
   var lines = List<[u8]>()
@@ -151,8 +114,6 @@ fn Layout.starts_banner(self, text: [u8]) -> Bool {
   first = text.first() else return false
   @banner_texts.any(phrase => phrase[0] == first and text.starts_with(phrase))
 }
-
-fn after_padding(text: [u8]) -> [u8] { text[text.skip(0, padding)..] }
 
 // The header that a page is served by. Its account has to follow the first label, since a later one
 // may be a head agent's.
@@ -215,9 +176,6 @@ fn Layout.hides_first_page(self, lines: [[u8]], own: Str?) -> Bool {
   false
 }
 
-// Whether finding the value depends on knowing just where its page starts.
-fn Place.slides(self) -> Bool { @line == 1 and @label is none }
-
 // Returns what follows the header, if that's all on line 1 and has no labels. Where there's a
 // label, a second header on the line makes a second value, which `Place.read` refuses.
 fn Layout.after_unlabeled_header(self, line: [u8]) -> [u8]? {
@@ -265,123 +223,6 @@ fn Layout.may_count_one(self, line: [u8]) -> Bool {
   false
 }
 
-// The offset of this place's column, or the line's end if it's too short.
-fn Place.start(self, columns: Columns, line: [u8]) -> Size { columns.skip(line, 0, @column - 1) }
-
-// Returns none unless there's exactly one value here. `parse` returns the value that its text
-// starts with, and how many bytes that takes.
-fn Place.read<T: Copy + Owned>(
-  self,
-  columns: Columns,
-  lines: [[u8]],
-  parse: fn([u8]) -> (T, Int)?,
-) -> T? {
-  line = try lines.get(@line - 1)
-  (value, at) = try @first_value(columns, line, parse)
-  if @label is some(label) and @value_after(columns, label, line, at, parse) is not none {
-    return none
-  }
-
-  value
-}
-
-// Unlike `read`, this heeds only the label's first appearance, whatever follows the others.
-fn Place.read_first<T: Copy + Owned>(
-  self,
-  columns: Columns,
-  lines: [[u8]],
-  parse: fn([u8]) -> (T, Int)?,
-) -> T? {
-  line = try lines.get(@line - 1)
-  at = @start(columns, line)
-  label = @label else return @value_at(columns, line, at, parse)
-  searched = line[at..]
-  @read_field(columns, searched[(try searched.find_bytes(label)) + label.size..], parse)
-}
-
-// Returns the value, and where its field starts.
-fn Place.first_value<T: Copy + Owned>(
-  self,
-  columns: Columns,
-  line: [u8],
-  parse: fn([u8]) -> (T, Int)?,
-) -> (T, Int)? {
-  at = @start(columns, line)
-  if @label is some(label) { return @value_after(columns, label, line, at, parse) }
-  (try @value_at(columns, line, at, parse), at)
-}
-
-// Reads a place that has no label. Whatever comes before its column 1 is another page's.
-fn Place.value_at<T: Copy + Owned>(
-  self,
-  columns: Columns,
-  line: [u8],
-  at: Size,
-  parse: fn([u8]) -> (T, Int)?,
-) -> T? {
-  if @column > 1 and splits_word(line, at) { none } else { @read_field(columns, line[at..], parse) }
-}
-
-fn Place.value_after<T: Copy + Owned>(
-  self,
-  columns: Columns,
-  label: Str,
-  line: [u8],
-  from: Int,
-  parse: fn([u8]) -> (T, Int)?,
-) -> (T, Int)? {
-  claim if result is some((value, at)) {
-    from <= at <= line.size
-      and line[..at].ends_with(label)
-      and identical(@read_field(columns, line[at..], parse), some(value))
-  }
-
-  var at = from
-  while line[at..].find_bytes(label) is some(distance) {
-    at += distance + label.size
-    if @read_field(columns, line[at..], parse) is some(value) { return (value, at) }
-  }
-
-  none
-}
-
-fn Place.read_field<T: Copy + Owned>(
-  self,
-  columns: Columns,
-  text: [u8],
-  parse: fn([u8]) -> (T, Int)?,
-) -> T? {
-  width = @width else text.size
-  start = text.first_items(width).skip(0, padding)  // Padding takes one byte for each column.
-  (value, size) = try parse(text.first_items(width * columns.max_bytes())[start..])
-  if splits_word(text, start + size) { return none }
-  if @width is none { return value }
-
-  // The field has to end in the padding after the value, so there's no need to count past that. A
-  // line's trailing spaces are often dropped.
-  padded = text.skip(start + size, padding)
-  end = columns.skip(text.first_items(padded + 1), start, width - start)
-  if start + size <= end <= padded { value } else { none }
-}
-
-// Part of one account's number may well be the whole of another's.
-fn splits_word(line: [u8], at: Int) -> Bool {
-  0 < at < line.size and not padding.has(line[at - 1]) and not padding.has(line[at])
-}
-
-fn parse_account(text: [u8]) -> (AccountNumber, Int)? {
-  claim if result is some((account, size)) {
-    0 < size <= text.size
-      and text[..size] == account
-      and not padding.has(text[0])
-      and not padding.has(text[size - 1])
-  }
-
-  longest = text.first_items(names.max_account_bytes)  // A longer word is refused as a split one.
-  size = longest.find_in(padding) else longest.size
-  (try AccountNumber.of(try text[..size].utf8()), size)
-}
-
 fn parse_other_account(text: [u8], own: Str?) -> (AccountNumber, Int)? {
   parsed = try parse_account(text)
   if parsed.0 == own { none } else { parsed }
@@ -390,17 +231,4 @@ fn parse_other_account(text: [u8], own: Str?) -> (AccountNumber, Int)? {
 fn parse_page_one(text: [u8], total_label: Str?) -> ((Int, Int?), Int)? {
   parsed = try parse_counter(text, total_label)
   if parsed.0.0 == 1 { parsed } else { none }
-}
-
-fn parse_counter(text: [u8], total_label: Str?) -> ((Int, Int?), Int)? {
-  (number, number_size) = try parse_number(text)
-  label = total_label else return ((number, none), number_size)
-  rest = after_padding(try after_padding(text[number_size..]).strip_prefix(label))
-  (total, total_size) = try parse_number(rest)
-  ((number, total), text.size - rest.size + total_size)
-}
-
-fn parse_number(text: [u8]) -> (Int, Int)? {
-  size = text.skip(0, digits)
-  (try text[..size].to_int(), size)
 }

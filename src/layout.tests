@@ -1,3 +1,4 @@
+import ./place { Position }
 import ./printer { banner, page, usual_layout }
 
 fn headed(account: AccountNumber, number: Int, total: Int?, is_last: Bool) -> Page {

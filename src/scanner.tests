@@ -1,4 +1,4 @@
-import ./layout { Place }
+import ./place { Place }
 import ./printer { banner, blank, garbled, page, statement, usual_layout }
 
 const page_bytes = 100
