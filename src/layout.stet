@@ -4,7 +4,7 @@ import ./columns { Columns }
 import ./doubt { Doubt }
 import ./names { AccountNumber }
 import ./period { Period, PeriodFormat }
-import ./place { Phrase, Place, follows_first }
+import ./place { After, Phrase, Place, follows_first }
 import ./words { after_padding, digits, padding, parse_account, parse_counter, splits_word }
 
 pub const form_feed: u8 = 0x0c
@@ -63,7 +63,9 @@ pub fn Layout.read_page(self, text: [u8]) -> Page {
   end_texts = if @end_text is some(phrase) { count_lines_starting(lines, phrase) } else { 0 }
   has_end_text = end_texts > 0
   has_banner_text = lines.any(line => @starts_banner(after_padding(line)))
-  header = @own_header(lines, has_end_text) else {
+
+  // The account has to follow the first label, since a later one may be a head agent's.
+  header = @read_header(lines, has_end_text, :first_label) else {
     is_banner = has_banner_text and not @hides_page(lines, none, has_end_text)
     return if is_banner { :separator } else { :doubtful(:no_header) }
   }
@@ -82,7 +84,8 @@ pub fn Layout.read_page(self, text: [u8]) -> Page {
 
 fn Layout.read_period(self, lines: [[u8]]) -> Period {
   (some(place), some(format)) = (@period, @period_format) else return :unchecked
-  :printed(place.read_first(@columns, lines, field => format.parse(field)) else return :unreadable)
+  month = place.earliest_value(@columns, lines, :first_label, field => format.parse(field))
+  :printed(month else return :unreadable)
 }
 
 spec fn is_zeroed(text: [u8]) -> Bool {
@@ -115,21 +118,15 @@ fn Layout.starts_banner(self, text: [u8]) -> Bool {
   @banner_texts.any(phrase => phrase[0] == first and text.starts_with(phrase))
 }
 
-// The header that a page is served by. Its account has to follow the first label, since a later one
-// may be a head agent's.
-fn Layout.own_header(self, lines: [[u8]], has_end_text: Bool) -> Header? {
-  header = try @header_at_top(lines, has_end_text)
-  if @account.label is none { return header }
-  if @account.read_first(@columns, lines, parse_account) == header.account { header } else { none }
-}
-
-// This passes over a label that has no value, so that a garbled header still gives a hidden page
-// away.
-fn Layout.header_at_top(self, lines: [[u8]], has_end_text: Bool) -> Header? {
+// Reads the header at the top of these lines. `after` says which label its account may follow.
+fn Layout.read_header(self, lines: [[u8]], has_end_text: Bool, after: After) -> Header? {
   claim if result is some(header) { @account.has_word(lines, header.account) }
 
-  (number, total) = try @counter.read(@columns, lines, field => parse_counter(field, @total_label))
-  account = try @account.read(@columns, lines, parse_account)
+  (number, total) = try @counter.sole_value(@columns, lines, :any_label, field => {
+    parse_counter(field, @total_label)
+  })
+
+  account = try @account.sole_value(@columns, lines, after, parse_account)
   is_last = (total is none or total == number) and (@end_text is none or has_end_text)
   Header { account, counter: Counter { number, total, is_last } }
 }
@@ -142,7 +139,8 @@ fn Layout.hides_page(self, lines: [[u8]], header: Header?, has_end_text: Bool) -
     below = lines[skipped..]
     if not @counter.slides() and not @shows_counter(below) { continue }  // Most lines stop here.
 
-    lower = @header_at_top(below, has_end_text)
+    // Any label will do here, so that a garbled header still gives its page away.
+    lower = @read_header(below, has_end_text, :any_label)
     if (lower is not none and lower != header) or @hides_first_page(below, own) { return true }
   }
 
@@ -177,7 +175,7 @@ fn Layout.hides_first_page(self, lines: [[u8]], own: Str?) -> Bool {
 }
 
 // Returns what follows the header, if that's all on line 1 and has no labels. Where there's a
-// label, a second header on the line makes a second value, which `Place.read` refuses.
+// label, a second header on the line makes a second value, which `Place.sole_value` refuses.
 fn Layout.after_unlabeled_header(self, line: [u8]) -> [u8]? {
   if not (@account.slides() and @counter.slides()) { return none }
   end = max(@account.column + (try @account.width), @counter.column + (try @counter.width)) - 1
@@ -185,26 +183,28 @@ fn Layout.after_unlabeled_header(self, line: [u8]) -> [u8]? {
 }
 
 fn Layout.shows_counter(self, lines: [[u8]]) -> Bool {
-  line = lines.get(@counter.line - 1) else return false
-  @counter.first_value(@columns, line, field => parse_counter(field, @total_label)) is not none
+  @counter.earliest_value(@columns, lines, :any_label, field => parse_counter(field, @total_label))
+    is not none
 }
 
 fn Layout.shows_page_one(self, lines: [[u8]]) -> Bool {
-  line = lines.get(@counter.line - 1) else return false
-  @counter.first_value(@columns, line, field => parse_page_one(field, @total_label)) is not none
+  @counter.earliest_value(@columns, lines, :any_label, field => parse_page_one(field, @total_label))
+    is not none
 }
 
 fn Layout.shows_other_account(self, lines: [[u8]], own: Str?) -> Bool {
-  line = lines.get(@account.line - 1) else return false
-  @account.first_value(@columns, line, field => parse_other_account(field, own)) is not none
+  @account.earliest_value(@columns, lines, :any_label, field => parse_other_account(field, own))
+    is not none
 }
 
 fn Layout.has_page_one_at(self, line: [u8], at: Size) -> Bool {
-  @counter.value_at(@columns, line, at, field => parse_page_one(field, @total_label)) is not none
+  @counter.unlabeled_value_at(@columns, line, at, field => parse_page_one(field, @total_label))
+    is not none
 }
 
 fn Layout.has_other_account_at(self, line: [u8], at: Size, own: Str?) -> Bool {
-  @account.value_at(@columns, line, at, field => parse_other_account(field, own)) is not none
+  @account.unlabeled_value_at(@columns, line, at, field => parse_other_account(field, own))
+    is not none
 }
 
 // A quick test that spares most lines from being read at every shift.

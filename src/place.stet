@@ -1,4 +1,5 @@
-// Where a value is printed on a page, and how it's read from there.
+// Where a value is printed on a page, and how it's read from there. The caller's `parse` returns
+// the value that its text starts with, and how many bytes that takes.
 import ./columns { Columns }
 import ./words { after_padding, padding, splits_word }
 
@@ -26,84 +27,99 @@ pub fn Place.start(self, columns: Columns, line: [u8]) -> Size {
   columns.skip(line, 0, @column - 1)
 }
 
-// Returns none unless there's exactly one value here. `parse` returns the value that its text
-// starts with, and how many bytes that takes.
-pub fn Place.read<T: Copy + Owned>(
+// Which of the label's appearances on the line a value may follow. With `any_label`, one that has
+// no value is passed over. It makes no difference to a place that has no label.
+pub type After = first_label | any_label
+
+// Returns the value that's here, whatever comes later on its line.
+pub fn Place.earliest_value<T: Copy + Owned>(
   self,
   columns: Columns,
   lines: [[u8]],
+  after: After,
   parse: fn([u8]) -> (T, Int)?,
 ) -> T? {
-  line = try lines.get(@line - 1)
-  (value, at) = try @first_value(columns, line, parse)
-  if @label is some(label) and @value_after(columns, label, line, at, parse) is not none {
-    return none
-  }
-
+  (value, _) = try @locate(columns, try lines.get(@line - 1), after, parse)
   value
 }
 
-// Unlike `read`, this heeds only the label's first appearance, whatever follows the others.
-pub fn Place.read_first<T: Copy + Owned>(
+// Returns the value that's here, unless a later label on its line has one too.
+pub fn Place.sole_value<T: Copy + Owned>(
   self,
   columns: Columns,
   lines: [[u8]],
+  after: After,
   parse: fn([u8]) -> (T, Int)?,
 ) -> T? {
   line = try lines.get(@line - 1)
-  at = @start(columns, line)
-  label = @label else return @value_at(columns, line, at, parse)
-  searched = line[at..]
-  @read_field(columns, searched[(try searched.find_bytes(label)) + label.size..], parse)
+  (value, at) = try @locate(columns, line, after, parse)
+  label = @label else return value
+  if @locate_labeled(columns, label, line, at, :any_label, parse) is none { value } else { none }
 }
 
-// Returns the value, and where its field starts.
-pub fn Place.first_value<T: Copy + Owned>(
-  self,
-  columns: Columns,
-  line: [u8],
-  parse: fn([u8]) -> (T, Int)?,
-) -> (T, Int)? {
-  at = @start(columns, line)
-  if @label is some(label) { return @value_after(columns, label, line, at, parse) }
-  (try @value_at(columns, line, at, parse), at)
-}
-
-// Reads a place that has no label. Whatever comes before its column 1 is another page's.
-pub fn Place.value_at<T: Copy + Owned>(
+// Reads a place that has no label, as if its column were at the offset `at`. Whatever comes before
+// its column 1 is another page's.
+pub fn Place.unlabeled_value_at<T: Copy + Owned>(
   self,
   columns: Columns,
   line: [u8],
   at: Size,
   parse: fn([u8]) -> (T, Int)?,
 ) -> T? {
-  if @column > 1 and splits_word(line, at) { none } else { @read_field(columns, line[at..], parse) }
+  if @column > 1 and splits_word(line, at) { return none }
+  @parse_field(columns, line[at..], parse)
 }
 
-fn Place.value_after<T: Copy + Owned>(
+// Returns the line's earliest value, and where its field starts.
+fn Place.locate<T: Copy + Owned>(
+  self,
+  columns: Columns,
+  line: [u8],
+  after: After,
+  parse: fn([u8]) -> (T, Int)?,
+) -> (T, Int)? {
+  at = @start(columns, line)
+  if @label is some(label) {
+    return @locate_labeled(columns, label, line, at, after, parse)
+  }
+
+  (try @unlabeled_value_at(columns, line, at, parse), at)
+}
+
+// The same for a label that's looked for from the offset `from` on.
+fn Place.locate_labeled<T: Copy + Owned>(
   self,
   columns: Columns,
   label: Str,
   line: [u8],
   from: Int,
+  after: After,
   parse: fn([u8]) -> (T, Int)?,
 ) -> (T, Int)? {
   claim if result is some((value, at)) {
     from <= at <= line.size
       and line[..at].ends_with(label)
-      and identical(@read_field(columns, line[at..], parse), some(value))
+      and identical(@parse_field(columns, line[at..], parse), some(value))
+  }
+
+  claim if result is some((_, at)) and after is :first_label {
+    line[from..].find_bytes(label) == at - from - label.size
   }
 
   var at = from
   while line[at..].find_bytes(label) is some(distance) {
+    invariant if after is :first_label { at == from }
+
     at += distance + label.size
-    if @read_field(columns, line[at..], parse) is some(value) { return (value, at) }
+    if @parse_field(columns, line[at..], parse) is some(value) { return (value, at) }
+    if after is :first_label { return none }
   }
 
   none
 }
 
-fn Place.read_field<T: Copy + Owned>(
+// Returns the value that's all there is in the field at the start of `text`.
+fn Place.parse_field<T: Copy + Owned>(
   self,
   columns: Columns,
   text: [u8],
