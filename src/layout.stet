@@ -2,10 +2,11 @@
 import json { Json }
 import ./columns { Columns }
 import ./doubt { Doubt }
+import ./hidden_pages
 import ./names { AccountNumber }
 import ./period { Period, PeriodFormat }
 import ./place { After, Phrase, Place, follows_first }
-import ./words { after_padding, digits, padding, parse_account, parse_counter, splits_word }
+import ./words { after_padding, padding, parse_account, parse_counter }
 
 pub const form_feed: u8 = 0x0c
 
@@ -66,12 +67,12 @@ pub fn Layout.read_page(self, text: [u8]) -> Page {
 
   // The account has to follow the first label, since a later one may be a head agent's.
   header = @read_header(lines, has_end_text, :first_label) else {
-    is_banner = has_banner_text and not @hides_page(lines, none, has_end_text)
+    is_banner = has_banner_text and not hidden_pages.any_in(self, lines, none, has_end_text)
     return if is_banner { :separator } else { :doubtful(:no_header) }
   }
 
   // A banner or a second end text shows a lost form feed, even if no header can be read after it.
-  if has_banner_text or end_texts > 1 or @hides_page(lines, header, has_end_text) {
+  if has_banner_text or end_texts > 1 or hidden_pages.any_in(self, lines, header, has_end_text) {
     return :doubtful(:two_headers)
   }
 
@@ -80,6 +81,19 @@ pub fn Layout.read_page(self, text: [u8]) -> Page {
 
   // The period is read last, since it mustn't affect where a stretch starts or ends.
   :headed(Header { ..header, period: @read_period(lines) })
+}
+
+// Reads the header at the top of these lines. `after` says which label its account may follow.
+pub fn Layout.read_header(self, lines: [[u8]], has_end_text: Bool, after: After) -> Header? {
+  claim if result is some(header) { @account.has_word(lines, header.account) }
+
+  (number, total) = try @counter.sole_value(@columns, lines, :any_label, field => {
+    parse_counter(field, @total_label)
+  })
+
+  account = try @account.sole_value(@columns, lines, after, parse_account)
+  is_last = (total is none or total == number) and (@end_text is none or has_end_text)
+  Header { account, counter: Counter { number, total, is_last } }
 }
 
 fn Layout.read_period(self, lines: [[u8]]) -> Period {
@@ -116,119 +130,4 @@ fn Layout.starts_banner(self, text: [u8]) -> Bool {
   // Every line of a file is tested, and its first byte nearly always settles it.
   first = text.first() else return false
   @banner_texts.any(phrase => phrase[0] == first and text.starts_with(phrase))
-}
-
-// Reads the header at the top of these lines. `after` says which label its account may follow.
-fn Layout.read_header(self, lines: [[u8]], has_end_text: Bool, after: After) -> Header? {
-  claim if result is some(header) { @account.has_word(lines, header.account) }
-
-  (number, total) = try @counter.sole_value(@columns, lines, :any_label, field => {
-    parse_counter(field, @total_label)
-  })
-
-  account = try @account.sole_value(@columns, lines, after, parse_account)
-  is_last = (total is none or total == number) and (@end_text is none or has_end_text)
-  Header { account, counter: Counter { number, total, is_last } }
-}
-
-// A lost form feed runs two pages together, which could put one agent's under another's header, or
-// under a banner. `header` is the one at the top of these lines, which a banner lacks.
-fn Layout.hides_page(self, lines: [[u8]], header: Header?, has_end_text: Bool) -> Bool {
-  own = header?.account
-  for skipped in 1..lines.size {
-    below = lines[skipped..]
-    if not @counter.slides() and not @shows_counter(below) { continue }  // Most lines stop here.
-
-    // Any label will do here, so that a garbled header still gives its page away.
-    lower = @read_header(below, has_end_text, :any_label)
-    if (lower is not none and lower != header) or @hides_first_page(below, own) { return true }
-  }
-
-  // If no line feed came before the form feed, the other page starts on the first line.
-  if header is none { return @hides_first_page(lines, none) }
-  @after_unlabeled_header(lines[0]) is some(rest) and @hides_first_page([rest], own)
-}
-
-// Whether another account's page 1 could start partway along the first of these lines. That's where
-// it ends up if the form feed before it was overwritten, or didn't follow a line feed. Its columns
-// are then out of place, and its labels may share the line with a footer's. Other page numbers
-// aren't looked for, since too many sound lines would match a layout that has no labels.
-fn Layout.hides_first_page(self, lines: [[u8]], own: Str?) -> Bool {
-  if not @counter.slides() and not @shows_page_one(lines) { return false }
-  if not @account.slides() and not @shows_other_account(lines, own) { return false }
-  if @counter.slides() and not @may_count_one(lines[0]) { return false }
-
-  // Both places move along a column at a time, so that a long line's columns are counted just once.
-  line = lines[0]
-  var counter_at = @counter.start(@columns, line), account_at = @account.start(@columns, line)
-  for _ in 0..=line.size {
-    if (not @counter.slides() or @has_page_one_at(line, counter_at))
-        and (not @account.slides() or @has_other_account_at(line, account_at, own)) {
-      return true
-    }
-
-    counter_at = @columns.skip(line, counter_at, 1)
-    account_at = @columns.skip(line, account_at, 1)
-  }
-
-  false
-}
-
-// Returns what follows the header, if that's all on line 1 and has no labels. Where there's a
-// label, a second header on the line makes a second value, which `Place.sole_value` refuses.
-fn Layout.after_unlabeled_header(self, line: [u8]) -> [u8]? {
-  if not (@account.slides() and @counter.slides()) { return none }
-  end = max(@account.column + (try @account.width), @counter.column + (try @counter.width)) - 1
-  line[line[..@columns.skip(line, 0, end)].trim_end().size..]
-}
-
-fn Layout.shows_counter(self, lines: [[u8]]) -> Bool {
-  @counter.earliest_value(@columns, lines, :any_label, field => parse_counter(field, @total_label))
-    is not none
-}
-
-fn Layout.shows_page_one(self, lines: [[u8]]) -> Bool {
-  @counter.earliest_value(@columns, lines, :any_label, field => parse_page_one(field, @total_label))
-    is not none
-}
-
-fn Layout.shows_other_account(self, lines: [[u8]], own: Str?) -> Bool {
-  @account.earliest_value(@columns, lines, :any_label, field => parse_other_account(field, own))
-    is not none
-}
-
-fn Layout.has_page_one_at(self, line: [u8], at: Size) -> Bool {
-  @counter.unlabeled_value_at(@columns, line, at, field => parse_page_one(field, @total_label))
-    is not none
-}
-
-fn Layout.has_other_account_at(self, line: [u8], at: Size, own: Str?) -> Bool {
-  @account.unlabeled_value_at(@columns, line, at, field => parse_other_account(field, own))
-    is not none
-}
-
-// A quick test that spares most lines from being read at every shift.
-fn Layout.may_count_one(self, line: [u8]) -> Bool {
-  var end = 0
-  while line[end..].find('1') is some(distance) {
-    end = line.skip(end + distance, digits)
-    last_digit = line[end - 1..]
-    if last_digit[0] == '1'
-        and parse_counter(last_digit, @total_label) is some((_, size))
-        and not splits_word(last_digit, size) {
-      return true
-    }
-  }
-
-  false
-}
-
-fn parse_other_account(text: [u8], own: Str?) -> (AccountNumber, Int)? {
-  parsed = try parse_account(text)
-  if parsed.0 == own { none } else { parsed }
-}
-
-fn parse_page_one(text: [u8], total_label: Str?) -> ((Int, Int?), Int)? {
-  parsed = try parse_counter(text, total_label)
-  if parsed.0.0 == 1 { parsed } else { none }
 }

@@ -19,9 +19,6 @@ pub data Place {
   width: Position? = none,
 } where label is not none or width is not none, "needs a label or a width"
 
-// Whether finding the value depends on knowing just where its page starts.
-pub fn Place.slides(self) -> Bool { @line == 1 and @label is none }
-
 // The offset of this place's column, or the line's end if it's too short.
 pub fn Place.start(self, columns: Columns, line: [u8]) -> Size {
   columns.skip(line, 0, @column - 1)
