@@ -6,12 +6,12 @@ import server/marks
 import server/saved_state { Tx }
 import server/slots
 import server/store
-import ./access
 import ./filing
 import ./heads
 import ./names { AccountNumber }
 import ./run { Run, Scan }
-import ./scanner { Scanner, Stretch }
+import ./scanner { Stretch }
+import ./state_rules
 
 // `holder` is the id of the person whose account this is. An outlet has its head agent's account
 // as its `head`.
@@ -93,110 +93,96 @@ pub State is saved_state.Stored {
   keeps_jobs = true
 
   fn rules(before: State, after: State, edit tx: Tx) {
-    // A new table won't compile until it's listed here.
-    State { accounts, runs, loose_files, stretches, first_stretches: _, dropped_scans } = after
-    by_staff = tx.role >= access.staff_role
+    // A new table won't compile until it's listed here, so that its rules aren't forgotten.
+    State {
+      accounts: _,
+      runs: _,
+      loose_files: _,
+      stretches: _,
+      first_stretches: _,
+      dropped_scans: _,
+    } = after
 
-    only_staff_assign = accounts.all_changes(before.accounts, (_, _, _) => by_staff)
-    kept_directory = tx.keeps_rule("only staff change who may see an account", only_staff_assign)
-    proved require kept_directory
+    enforce_proved_rules(before, after, edit tx)
+    enforce_unproved_rules(before, after, edit tx)
 
-    only_staff_decide =
-      runs.all_changes(before.runs, (_, was, now) => by_staff or is_progress(was, now))
-    kept_decisions = tx.keeps_rule("only staff make decisions about a run", only_staff_decide)
-    proved require kept_decisions
-
-    none_early = runs.all_changes(before.runs, (_, _, now) => {
-      if now is some(run) { run.is_published == (run.stage() is :published) } else { true }
-    })
-
-    kept_stages = tx.keeps_rule("a published run is wholly indexed", none_early)
-    proved require kept_stages
-
-    published_stay = runs.all_changes(before.runs, (_, was, now) => {
-      was?.is_published != true or was?.scan == now?.scan
-    })
-
-    kept_published = tx.keeps_rule("a published run isn't deleted or indexed again", published_stay)
-    proved require kept_published
-
-    files_stay = runs.all_changes(before.runs, (_, was, now) => keeps_upload(was, now))
-    kept_files = tx.keeps_rule("a run keeps its file, and who uploaded it and when", files_stay)
-    proved require kept_files
-
-    places_stay = runs.all_changes(before.runs, (_, was, now) => {
-      (some(earlier), some(later)) = (was, now) else return true
-      if earlier.month == later.month {
-        earlier.number == later.number
-      } else {
-        is_sound_move(earlier, later)
-      }
-    })
-
-    kept_places = tx.keeps_rule("only a sound move changes a run's month or number", places_stay)
-    proved require kept_places
-
-    none_loose = runs.all_changes(
-      before.runs,
-      (id, _, now) => now is none or not loose_files.has(id),
-    )
-      and loose_files.all_changes(
-        before.loose_files,
-        (id, _, now) => now is none or not runs.has(id),
-      )
-
-    tx.guard_rule("a run's file is never listed for removal", none_loose)
-
-    none_swept = runs.all_changes(before.runs, (_, _, now) => {
-      if now?.scan is some(scan) { not dropped_scans.has(scan.id) } else { true }
-    })
-      and dropped_scans.all_changes(
-        before.dropped_scans,
-        (id, _, now) => now is none or after.scan(id) is none,
-      )
-
-    tx.guard_rule("a run's scan is never listed for sweeping", none_swept)
-
-    all_placed =
-      runs.all_changes(before.runs, (_, _, now) => places_new_bytes(before, after, now?.scan))
-    none_beyond = runs.all_changes(before.runs, (_, _, now) => {
-      if now is some(run) and run.scan is some(scan) {
-        scan.scanner.settled <= run.size()
-      } else {
-        true
-      }
-    })
-
-    none_moved = stretches.all_changes(before.stretches, ((scan_id, start), was, now) => {
-      if after.scan(scan_id) is none { return now is none }
-      earlier = was else return before.settled(scan_id) <= start < after.settled(scan_id)
-      now is some(later) and earlier.start == later.start and earlier.end == later.end
-    })
-
-    tx.guard_rule(
-      "every indexed byte is in exactly one stretch",
-      all_placed and none_beyond and none_moved,
-    )
-
-    verdicts_kept = stretches.all_changes(before.stretches, ((scan_id, _), was, now) => {
-      (some(earlier), some(later)) = (was, now) else return true
-      before.is_indexing(scan_id) and is_repeat_of(earlier, later)
-    })
-
-    tx.guard_rule(
-      "a stretch only changes while indexing, when its account is repeated",
-      verdicts_kept,
-    )
-
-    all_filed =
-      filing.entries_are_right(before, after) and filing.stretches_are_filed(before, after)
-    tx.guard_rule("a statement is filed under its account, and is its only stretch", all_filed)
-
+    // These two are about every row, so they'd be too slow to run, and are only proved. The tests
+    // that break a rule on purpose set `skips_proof`, and package.stet lets nothing else do that.
     if not tx.skips_proof {
       proved require if filing.is_sound(before) { filing.is_sound(after) }
-      proved require heads.makes_no_loop(before.accounts, accounts)
+      proved require heads.makes_no_loop(before.accounts, after.accounts)
     }
   }
+}
+
+// `keeps_rule` refuses a change that breaks the rule, and the `proved require` after it has the
+// prover show that no route or job makes one.
+inline fn enforce_proved_rules(before: State, after: State, edit tx: Tx) {
+  staff_assign = tx.keeps_rule(
+    "only staff change who may see an account",
+    state_rules.only_staff_assign(before, after, tx.role),
+  )
+  proved require staff_assign
+
+  staff_decide = tx.keeps_rule(
+    "only staff make decisions about a run",
+    state_rules.only_staff_decide(before, after, tx.role),
+  )
+  proved require staff_decide
+
+  published_is_indexed = tx.keeps_rule(
+    "a published run is wholly indexed",
+    state_rules.published_runs_are_indexed(before, after),
+  )
+  proved require published_is_indexed
+
+  published_keeps_scan = tx.keeps_rule(
+    "a published run isn't deleted or indexed again",
+    state_rules.published_runs_keep_their_scans(before, after),
+  )
+  proved require published_keeps_scan
+
+  run_keeps_upload = tx.keeps_rule(
+    "a run keeps its file, and who uploaded it and when",
+    state_rules.runs_keep_their_uploads(before, after),
+  )
+  proved require run_keeps_upload
+
+  moves_are_sound = tx.keeps_rule(
+    "only a sound move changes a run's month or number",
+    state_rules.only_moves_renumber(before, after),
+  )
+  proved require moves_are_sound
+}
+
+// `guard_rule` refuses a bad change too, but proves nothing. A proof sees one change, made to any
+// rows at all, and these rules rest on what came before it, such as that a new id is unused, or
+// that a job scanned on from where the last one stopped.
+fn enforce_unproved_rules(before: State, after: State, edit tx: Tx) {
+  tx.guard_rule(
+    "a run's file is never listed for removal",
+    state_rules.no_run_has_a_loose_file(before, after),
+  )
+
+  tx.guard_rule(
+    "a run's scan is never listed for sweeping",
+    state_rules.no_run_has_a_dropped_scan(before, after),
+  )
+
+  tx.guard_rule(
+    "every indexed byte is in exactly one stretch",
+    state_rules.stretches_cover_each_byte_once(before, after),
+  )
+
+  tx.guard_rule(
+    "a stretch only changes while indexing, when its account is repeated",
+    state_rules.only_repeats_change_stretches(before, after),
+  )
+
+  tx.guard_rule(
+    "a statement is filed under its account, and is its only stretch",
+    filing.entries_are_right(before, after) and filing.stretches_are_filed(before, after),
+  )
 }
 
 pub fn State.scan(self, id: Str) -> Scan? {
@@ -216,56 +202,4 @@ pub spec fn State.leads_to(self, after: State, id: Str, is_published: Bool) -> B
       else => @runs.row(key)
     }
   }
-}
-
-fn State.is_indexing(self, scan_id: Str) -> Bool {
-  @runs.find(it => it.scan, scan_id) is some((_, run)) and run.stage() is :indexing
-}
-
-// A scan that hasn't begun has settled nothing.
-fn State.settled(self, scan_id: Str) -> Size {
-  if @scan(scan_id) is some(scan) { scan.scanner.settled } else { 0 }
-}
-
-// What the indexer may do to a run, since it acts for nobody.
-fn is_progress(was: Run?, now: Run?) -> Bool {
-  (some(earlier), some(later)) = (was, now) else return false
-  earlier.stage() is :indexing
-    and not later.is_published
-    and earlier.month == later.month
-    and earlier.scan?.id == later.scan?.id
-    and earlier.scan?.layout == later.scan?.layout
-}
-
-fn keeps_upload(was: Run?, now: Run?) -> Bool {
-  (some(earlier), some(later)) = (was, now) else return true
-  earlier.file == later.file
-    and earlier.uploaded_by == later.uploaded_by
-    and earlier.uploaded_at == later.uploaded_at
-}
-
-// No verdict on a page's period is carried into another month.
-fn is_sound_move(earlier: Run, later: Run) -> Bool {
-  not earlier.is_published
-    and not later.is_published
-    and earlier.scan?.layout == later.scan?.layout
-    and (later.scan?.layout.period is none or later.scan?.scanner == Scanner {})
-}
-
-// The stretches that a change adds to a scan cover just the bytes that it settles, end to end.
-fn places_new_bytes(before: State, after: State, changed: Scan?) -> Bool {
-  scan = changed else return true
-  var at = before.settled(scan.id)
-  for row in after.stretches.all().under(scan.id).from((scan.id, at)) {
-    stretch = row.value()
-    if row.key().1 != at or stretch.start != at or stretch.end <= at { return false }
-    at = stretch.end
-  }
-
-  at == scan.scanner.settled and at == scan.summary.bytes()
-}
-
-fn is_repeat_of(earlier: Stretch, later: Stretch) -> Bool {
-  earlier.content.complete_account() is some(account)
-    and later.content == :quarantined(:repeated_account, account)
 }

@@ -2,12 +2,13 @@
 // would notice if a rule were weakened or removed.
 
 import json
+import ./access
 import ./layout { Layout }
 import ./pages { Cursor }
 import ./printer
 import ./run { StoredFile, Summary, Tally }
 import ./samples
-import ./scanner { Content }
+import ./scanner { Content, Scanner }
 
 const agent_role = 0
 
