@@ -35,20 +35,20 @@ data Comparison { run: Run, scan_id: Text, own: Survey, others: Survey }
 fn Comparison.of(state: State, id: Str) -> Comparison {
   claim if succeeds {
     every without: State {
-      if state.leads_to(without, id, false) { result.is_of(state, id, without) }
+      if state.becomes(without, :withdraw, id) { result.is_of(state, id, without) }
     }
   }
 
   run = error.found(state.runs.get(id))
   run.require_indexed()
   scan_id = run.scan?.id else panic("an indexed run has a scan")
-  others = Survey.of(Layers.supposing(state, run.month, id, is_published: false))
+  others = Survey.of(Layers.supposing(state, run.month, :withdraw, id))
   Comparison { own: Survey.of(Layers.only(run)), run, scan_id, others }
 }
 
 spec fn Comparison.is_of(self, state: State, id: Str, without: State) -> Bool {
   state.runs.row(id) == @run
-    and state.leads_to(without, id, false)
+    and state.becomes(without, :withdraw, id)
     and @others.layers.month == @run.month
     and @others.layers.are_those_of(without)
     and @others.is_true_to(state)
@@ -69,7 +69,7 @@ fn Comparison.change(edit self, state: State, account: Str) -> Change {
   claim every id: Text, without: State, after: State, served: Statement? {
     if (old self).is_of(state, id, without)
         and has_own_number(state, id, @run)
-        and state.leads_to(after, id, true)
+        and state.becomes(after, :publish, id)
         and is_current(after, @run.month, account, served) {
       (result.effect is :added | :replaced)
         == (served is some(found) and found.run.number == @run.number)

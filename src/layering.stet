@@ -4,7 +4,7 @@ import ./filing
 import ./lookup
 import ./run { Run }
 import ./scanner { Kind, Stretch }
-import ./state { State }
+import ./state { Decision, State }
 
 // The run is shared, since a joined download holds one of these for each outlet.
 pub data Statement { run: Frozen<Run>, stretch: Stretch }
@@ -23,15 +23,15 @@ pub fn Layers.of(state: State, month: Str) -> Layers {
 }
 
 // The month's runs as they'd be after publishing or withdrawing the one with this id.
-pub fn Layers.supposing(state: State, month: Str, id: Str, is_published: Bool) -> Layers {
+pub fn Layers.supposing(state: State, month: Str, decision: Decision, id: Str) -> Layers {
   claim result.month == month
   claim every after: State {
-    if state.leads_to(after, id, is_published) { result.are_those_of(after) }
+    if state.becomes(after, decision, id) { result.are_those_of(after) }
   }
 
   stored = state.runs.all_by(it => it.order).under(month).reversed().to_list()
   runs = stored.map(((key, run)) => {
-    Frozen.of(if key == id { Run { ..run, is_published } } else { run })
+    Frozen.of(if key == id { Run { ..run, is_published: decision.is_published } } else { run })
   })
 
   Layers { month, runs }
@@ -219,9 +219,9 @@ pub proof fn publishing_switches(state: State, run: Run, account: Str, other: St
   claim every id: Text, without: State, after: State, served: Statement? {
     if state.runs.row(id) == run
         and has_own_number(state, id, run)
-        and state.leads_to(without, id, false)
+        and state.becomes(without, :withdraw, id)
         and is_current(without, run.month, account, other)
-        and state.leads_to(after, id, true)
+        and state.becomes(after, :publish, id)
         and is_current(after, run.month, account, served) {
       (served is some(found) and found.run.number == run.number)
         == (offered(state, Run { ..run, is_published: true }, account) is not none

@@ -42,7 +42,7 @@ fn survey_with(state: State, month: Str, with_run: Str?) -> Survey {
     result.layers.month == month and result.is_true_to(state) and match with_run {
       none => result.layers.are_those_of(state)
       some(id) => every after: State {
-        if state.leads_to(after, id, true) { result.layers.are_those_of(after) }
+        if state.becomes(after, :publish, id) { result.layers.are_those_of(after) }
       }
     }
   }
@@ -51,7 +51,7 @@ fn survey_with(state: State, month: Str, with_run: Str?) -> Survey {
   run = error.found(state.runs.get(id))
   error.check(run.month == month, "the run is another month's", code: "other_month")
   run.require_indexed()
-  Survey.of(Layers.supposing(state, month, id, is_published: true))
+  Survey.of(Layers.supposing(state, month, :publish, id))
 }
 
 fn is_missing(state: State, edit survey: Survey, account: Str) -> Bool {

@@ -194,11 +194,16 @@ pub spec fn State.has_index_of(self, other: State) -> Bool {
   identical(@stretches, other.stretches) and identical(@first_stretches, other.first_stretches)
 }
 
-// Publishing or withdrawing this run, and changing no other, leaves `after`.
-pub spec fn State.leads_to(self, after: State, id: Str, is_published: Bool) -> Bool {
+pub table Decision | is_published: Bool {
+  publish          | true
+  withdraw         | false
+}
+
+// Making this decision about the run with this id, and changing no other, leaves `after`.
+pub spec fn State.becomes(self, after: State, decision: Decision, id: Str) -> Bool {
   @has_index_of(after) and every key: Text {
     after.runs.row(key) == match @runs.row(key) {
-      some(run) if key == id => some(Run { ..run, is_published })
+      some(run) if key == id => some(Run { ..run, is_published: decision.is_published })
       else => @runs.row(key)
     }
   }
