@@ -6,8 +6,8 @@ import server/verbs { Verbs }
 import ./layering { Layers, Statement, has_own_number, is_current }
 import ./listing { Listing }
 import ./run { Run }
-import ./state { State, long_read }
-import ./survey { Survey }
+import ./state { State }
+import ./survey { Survey, long_read }
 
 pub fn add_routes(edit router: http.Router<Text>) {
   router.read("GET /runs/:id/changes", list)
@@ -42,8 +42,8 @@ fn Comparison.of(state: State, id: Str) -> Comparison {
   run = error.found(state.runs.get(id))
   run.require_indexed()
   scan_id = run.scan?.id else panic("an indexed run has a scan")
-  others = Survey.of(Layers.supposing(state, run.month, :withdraw, id))
-  Comparison { own: Survey.of(Layers.only(run)), run, scan_id, others }
+  others = Survey.of(Layers.supposing(state, run.month, :withdraw, id), :staff_check)
+  Comparison { own: Survey.of(Layers.only(run), :staff_check), run, scan_id, others }
 }
 
 spec fn Comparison.is_of(self, state: State, id: Str, without: State) -> Bool {

@@ -7,8 +7,8 @@ import ./layering { Layers, is_current }
 import ./listing { Listing }
 import ./names { Month }
 import ./scanner { Stretch }
-import ./state { State, long_read }
-import ./survey { Survey }
+import ./state { State }
+import ./survey { Survey, long_read }
 
 pub fn add_routes(edit router: http.Router<Text>) {
   router.read("GET /months/:month/missing", list)
@@ -47,11 +47,11 @@ fn survey_with(state: State, month: Str, with_run: Str?) -> Survey {
     }
   }
 
-  id = with_run else return Survey.of(Layers.of(state, month))
+  id = with_run else return Survey.of(Layers.of(state, month), :staff_check)
   run = error.found(state.runs.get(id))
   error.check(run.month == month, "the run is another month's", code: "other_month")
   run.require_indexed()
-  Survey.of(Layers.supposing(state, month, :publish, id))
+  Survey.of(Layers.supposing(state, month, :publish, id), :staff_check)
 }
 
 fn is_missing(state: State, edit survey: Survey, account: Str) -> Bool {

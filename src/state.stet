@@ -1,10 +1,5 @@
 // The stored data, and the rules that every change to it follows.
-import error
-import runtime
-import system
-import server/marks
 import server/saved_state { Tx }
-import server/slots
 import server/store
 import ./filing
 import ./heads
@@ -68,25 +63,6 @@ pub type State {
 pub State is store.Tables
 
 pub const database = saved_state.Database<State>.new()
-
-// About the most that a long read holds, which goes by the size of a survey's batch.
-const long_read_bytes = 64 << 20
-
-// Long reads wait their turn, if together they could take over a quarter of the server's memory.
-//
-// The store ends a read that's still going 10 s after a compaction, and one of those tends to
-// follow the indexing of a large run. So the read gets a second try, on the newest state.
-// `database.read` would end the whole request instead.
-pub fn long_read<T: Copy + Owned>(
-  read: pure fn(State) -> T fails error.Error allowing marks.Rows,
-) -> T {
-  at_once = (runtime.read(:memory_limit) else system.no_limit) / 4 / long_read_bytes
-  slots.run_when_free("long reads", () => max(at_once, 1), forever, () => {
-    store.read_state(database.state(), read) catch error.Error { status: 503, .. } {
-      store.read_state(database.state(), read)
-    }
-  }) else fail error.stopped("the server was too busy with other long reads")
-}
 
 pub State is saved_state.Stored {
   keeps_members = true

@@ -15,9 +15,6 @@ import ./survey { Survey }
 
 const max_downloads_per_agent = 16
 
-// Joined downloads don't wait their turn as staff's long reads do, so they take smaller batches.
-const max_outlets_per_batch = 8_000
-
 pub fn add_routes(edit router: http.Router<Text>) {
   router.read("GET /accounts/:account/statements", list_months)
   router.read("GET /accounts/:account/outlets/:month", list_outlets)
@@ -175,17 +172,14 @@ fn joined_for(state: State, caller: SignedIn<Text>, account: Str, month: Str) ->
 
   access.require_holder(state, caller, account)
   outlets = state.accounts.all_with_key(it => it.head, account).keys()
-  var survey = Survey.of(Layers.of(state, month)), statements = List<Statement>()
+  var survey = Survey.of(Layers.of(state, month), :joined_download), statements = List<Statement>()
   for done, outlet in outlets {
     invariant every at in 0..done { is_covered(state, month, outlets[at], statements) }
     invariant survey.is_true_to(state)
       and survey.layers.month == month
       and survey.layers.are_those_of(state)
 
-    answer = survey.choose(state, outlet, size => {
-      Set.of(outlets[done..].first_items(min(size, max_outlets_per_batch)))
-    })
-
+    answer = survey.choose(state, outlet, size => Set.of(outlets[done..].first_items(size)))
     statements.push(answer else continue)
   }
 

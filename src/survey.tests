@@ -34,7 +34,7 @@ fn expect_right_answers(reruns: [Rerun], asked: [Int], upcoming: fn(Int, Size) -
     samples.put_run(edit state, number, usual_layout(), rerun.stretches(), rerun.is_published)
   }
 
-  var survey = Survey.of(Layers.of(state, "2026-12"))
+  var survey = Survey.of(Layers.of(state, "2026-12"), :staff_check)
   for at, account in asked {
     answer = survey.choose(state, "{account}", size => Set.of(upcoming(at, size).map(it => "{it}")))
     latest = reruns.find_last_where(it => it.is_published and it.has_statement(account))
