@@ -147,7 +147,7 @@ fn published_in(state: State, run: Run, accounts: Set<Text>, kind: Kind) -> Map<
   }
 
   if run.is_published and run.scan is some(scan) {
-    lookup.first_stretches(state, scan, accounts, kind)
+    lookup.first_of_each(state, scan, accounts, kind)
   } else {
     Map()
   }

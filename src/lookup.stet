@@ -9,7 +9,7 @@ const rows_per_lookup = 16
 const rows_per_start = 30
 
 // Returns the first stretch of each of these accounts, if it's of this kind.
-pub fn first_stretches(
+pub fn first_of_each(
   state: State,
   scan: Scan,
   accounts: Set<Text>,
@@ -22,31 +22,16 @@ pub fn first_stretches(
 
   if are_few(accounts.size, scan) { return look_up(state, scan.id, accounts, kind) }
 
-  by_start = stretches_naming(state, scan.id, accounts, kind)
-  if are_few(by_start.size, scan) {
+  // Only `State.first_stretches` says which of these is its account's first. There may be too few
+  // to be worth reading all of that, as when statements are wanted from a rerun that's held back.
+  candidates = stretches_naming(state, scan.id, accounts, kind)
+  if are_few(candidates.size, scan) {
     named =
-      Set.of(by_start.filter_map((_, stretch) => stretch.content.account().map(it => Text(it))))
-    return look_up(state, scan.id, named, kind)
+      Set.of(candidates.filter_map((_, stretch) => stretch.content.account().map(it => Text(it))))
+    look_up(state, scan.id, named, kind)
+  } else {
+    firsts_among(state, scan.id, candidates)
   }
-
-  // Only the entries say which of an account's stretches is its first.
-  var found = Map<Text, Stretch>()
-  for row in state.first_stretches.all().under(scan.id) {
-    invariant every account: Text {
-      found.get(account)
-        == if accounts.has(account) and _rest.rows_left().get((scan.id, account)) is none {
-          first_stretch(state, scan.id, account, kind)
-        } else {
-          none
-        }
-    }
-
-    stretch = by_start.get(row.value()) else continue
-    account = row.key().1
-    if stretch.content.account() == account { found[account] = stretch }
-  }
-
-  found
 }
 
 pub spec fn first_stretch(state: State, scan_id: Str, account: Str, kind: Kind) -> Stretch? {
@@ -82,6 +67,39 @@ fn look_up(state: State, scan_id: Str, accounts: Set<Text>, kind: Kind) -> Map<T
   found
 }
 
+// Reads all of the scan's entries, and keeps the candidates that they lead to.
+fn firsts_among(state: State, scan_id: Str, candidates: Map<Int, Stretch>) -> Map<Text, Stretch> {
+  claim every account: Text {
+    result.get(account) == first_among(state, scan_id, candidates, account)
+  }
+
+  var found = Map<Text, Stretch>()
+  for row in state.first_stretches.all().under(scan_id) {
+    invariant every account: Text {
+      is_read = _rest.rows_left().get((scan_id, account)) is none
+      found.get(account)
+        == if is_read { first_among(state, scan_id, candidates, account) } else { none }
+    }
+
+    stretch = candidates.get(row.value()) else continue
+    account = row.key().1
+    if stretch.content.account() == account { found[account] = stretch }
+  }
+
+  found
+}
+
+spec fn first_among(
+  state: State,
+  scan_id: Str,
+  candidates: Map<Int, Stretch>,
+  account: Str,
+) -> Stretch? {
+  stretch = try candidates.get(try state.first_stretches.row((scan_id, account)))
+  if stretch.content.account() == account { stretch } else { none }
+}
+
+// Reads all of the scan's stretches, and returns those that are wanted, by their start.
 fn stretches_naming(
   state: State,
   scan_id: Str,
