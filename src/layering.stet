@@ -1,5 +1,6 @@
 // Decides which run an account's statement comes from. Nothing is overwritten by a rerun: the
 // answer is worked out from the month's published runs each time that it's needed.
+import ./doubt { Doubt }
 import ./filing
 import ./lookup
 import ./run { Run }
@@ -121,18 +122,17 @@ pub spec fn Layers.is_latest(self, state: State, account: Str, answer: Statement
     }
 }
 
-// For each account, the id of the latest published run that quarantines it, and its first stretch
-// there.
-pub fn Layers.latest_doubts(
-  self,
-  state: State,
-  take accounts: Set<Text>,
-) -> Map<Text, (Text, Stretch)> {
-  var wanted = accounts, doubts = Map<Text, (Text, Stretch)>()
+pub data HeldBack { run_id: Text, doubt: Doubt }
+
+// For each account, the latest published run that quarantines it, and its first doubt there.
+pub fn Layers.latest_doubts(self, state: State, take accounts: Set<Text>) -> Map<Text, HeldBack> {
+  var wanted = accounts, doubts = Map<Text, HeldBack>()
   for run in @runs {
     for account, stretch in published_in(state, run, wanted, :quarantined) {
-      wanted.swap_remove(account)
-      doubts[account] = (run.id(), stretch)
+      if stretch.content.doubt() is some(doubt) {
+        wanted.swap_remove(account)
+        doubts[account] = HeldBack { run_id: run.id(), doubt }
+      }
     }
   }
 
@@ -140,6 +140,7 @@ pub fn Layers.latest_doubts(
 }
 
 fn published_in(state: State, run: Run, accounts: Set<Text>, kind: Kind) -> Map<Text, Stretch> {
+  claim every _, stretch in result { stretch.content.kind() == kind }
   claim every account: Text {
     if kind is :statement {
       result.get(account) == if accounts.has(account) { offered(state, run, account) } else { none }

@@ -3,10 +3,9 @@ import error
 import json { Json }
 import server/http { Staff }
 import server/verbs { Verbs }
-import ./layering { Layers, is_current }
+import ./layering { HeldBack, Layers, is_current }
 import ./listing { Listing }
 import ./names { Month }
-import ./scanner { Stretch }
 import ./state { State }
 import ./survey { Survey, long_read }
 
@@ -71,8 +70,9 @@ fn is_missing(state: State, edit survey: Survey, account: Str) -> Bool {
   answer is none
 }
 
-fn explain(account: Str, latest: (Text, Stretch)?) -> Missing {
-  (id, stretch) = latest else return Missing { account, run: none, reason: "absent" }
-  :quarantined(doubt, _) = stretch.content else panic("only a doubt was looked for")
-  Missing { account, run: id, reason: doubt.name }
+fn explain(account: Str, latest: HeldBack?) -> Missing {
+  match latest {
+    some(held) => Missing { account, run: held.run_id, reason: held.doubt.name }
+    none => Missing { account, run: none, reason: "absent" }
+  }
 }

@@ -215,8 +215,13 @@ data StretchView is Json {
 
 fn stretch_view(stretch: Stretch) -> StretchView {
   Stretch { start, end, content } = stretch
-  reason = if content is :quarantined(doubt, _) { some(doubt) } else { none }
-  StretchView { start, end, kind: content.kind(), account: content.account(), reason }
+  StretchView {
+    start,
+    end,
+    kind: content.kind(),
+    account: content.account(),
+    reason: content.doubt(),
+  }
 }
 
 fn list_stretches(

@@ -28,6 +28,10 @@ pub fn Content.account(self) -> AccountNumber? {
   }
 }
 
+pub fn Content.doubt(self) -> Doubt? {
+  if self is :quarantined(doubt, _) { doubt } else { none }
+}
+
 // Returns the account of a statement, or of what would be one but for its period.
 pub fn Content.complete_account(self) -> AccountNumber? {
   if self is :statement(_) | :quarantined(:wrong_period | :no_period, _) {
