@@ -29,8 +29,12 @@ table effect_of(has_statement: Bool, is_other_later: Bool?) -> Effect {
 data Change { account: Text, listed: Bool, other_run: Text?, effect: Effect }
 Change is Json { writes_null = true }
 
-// An indexed run, and its month as that would be without it.
-data Comparison { run: Run, scan_id: Text, own: Survey, others: Survey }
+// An indexed run, and two surveys that aren't of the month as it is:
+// - `alone` has just this run, as if it were published, and says whether it has a statement. That
+//   way it's judged by the test that downloads use, and its index is read in batches, which is far
+//   quicker than a lookup for each account.
+// - `others` has the month without this run.
+data Comparison { run: Run, scan_id: Text, alone: Survey, others: Survey }
 
 fn Comparison.of(state: State, id: Str) -> Comparison {
   claim if succeeds {
@@ -42,8 +46,9 @@ fn Comparison.of(state: State, id: Str) -> Comparison {
   run = error.found(state.runs.get(id))
   run.require_indexed()
   scan_id = run.scan?.id else panic("an indexed run has a scan")
+  alone = Survey.of(Layers.only(run), :staff_check)
   others = Survey.of(Layers.supposing(state, run.month, :withdraw, id), :staff_check)
-  Comparison { own: Survey.of(Layers.only(run), :staff_check), run, scan_id, others }
+  Comparison { run, scan_id, alone, others }
 }
 
 spec fn Comparison.is_of(self, state: State, id: Str, without: State) -> Bool {
@@ -52,8 +57,8 @@ spec fn Comparison.is_of(self, state: State, id: Str, without: State) -> Bool {
     and @others.layers.month == @run.month
     and @others.layers.are_those_of(without)
     and @others.is_true_to(state)
-    and @own.layers.is_only(@run)
-    and @own.is_true_to(state)
+    and @alone.layers.is_only(@run)
+    and @alone.is_true_to(state)
 }
 
 fn Comparison.change(edit self, state: State, account: Str) -> Change {
@@ -76,15 +81,14 @@ fn Comparison.change(edit self, state: State, account: Str) -> Change {
     }
   }
 
-  has_statement =
-    @own.choose(state, account, size => named_from(state, @scan_id, account, size)) is not none
+  own = @alone.choose(state, account, size => named_from(state, @scan_id, account, size))
   other = @others.choose(state, account, size => named_from(state, @scan_id, account, size))
   proof layering.publishing_switches(state, @run, account, other)
   Change {
     account,
     listed: state.accounts.has(account),
     other_run: other.map(it => copy it.run.id()),
-    effect: effect_of(has_statement, other.map(it => it.run.number > @run.number)),
+    effect: effect_of(own is not none, other.map(it => it.run.number > @run.number)),
   }
 }
 
