@@ -21,6 +21,7 @@ import ./people
 import ./run_files
 import ./state { database }
 import ./statements
+import ./uploads
 
 // A download's bytes are either a page whose header was checked, or go to staff.
 claim never uses http.BodyWriter.add except [run_files.Delivery.send_page, run_files.send_raw]
@@ -33,6 +34,7 @@ claim before run_files.send_statement(_, _, _) inside slots.try_run { true }
 fn add_routes(edit router: http.Router<Text>) {
   people.add_routes(edit router)
   directory.add_routes(edit router)
+  uploads.add_routes(edit router)
   operations.add_routes(edit router)
   statements.add_routes(edit router)
   indexer.add_jobs(edit router)

@@ -1,29 +1,21 @@
-// The routes with which operations staff upload, review and publish runs.
+// The routes with which operations staff describe, review, move and publish runs.
 import error
 import json { Json }
 import server/http { Request, Response, Staff }
 import server/saved_state { Tx }
 import server/verbs { Verbs }
-import ./access
 import ./doubt { Doubt }
 import ./indexer
 import ./layering { Statement, is_current }
 import ./layout { Layout }
 import ./listing { Listing, Wanted }
 import ./names { AccountNumber, Month }
-import ./run { Run, Stage, StoredFile, Summary }
+import ./run { Run, Stage, Summary }
 import ./run_files
 import ./scanner { Kind, Stretch }
 import ./state { State, database }
 
-const max_file_bytes = 64 << 30
-
 pub fn add_routes(edit router: http.Router<Text>) {
-  router.with(
-    http.Options { max_body: max_file_bytes, stream_body: true, time_limit: 12h },
-    group => { group.write_stream("POST /months/:month/runs", upload) },
-  )
-
   router.read("GET /runs", list)
   router.read("GET /runs/:id", show)
   router.stream("GET /runs/:id/bytes", send_bytes)
@@ -35,7 +27,7 @@ pub fn add_routes(edit router: http.Router<Text>) {
   router.write("DELETE /runs/:id", delete)
 }
 
-data RunView is Json {
+pub data RunView is Json {
   id: Text,
   month: Text,
   number: Int,
@@ -48,7 +40,7 @@ data RunView is Json {
   summary: Summary?,
 }
 
-fn view_of(id: Str, run: Run) -> RunView {
+pub fn view_of(id: Str, run: Run) -> RunView {
   RunView {
     id,
     month: run.month,
@@ -63,50 +55,7 @@ fn view_of(id: Str, run: Run) -> RunView {
   }
 }
 
-fn upload(staff: Staff<Text>, edit out: http.Stream, month: Month, request: Request) {
-  // The file is listed as loose before it exists, so that no crash can leave one unaccounted for.
-  id = database.change(staff, (state, tx) => {
-    name = tx.new_id()
-    state.loose_files.insert(name, tx.now)
-    name
-  })
-
-  file = run_files.receive(id, request, edit out) catch e {
-    run_files.remove_if_loose(id)
-    fail e
-  }
-
-  run = add_run(staff, month, file) catch e {
-    // If the outcome is unknown, the run may yet be saved, and needs its file.
-    if e.had_no_effect() { run_files.remove_if_loose(id) }
-    fail e
-  }
-
-  is_repeat = run.id() != id
-  if is_repeat { run_files.restore(run, file) }
-  out.send(http.json_of(if is_repeat { 200 } else { 201 }, view_of(run.id(), run)))
-}
-
-// Returns the file's new run, or the month's latest if that was uploaded with the same bytes. An
-// idempotency key can't be used with a streamed body, so a retry is known by its file's hash.
-fn add_run(staff: Staff<Text>, month: Month, file: StoredFile) -> Run {
-  database.change(staff, (state, tx) => {
-    access.require_staff(tx)
-    error.check(file.size > 0, "the file is empty", code: "empty_file")
-    if latest_run(state, month) is some(same) and same.file.sha256 == file.sha256 {
-      indexer.retry(edit tx, same)
-      return same
-    }
-
-    number = next_number(state, month)
-    run = Run { month, number, file, uploaded_by: tx.user_id, uploaded_at: tx.now }
-    state.runs.insert(file.name, run)
-    state.loose_files.remove(file.name)
-    run
-  })
-}
-
-fn latest_run(state: State, month: Str) -> Run? {
+pub fn latest_run(state: State, month: Str) -> Run? {
   claim every id: Text {
     if state.runs.row(id) is some(run) and run.month == month {
       result is some(latest) and run.number <= latest.number
@@ -116,7 +65,9 @@ fn latest_run(state: State, month: Str) -> Run? {
   state.runs.all_by(it => it.order).under(month).reversed().limit(1).values().first()
 }
 
-fn next_number(state: State, month: Str) -> Int { (latest_run(state, month)?.number else 0) + 1 }
+pub fn next_number(state: State, month: Str) -> Int {
+  (latest_run(state, month)?.number else 0) + 1
+}
 
 spec fn is_after_all(state: State, month: Str, number: Int) -> Bool {
   every id: Text {

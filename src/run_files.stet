@@ -64,12 +64,7 @@ pub fn restore(run: Run, fresh: StoredFile) {
 
   in_turn(run.id(), () => {
     if database.state().runs.has(run.id()) { io.rename(path_of(fresh.name), path_of(run.id())) }
-  }) catch e {
-    remove_if_loose(fresh.name)
-    fail e
-  }
-
-  remove_if_loose(fresh.name)
+  })
 }
 
 // Keeps a file from being restored just after its run's deletion has removed it.
