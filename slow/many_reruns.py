@@ -12,11 +12,13 @@ from concurrent.futures import ThreadPoolExecutor
 from contextlib import contextmanager
 
 sys.path.insert(0, os.path.join(os.path.dirname(os.path.abspath(__file__)), "../test"))
-from large_month import (
-    PASSWORD, call, expect_download, log_in, start_server, statement, timed, upload, wait_for,
+from harness import (
+    Server, add_agent, add_outlets, call, downloading, expect_download, fill_directory, index,
+    log_in, publish, timed,
 )
-from large_rerun import ACCOUNTS, downloading, list_accounts, page
+from printer import dated_page, statement
 
+ACCOUNTS = 300_000
 OUTLETS = 30_000
 MAX_SECONDS = 10
 NO_COUNTS = {"added": 0, "replaced": 0, "superseded": 0, "kept": 0, "held_back": 0}
@@ -25,7 +27,7 @@ pick = random.Random(1).sample
 
 def reprint(account, run):
     """Account 7's holder goes on downloading, and expects the same page from every run."""
-    return page(account) if account == 7 else statement(account, 1, b"RUN %d\r\n" % run)
+    return dated_page(account) if account == 7 else statement(account, 1, b"RUN %d\r\n" % run)
 
 
 def unfinished(account, run):
@@ -39,13 +41,11 @@ class Month:
 
     def index(self, accounts, printer=reprint):
         self.runs += 1
-        run = upload(self.ops, self.name, [b"".join(printer(n, self.runs) for n in accounts)])
-        wait_for(self.ops, run, lambda shown: shown["stage"] == "indexed")
-        return run
+        return index(self.ops, self.name, [b"".join(printer(n, self.runs) for n in accounts)])
 
     def publish(self, size, printer=reprint):
         accounts = pick(range(ACCOUNTS), size)
-        call(self.ops, "POST", f"{self.index(accounts, printer)}/publish")
+        publish(self.ops, self.index(accounts, printer))
         if printer is reprint:
             self.latest.update((account, self.runs) for account in accounts)
 
@@ -84,7 +84,8 @@ def check(month, outlets, rerun):
                 assert call(month.ops, "GET", path) == reply, path
 
     make_calls()
-    with downloading(log_in("otieno")) as waits:
+    own = "/accounts/0000007/statements/2026-12"
+    with downloading(log_in("otieno"), own, dated_page(7)) as waits:
         make_calls()
     assert max(waits) < 1
     return join
@@ -92,20 +93,16 @@ def check(month, outlets, rerun):
 
 def set_up_directory(ops):
     """Returns H1's outlets."""
-    with ThreadPoolExecutor(64) as pool:
-        batches = (range(first, first + 200) for first in range(0, ACCOUNTS, 200))
-        list(pool.map(lambda batch: list_accounts(ops, batch), batches))
-        for name, account in [("wanjiku", "H1"), ("otieno", "0000007")]:
-            holder = call(ops, "POST", "/people", {"name": name, "password": PASSWORD})["id"]
-            call(ops, "PUT", f"/accounts/{account}", {"holder": holder})
-        outlets = sorted(pick(range(8, ACCOUNTS), OUTLETS))
-        list(pool.map(lambda n: call(ops, "PUT", f"/accounts/{n:07}", {"head": "H1"}), outlets))
+    fill_directory(ops, ACCOUNTS)
+    add_agent(ops, "wanjiku", "H1")
+    add_agent(ops, "otieno", "0000007")
+    outlets = sorted(pick(range(8, ACCOUNTS), OUTLETS))
+    add_outlets(ops, "H1", outlets)
     return outlets
 
 
 def main():
-    server = start_server()
-    try:
+    with Server() as server:
         ops = log_in("ops")
         outlets = set_up_directory(ops)
 
@@ -122,13 +119,9 @@ def main():
                 january.publish(ACCOUNTS, unfinished)
         check(january, outlets, january.index(pick(range(ACCOUNTS), ACCOUNTS)))
 
-        server.terminate()
-        assert server.wait(60) == 0
-        server = start_server(STET_MEMORY="256M")
+        server.restart(STET_MEMORY="256M")
         with timed("join 16 times at once, in 256 MB"), ThreadPoolExecutor(16) as pool:
             list(pool.map(lambda _: join(), range(16)))
-    finally:
-        server.kill()
 
 
 with tempfile.TemporaryDirectory() as folder:

@@ -3,27 +3,20 @@
 
 Usage: large_month.py [AGENTS PAGES_EACH OUTLETS], with PROGRAM and PORT set.
 """
-import hashlib
 import http.client
-import json
-import os
 import socket
-import subprocess
 import sys
 import time
 from concurrent.futures import ThreadPoolExecutor
-from contextlib import ExitStack, closing, contextmanager
+from contextlib import ExitStack, contextmanager
 
-AGENTS, PAGES_EACH, OUTLETS = map(int, sys.argv[1:] or (20_000, 2, 500))
+from harness import (
+    PORT, Server, add_agent, add_outlets, call, expect_download, log_in, publish, response, timed,
+    upload, wait_for, wait_until_indexed,
+)
+from printer import LAYOUT, LINE, statement
+
 MIB = 1 << 20
-PASSWORD = "a long enough secret"
-LINE = b"01/12/2026 08:15  TL51XK2P9Q  CUSTOMER DEPOSIT  2547XXXXX123   1,500.00  48,250.00\r\n"
-LAYOUT = {
-    "account": {"line": 2, "label": "AGENT NO:"},
-    "counter": {"line": 1, "label": "PAGE"},
-    "total_label": "OF",
-}
-DATED = {**LAYOUT, "period": {"line": 3, "label": "PERIOD:"}, "period_format": "DD/MM/YYYY"}
 COLUMNS = {
     "account": {"line": 2, "column": 11, "width": 7},
     "counter": {"line": 1, "column": 6, "width": 12},
@@ -31,79 +24,10 @@ COLUMNS = {
 }
 
 
-def statement(account, pages, body=LINE * 60):
-    return b"".join(
-        b"PAGE %d OF %d\r\nAGENT NO: %07d\r\n%s\f" % (number, pages, account, body)
-        for number in range(1, pages + 1)
-    )
-
-
-def start_server(**extra):
-    settings = {**os.environ, "ADMIN_NAME": "ops", "ADMIN_PASSWORD": PASSWORD, **extra}
-    started = subprocess.Popen([os.environ["PROGRAM"]], env=settings, stdout=subprocess.PIPE)
-    assert started.stdout.readline(), "the server didn't start"
-    return started
-
-
-@contextmanager
-def timed(step):
-    began = time.monotonic()
-    yield
-    print(f"{step}: {time.monotonic() - began:.2f} s", flush=True)
-
-
-@contextmanager
-def response(token, method, path, body=None):
-    headers = {"authorization": f"Bearer {token}"} if token else {}
-    if isinstance(body, dict):
-        body, headers["content-type"] = json.dumps(body), "application/json"
-    port = int(os.environ["PORT"])
-    with closing(http.client.HTTPConnection("127.0.0.1", port, timeout=300)) as connection:
-        connection.request(method, path, body, headers)
-        reply = connection.getresponse()
-        assert reply.status < 300, (method, path, reply.status, reply.read())
-        yield reply
-
-
-def call(token, method, path, body=None):
-    with response(token, method, path, body) as reply:
-        return json.load(reply)
-
-
-def expect_download(token, path, parts):
-    with response(token, "GET", path) as reply:
-        assert all(reply.read(len(part)) == part for part in parts) and not reply.read(), path
-
-
-def log_in(name):
-    return call(None, "POST", "/login", {"name": name, "password": PASSWORD})["token"]
-
-
-def upload(ops, month, parts, layout=LAYOUT):
-    sent = hashlib.sha256()
-
-    def hashed():
-        for part in parts:
-            sent.update(part)
-            yield part
-
-    run = call(ops, "POST", f"/months/{month}/runs", hashed())
-    assert run["sha256"] == sent.hexdigest()
-    call(ops, "PUT", f"/runs/{run['id']}/layout", layout)
-    return f"/runs/{run['id']}"
-
-
-def wait_for(ops, run, is_ready):
-    deadline = time.monotonic() + 600
-    while not is_ready(call(ops, "GET", run)):
-        assert time.monotonic() < deadline, "indexing has stalled"
-        time.sleep(0.02)
-
-
-def publish(ops, run):
+def publish_and_count(ops, run):
     """Returns the counts of statements, separators and quarantined stretches."""
-    wait_for(ops, run, lambda shown: shown["stage"] == "indexed")
-    shown = call(ops, "POST", f"{run}/publish")
+    wait_until_indexed(ops, run)
+    shown = publish(ops, run)
     at, cursor = 0, ""
     while cursor is not None:
         listed = call(ops, "GET", f"{run}/stretches?limit=1000&from={cursor}")
@@ -115,21 +39,19 @@ def publish(ops, run):
     return tuple(tally["count"] for tally in shown["summary"].values())
 
 
-def check_head_agent(ops):
-    holder = call(ops, "POST", "/people", {"name": "wanjiku", "password": PASSWORD})["id"]
-    call(ops, "PUT", "/accounts/HEAD-1", {"holder": holder})
-    with ThreadPoolExecutor(8) as pool:
-        paths = (f"/accounts/{outlet:07}" for outlet in range(OUTLETS))
-        list(pool.map(lambda path: call(ops, "PUT", path, {"head": "HEAD-1"}), paths))
+def check_head_agent(ops, pages_each, outlets):
+    add_agent(ops, "wanjiku", "HEAD-1")
+    add_outlets(ops, "HEAD-1", range(outlets))
 
     # Account 1's rerun spans several windows. Account 2's is cut off.
     corrected = statement(1, 5_000)
-    assert publish(ops, upload(ops, "2026-12", [corrected, statement(2, 1)[:-9]])) == (1, 0, 1)
+    rerun = upload(ops, "2026-12", [corrected, statement(2, 1)[:-9]])
+    assert publish_and_count(ops, rerun) == (1, 0, 1)
     wanjiku = log_in("wanjiku")
     with timed("download 5,000 pages"):
         expect_download(wanjiku, "/accounts/0000001/statements/2026-12", [corrected])
-    with timed(f"download {OUTLETS:,} outlets"):
-        joined = (corrected if n == 1 else statement(n, PAGES_EACH) for n in range(OUTLETS))
+    with timed(f"download {outlets:,} outlets"):
+        joined = (corrected if n == 1 else statement(n, pages_each) for n in range(outlets))
         expect_download(wanjiku, "/accounts/HEAD-1/outlets/2026-12/joined", joined)
 
     with response(wanjiku, "GET", "/accounts/0000001/statements/2026-12") as stalled:
@@ -144,7 +66,7 @@ def check_head_agent(ops):
 def check_awkward_files(ops):
     def check(name, parts, counts, served=None, layout=LAYOUT):
         with timed(name):
-            assert publish(ops, upload(ops, "2026-11", parts, layout)) == counts
+            assert publish_and_count(ops, upload(ops, "2026-11", parts, layout)) == counts
             if served:
                 expect_download(ops, "/accounts/0000007/statements/2026-11", [served])
 
@@ -186,15 +108,14 @@ def stalled_download(token, path):
     with socket.socket() as client:
         client.settimeout(300)
         client.setsockopt(socket.SOL_SOCKET, socket.SO_RCVBUF, 4096)
-        client.connect(("127.0.0.1", int(os.environ["PORT"])))
+        client.connect(("127.0.0.1", PORT))
         headers = f"host: localhost\r\nauthorization: Bearer {token}\r\n"
         client.sendall(f"GET {path} HTTP/1.1\r\n{headers}\r\n".encode())
         yield int(client.recv(12, socket.MSG_WAITALL)[9:])
 
 
-def check_greedy_agent(ops):
-    holder = call(ops, "POST", "/people", {"name": "kamau", "password": PASSWORD})["id"]
-    call(ops, "PUT", "/accounts/HEAD-2", {"holder": holder})
+def check_greedy_agent(ops, pages_each, outlets):
+    add_agent(ops, "kamau", "HEAD-2")
     call(ops, "PUT", "/accounts/0000001", {"head": "HEAD-2"})
     kamau = log_in("kamau")
     paths = ["/accounts/0000001/statements/2026-12", "/accounts/HEAD-2/outlets/2026-12/joined"]
@@ -203,7 +124,7 @@ def check_greedy_agent(ops):
         assert statuses == [200] * 16 + [429] * 284, "one agent could use up the server's memory"
         assert {held.enter_context(stalled_download(ops, paths[0])) for _ in range(20)} == {200}
         rerun, wanjiku = statement(3, 2_000), log_in("wanjiku")
-        assert publish(ops, upload(ops, "2026-12", [rerun])) == (1, 0, 0)
+        assert publish_and_count(ops, upload(ops, "2026-12", [rerun])) == (1, 0, 0)
         expect_download(wanjiku, "/accounts/0000003/statements/2026-12", [rerun])
 
     deadline = time.monotonic() + 30
@@ -217,20 +138,19 @@ def check_greedy_agent(ops):
     # A client that keeps to the limit is never refused.
     def fetch(outlet):
         path = f"/accounts/{outlet:07}/statements/2026-12"
-        expect_download(wanjiku, path, [statement(outlet, PAGES_EACH)])
+        expect_download(wanjiku, path, [statement(outlet, pages_each)])
 
     with timed("download each outlet, 16 at a time"), ThreadPoolExecutor(16) as pool:
-        list(pool.map(fetch, range(4, OUTLETS)))
+        list(pool.map(fetch, range(4, outlets)))
 
 
 def check_joins_with_longest_layout(ops):
     outlets = range(1_000_000, 1_002_000)
-    with ThreadPoolExecutor(8) as pool:
-        paths = (f"/accounts/{outlet}" for outlet in outlets)
-        list(pool.map(lambda path: call(ops, "PUT", path, {"head": "HEAD-1"}), paths))
+    add_outlets(ops, "HEAD-1", outlets)
 
     layout = {**LAYOUT, "banner_texts": [f"{n:*>200}" for n in range(20)]}
-    publish(ops, upload(ops, "2026-10", (statement(outlet, 2) for outlet in outlets), layout))
+    run = upload(ops, "2026-10", (statement(outlet, 2) for outlet in outlets), layout)
+    publish_and_count(ops, run)
     wanjiku, path = log_in("wanjiku"), "/accounts/HEAD-1/outlets/2026-10/joined"
     with timed("join 2,000 outlets 16 times at once"), ExitStack() as held:
         statuses = [held.enter_context(stalled_download(wanjiku, path)) for _ in range(15)]
@@ -238,32 +158,25 @@ def check_joins_with_longest_layout(ops):
         expect_download(wanjiku, path, (statement(outlet, 2) for outlet in outlets))
 
 
-def main():
-    server = start_server()
-    try:
+def main(agents=20_000, pages_each=2, outlets=500):
+    with Server() as server:
         ops = log_in("ops")
-        with timed(f"upload {AGENTS:,} statements"):
-            run = upload(ops, "2026-12", (statement(n, PAGES_EACH) for n in range(AGENTS)))
+        with timed(f"upload {agents:,} statements"):
+            run = upload(ops, "2026-12", (statement(n, pages_each) for n in range(agents)))
         with timed("index them, across a kill"):
             wait_for(ops, run, lambda shown: shown["summary"]["statements"]["count"] > 0)
-            server.kill()
-            server.wait()
-            server = start_server()
-            assert publish(ops, run) == (AGENTS, 0, 0)
+            server.crash_and_restart()
+            assert publish_and_count(ops, run) == (agents, 0, 0)
         with timed("read the file back"):
-            expect_download(ops, f"{run}/bytes", (statement(n, PAGES_EACH) for n in range(AGENTS)))
+            expect_download(ops, f"{run}/bytes", (statement(n, pages_each) for n in range(agents)))
 
-        check_head_agent(ops)
+        check_head_agent(ops, pages_each, outlets)
         check_awkward_files(ops)
-        server.terminate()
-        assert server.wait(60) == 0
 
-        server = start_server(STET_MEMORY="256M")
-        check_greedy_agent(ops)
+        server.restart(STET_MEMORY="256M")
+        check_greedy_agent(ops, pages_each, outlets)
         check_joins_with_longest_layout(ops)
-    finally:
-        server.kill()
 
 
 if __name__ == "__main__":
-    main()
+    main(*map(int, sys.argv[1:]))

@@ -3,18 +3,17 @@
 
 Usage: large_move.py, with PROGRAM and PORT set.
 """
-import sys
-
-from large_month import (
-    DATED, LAYOUT, call, expect_download, log_in, start_server, statement, timed, upload, wait_for,
+from harness import (
+    Server, call, expect_download, log_in, publish, timed, upload, wait_for, wait_until_indexed,
 )
+from printer import DATED, LAYOUT, dated_page
 
 ACCOUNTS = 300_000
 COUNTS = {"added": ACCOUNTS, "replaced": 0, "superseded": 0, "kept": 0, "held_back": 0}
 
 
 def january(account):
-    return statement(account, 1, b"PERIOD: 31/01/2027\r\n")
+    return dated_page(account, b"31/01/2027")
 
 
 def standing(shown):
@@ -31,7 +30,7 @@ def check_move_while_indexing(ops, layout):
     wait_for(ops, run, lambda shown: any(tally["count"] for tally in shown["summary"].values()))
     assert move(ops, run, "2027-01") == ("2027-01", 1, "indexing")
     with timed("finish indexing"):
-        wait_for(ops, run, lambda shown: shown["stage"] == "indexed")
+        wait_until_indexed(ops, run)
 
     shown = call(ops, "GET", run)
     assert standing(shown) == ("2027-01", 1, "indexed")
@@ -41,19 +40,17 @@ def check_move_while_indexing(ops, layout):
 
 
 def main():
-    server = start_server()
-    try:
+    with Server():
         ops = log_in("ops")
         undated = check_move_while_indexing(ops, LAYOUT)
         assert move(ops, undated, "2027-03") == ("2027-03", 1, "indexed")
 
         dated = check_move_while_indexing(ops, DATED)
-        call(ops, "POST", f"{dated}/publish")
+        publish(ops, dated)
         expect_download(ops, "/accounts/0000007/statements/2027-01", [january(7)])
         call(ops, "POST", f"{dated}/withdraw")
         assert move(ops, dated, "2027-03") == ("2027-03", 2, "indexing")
-    finally:
-        server.kill()
 
 
-main()
+if __name__ == "__main__":
+    main()

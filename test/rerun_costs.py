@@ -10,8 +10,8 @@ import time
 from collections import Counter
 from concurrent.futures import ThreadPoolExecutor
 
-from large_month import call, log_in, response, start_server, statement, upload, wait_for
-from large_rerun import list_accounts
+from harness import Server, add_outlets, call, fill_directory, index, log_in, publish, response
+from printer import statement
 
 ACCOUNTS = 30_000
 PRINTED = ACCOUNTS - 300  # The rest are only ever in a rerun.
@@ -40,8 +40,7 @@ class Run:
 
     def index(self, ops, month):
         file = b"".join(page(n, is_whole, self.mark) for n, is_whole in self.is_whole.items())
-        self.path = upload(ops, month, [file])
-        wait_for(ops, self.path, lambda shown: shown["stage"] == "indexed")
+        self.path = index(ops, month, [file])
         shown = call(ops, "GET", self.path)
         self.id, self.number = shown["id"], shown["number"]
         return self
@@ -92,10 +91,10 @@ def fill_month(ops, month, shapes):
         for _ in range(count)
     ]
 
-    call(ops, "POST", f"{first.path}/publish")
+    publish(ops, first.path)
     with ThreadPoolExecutor(16) as pool:
         indexed = pool.map(lambda run: run.index(ops, month), reruns)
-        list(pool.map(lambda run: call(ops, "POST", f"{run.path}/publish"), indexed))
+        list(pool.map(lambda run: publish(ops, run.path), indexed))
     return expected_replies(month, [first, *reruns], checked)
 
 
@@ -119,15 +118,11 @@ def is_prompt(ops, plain, layered):
 
 
 def main():
-    server = start_server()
-    try:
+    with Server():
         ops = log_in("ops")
         call(ops, "PUT", "/accounts/H1", {})
-        with ThreadPoolExecutor(64) as pool:
-            batches = (range(first, first + 200) for first in range(0, ACCOUNTS, 200))
-            list(pool.map(lambda batch: list_accounts(ops, batch), batches))
-            outlets = (f"/accounts/{n:07}" for n in range(0, ACCOUNTS, 3))
-            list(pool.map(lambda path: call(ops, "PUT", path, {"head": "H1"}), outlets))
+        fill_directory(ops, ACCOUNTS)
+        add_outlets(ops, "H1", range(0, ACCOUNTS, 3))
 
         plain, *layered = [fill_month(ops, month, shapes) for month, shapes in SHAPES.items()]
 
@@ -137,8 +132,7 @@ def main():
         calls = [pair for month in layered for pair in zip(baselines, month.items())]
         slow = [it[0] for baseline, it in calls if not is_prompt(ops, baseline, it)]
         assert not slow, slow
-    finally:
-        server.kill()
 
 
-main()
+if __name__ == "__main__":
+    main()
