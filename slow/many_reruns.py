@@ -1,6 +1,7 @@
 #!/usr/bin/env python3
 """Joins and checks a national month that has many reruns, while an agent goes on downloading.
 
+It makes every call, and only then fails, with a list of those that were late or ran out of memory.
 Usage: PROGRAM=/path/to/server PORT=8099 slow/many_reruns.py
 """
 import os
@@ -9,7 +10,6 @@ import sys
 import tempfile
 import time
 from concurrent.futures import ThreadPoolExecutor
-from contextlib import contextmanager
 
 sys.path.insert(0, os.path.join(os.path.dirname(os.path.abspath(__file__)), "../test"))
 from harness import (
@@ -21,6 +21,7 @@ from printer import dated_page, statement
 ACCOUNTS = 300_000
 OUTLETS = 30_000
 MAX_SECONDS = 10
+MAX_DOWNLOAD_SECONDS = 1
 NO_COUNTS = {"added": 0, "replaced": 0, "superseded": 0, "kept": 0, "held_back": 0}
 pick = random.Random(1).sample
 
@@ -50,15 +51,15 @@ class Month:
             self.latest.update((account, self.runs) for account in accounts)
 
 
-@contextmanager
-def promptly(step):
-    began = time.monotonic()
-    with timed(step):
-        yield
-    assert time.monotonic() - began < MAX_SECONDS, step
+def join_outlets(month, outlets):
+    """Returns a function that makes H1's joined download, and checks it."""
+    joined = [reprint(outlet, month.latest[outlet]) for outlet in outlets]
+    wanjiku = log_in("wanjiku")
+    return lambda: expect_download(wanjiku, f"/accounts/H1/outlets/{month.name}/joined", joined)
 
 
-def check(month, outlets, rerun):
+def check(month, join, rerun):
+    """Returns a line for each call that was late. A wrong answer stops the script."""
     superseded = sum(run > 1 for run in month.latest.values())
     counts = {**NO_COUNTS, "replaced": ACCOUNTS - superseded, "superseded": superseded}
     only_head = {"items": [{"account": "H1", "run": None, "reason": "absent"}], "next": None}
@@ -70,25 +71,37 @@ def check(month, outlets, rerun):
         f"{missing}?with={rerun.removeprefix('/runs/')}": only_head,
     }
 
-    joined = [reprint(outlet, month.latest[outlet]) for outlet in outlets]
-    wanjiku = log_in("wanjiku")
+    late = []
 
-    def join():
-        expect_download(wanjiku, f"/accounts/H1/outlets/{month.name}/joined", joined)
+    def note(step, seconds, limit):
+        line = f"{month.name}, {step}: {seconds:.2f} s"
+        print(line, flush=True)
+        if seconds >= limit:
+            late.append(f"late: {line}, against {limit} s")
 
-    def make_calls():
-        with promptly(f"join {OUTLETS:,} outlets"):
-            join()
+    def make_calls(load):
+        began = time.monotonic()
+        join()
+        note(f"{load}, join {OUTLETS:,} outlets", time.monotonic() - began, MAX_SECONDS)
         for path, reply in expected.items():
-            with promptly(path):
-                assert call(month.ops, "GET", path) == reply, path
+            began = time.monotonic()
+            assert call(month.ops, "GET", path) == reply, path
+            note(f"{load}, {path}", time.monotonic() - began, MAX_SECONDS)
 
-    make_calls()
+    make_calls("alone")
     own = "/accounts/0000007/statements/2026-12"
     with downloading(log_in("otieno"), own, dated_page(7)) as waits:
-        make_calls()
-    assert max(waits) < 1
-    return join
+        make_calls("beside eight downloaders")
+    note("an agent's slowest download", max(waits), MAX_DOWNLOAD_SECONDS)
+    return late
+
+
+def check_memory(server, join):
+    """Returns a line for each join that failed."""
+    server.restart(STET_MEMORY="256M")
+    with timed("join 16 times at once, in 256 MB"), ThreadPoolExecutor(16) as pool:
+        joins = [pool.submit(join) for _ in range(16)]
+    return [f"a join in 256 MB failed: {it.exception()!r}" for it in joins if it.exception()]
 
 
 def set_up_directory(ops):
@@ -111,19 +124,23 @@ def main():
             rerun = december.index(pick(range(ACCOUNTS), ACCOUNTS))
             for _ in range(1_000):
                 december.publish(100)
-        join = check(december, outlets, rerun)
+        join = join_outlets(december, outlets)
+        faults = check(december, join, rerun)
 
         with timed("publish six whole reruns that are held back"):
             january = Month(ops, "2027-01")
             for _ in range(6):
                 january.publish(ACCOUNTS, unfinished)
-        check(january, outlets, january.index(pick(range(ACCOUNTS), ACCOUNTS)))
+        rerun = january.index(pick(range(ACCOUNTS), ACCOUNTS))
+        faults += check(january, join_outlets(january, outlets), rerun)
 
-        server.restart(STET_MEMORY="256M")
-        with timed("join 16 times at once, in 256 MB"), ThreadPoolExecutor(16) as pool:
-            list(pool.map(lambda _: join(), range(16)))
+        faults += check_memory(server, join)
+
+    if faults:
+        sys.exit("\n".join(faults))
 
 
-with tempfile.TemporaryDirectory() as folder:
-    os.chdir(folder)
-    main()
+if __name__ == "__main__":
+    with tempfile.TemporaryDirectory() as folder:
+        os.chdir(folder)
+        main()
