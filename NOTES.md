@@ -3,7 +3,7 @@
 ## Rules that always hold
 1. No page is served to an agent unless its header names an account that they may see: one that they hold, or an outlet of one.
 2. Every uploaded byte belongs to exactly one statement, separator or quarantined stretch.
-3. An agent never gets a statement with a page missing, repeated, out of order or cut off, or with a page that has 512 zero bytes in a row after its first printed character.
+3. No statement is served with a page missing, repeated, out of order or cut off, or with a page that has 512 zero bytes in a row after its first printed character.
 4. A rerun that's incomplete, zeroed or held back for any other reason never displaces a complete statement. This is about runs that are indexed by today's rules, since one that an earlier release indexed keeps its stretches.
 5. A rerun replaces only the accounts that it contains.
 6. An uploaded file is kept whole. An upload that's answered 200 or 201 leaves its run's stored file exactly as it was sent, and nothing else changes a byte of it, not even a move.
@@ -18,13 +18,12 @@
 ## Other rules
 
 ### Dividing a file
-- Headers are ASCII or UTF-8. A file without form feeds is quarantined. If form feeds only start pages, so is the file's last page, unless the layout has an `end_text`.
+- Headers are ASCII or UTF-8.
 - If a file prints an account twice, both copies are quarantined, even if only one is complete. A page that's doubtful in itself counts as no account's.
 - A `lost_boundary` statement keeps that reason if its account is also repeated.
 - A banner page is `zeroed` like any other. A byte order mark counts as a printed character for that, unless nothing else is printed on its page.
 - A line that has two readable accounts, each after the label, is no header. The counter's label, unlike the account's, may appear earlier on its line without a value.
 - A page may repeat its own header further down, as on a tear-off slip.
-- A page whose header is spoiled counts as a banner if one of its lines starts with a banner text.
 - Blank and banner pages between two pages of one account belong to that account's stretch, but aren't served.
 - A period that's printed as a range is judged by the date at its place, and the other date isn't read.
 
@@ -38,14 +37,13 @@
 
 ### Staff's checks
 - Each part of a run's changes or a month's missing list is worked out when it's asked for, so the parts can disagree if staff change something in between.
-- Those lists go by what was indexed, and read no file. A statement whose stored pages have been damaged since still counts as one, though its download fails.
 - An empty `effect` or `listed` gets 400, and an empty `with` gets 404. Another month's run as `with` gets 400 even if it isn't indexed.
 
 ### Downloads
 - Pages are served as they were printed, except that a file's last page is given a form feed if it has none.
 - A joined download is ordered by account number, compared as text. It leaves out the head agent's own statement, and is 404 if no outlet has one.
 - An account that the caller may not see gets the same 404 as a missing or quarantined statement.
-- A download fails, or breaks off if it has begun, when the caller loses the account or the stored file no longer has the whole statement. In a joined download, one such statement stops the rest.
+- A download fails, or breaks off if it has begun, when the caller loses the account. In a joined download, losing one outlet stops the rest.
 
 ### People and accounts
 - An account number is up to 32 letters, digits and hyphens, with at least one digit. Case and leading zeros count.
