@@ -68,6 +68,7 @@ pub State is saved_state.Stored {
   keeps_members = true
   keeps_jobs = true
 
+  // Name each rule right here, since `stet review` doesn't notice one that's named in a helper.
   fn rules(before: State, after: State, edit tx: Tx) {
     // A new table won't compile until it's listed here, so that its rules aren't forgotten.
     State {
@@ -79,8 +80,71 @@ pub State is saved_state.Stored {
       dropped_scans: _,
     } = after
 
-    enforce_proved_rules(before, after, edit tx)
-    enforce_unproved_rules(before, after, edit tx)
+    // `keeps_rule` refuses a change that breaks the rule, and the `proved require` after it has the
+    // prover show that no route or job makes one.
+    staff_assign = tx.keeps_rule(
+      "only staff change who may see an account",
+      state_rules.only_staff_assign(before, after, tx.role),
+    )
+    proved require staff_assign
+
+    staff_decide = tx.keeps_rule(
+      "only staff make decisions about a run",
+      state_rules.only_staff_decide(before, after, tx.role),
+    )
+    proved require staff_decide
+
+    published_is_indexed = tx.keeps_rule(
+      "a published run is wholly indexed",
+      state_rules.published_runs_are_indexed(before, after),
+    )
+    proved require published_is_indexed
+
+    published_keeps_scan = tx.keeps_rule(
+      "a published run isn't deleted or indexed again",
+      state_rules.published_runs_keep_their_scans(before, after),
+    )
+    proved require published_keeps_scan
+
+    run_keeps_upload = tx.keeps_rule(
+      "a run keeps its file, and who uploaded it and when",
+      state_rules.runs_keep_their_uploads(before, after),
+    )
+    proved require run_keeps_upload
+
+    moves_are_sound = tx.keeps_rule(
+      "only a sound move changes a run's month or number",
+      state_rules.only_moves_renumber(before, after),
+    )
+    proved require moves_are_sound
+
+    // `guard_rule` refuses a bad change too, but proves nothing. A proof sees one change, made to
+    // any rows at all, and these rules rest on what came before it, such as that a new id is
+    // unused, or that a job scanned on from where the last one stopped.
+    tx.guard_rule(
+      "a run's file is never listed for removal",
+      state_rules.no_run_has_a_loose_file(before, after),
+    )
+
+    tx.guard_rule(
+      "a run's scan is never listed for sweeping",
+      state_rules.no_run_has_a_dropped_scan(before, after),
+    )
+
+    tx.guard_rule(
+      "every indexed byte is in exactly one stretch",
+      state_rules.stretches_cover_each_byte_once(before, after),
+    )
+
+    tx.guard_rule(
+      "a stretch only changes while indexing, when its account is repeated",
+      state_rules.only_repeats_change_stretches(before, after),
+    )
+
+    tx.guard_rule(
+      "a statement is filed under its account, and is its only stretch",
+      filing.entries_are_right(before, after) and filing.stretches_are_filed(before, after),
+    )
 
     // These two are about every row, so they'd be too slow to run, and are only proved. The tests
     // that break a rule on purpose set `skips_proof`, and package.stet lets nothing else do that.
@@ -89,76 +153,6 @@ pub State is saved_state.Stored {
       proved require heads.makes_no_loop(before.accounts, after.accounts)
     }
   }
-}
-
-// `keeps_rule` refuses a change that breaks the rule, and the `proved require` after it has the
-// prover show that no route or job makes one.
-inline fn enforce_proved_rules(before: State, after: State, edit tx: Tx) {
-  staff_assign = tx.keeps_rule(
-    "only staff change who may see an account",
-    state_rules.only_staff_assign(before, after, tx.role),
-  )
-  proved require staff_assign
-
-  staff_decide = tx.keeps_rule(
-    "only staff make decisions about a run",
-    state_rules.only_staff_decide(before, after, tx.role),
-  )
-  proved require staff_decide
-
-  published_is_indexed = tx.keeps_rule(
-    "a published run is wholly indexed",
-    state_rules.published_runs_are_indexed(before, after),
-  )
-  proved require published_is_indexed
-
-  published_keeps_scan = tx.keeps_rule(
-    "a published run isn't deleted or indexed again",
-    state_rules.published_runs_keep_their_scans(before, after),
-  )
-  proved require published_keeps_scan
-
-  run_keeps_upload = tx.keeps_rule(
-    "a run keeps its file, and who uploaded it and when",
-    state_rules.runs_keep_their_uploads(before, after),
-  )
-  proved require run_keeps_upload
-
-  moves_are_sound = tx.keeps_rule(
-    "only a sound move changes a run's month or number",
-    state_rules.only_moves_renumber(before, after),
-  )
-  proved require moves_are_sound
-}
-
-// `guard_rule` refuses a bad change too, but proves nothing. A proof sees one change, made to any
-// rows at all, and these rules rest on what came before it, such as that a new id is unused, or
-// that a job scanned on from where the last one stopped.
-fn enforce_unproved_rules(before: State, after: State, edit tx: Tx) {
-  tx.guard_rule(
-    "a run's file is never listed for removal",
-    state_rules.no_run_has_a_loose_file(before, after),
-  )
-
-  tx.guard_rule(
-    "a run's scan is never listed for sweeping",
-    state_rules.no_run_has_a_dropped_scan(before, after),
-  )
-
-  tx.guard_rule(
-    "every indexed byte is in exactly one stretch",
-    state_rules.stretches_cover_each_byte_once(before, after),
-  )
-
-  tx.guard_rule(
-    "a stretch only changes while indexing, when its account is repeated",
-    state_rules.only_repeats_change_stretches(before, after),
-  )
-
-  tx.guard_rule(
-    "a statement is filed under its account, and is its only stretch",
-    filing.entries_are_right(before, after) and filing.stretches_are_filed(before, after),
-  )
 }
 
 pub fn State.scan(self, id: Str) -> Scan? {
