@@ -67,23 +67,36 @@ fn look_up(state: State, scan_id: Str, accounts: Set<Text>, kind: Kind) -> Map<T
   found
 }
 
-// Reads all of the scan's entries, and keeps the candidates that they lead to.
+// Reads all of the scan's entries, and keeps the candidates that they lead to. While a request
+// reads the disk, it needs as much memory again as it holds, so the answer is built afterwards.
 fn firsts_among(state: State, scan_id: Str, candidates: Map<Int, Stretch>) -> Map<Text, Stretch> {
   claim every account: Text {
     result.get(account) == first_among(state, scan_id, candidates, account)
   }
 
-  var found = Map<Text, Stretch>()
+  var firsts = List<read Stretch>()
   for row in state.first_stretches.all().under(scan_id) {
-    invariant every account: Text {
-      is_read = _rest.rows_left().get((scan_id, account)) is none
-      found.get(account)
-        == if is_read { first_among(state, scan_id, candidates, account) } else { none }
+    invariant every stretch: Stretch {
+      firsts.has(stretch)
+        == (stretch.content.account() is some(account)
+          and _rest.rows_left().get((scan_id, account)) is none
+          and first_among(state, scan_id, candidates, account) == stretch)
     }
 
     stretch = candidates.get(row.value()) else continue
-    account = row.key().1
-    if stretch.content.account() == account { found[account] = stretch }
+    if stretch.content.account() == row.key().1 { firsts.push(stretch) }
+  }
+
+  var found = Map<Text, Stretch>()
+  found.reserve(firsts.size)
+  for done, stretch in firsts {
+    invariant every account: Text {
+      first = first_among(state, scan_id, candidates, account)
+      found.get(account) == if first is some(it) and firsts[..done].has(it) { first } else { none }
+    }
+
+    account = stretch.content.account() else panic("a first stretch names its account")
+    found[account] = stretch
   }
 
   found
